@@ -1,0 +1,52 @@
+// The stock and the orders. Every amount is a whole number of small units, so that no rule depends
+// on rounding. The upper limits are there so that every product and sum fits in an i128.
+
+pub const max_chests = 1_000_000
+pub const max_chest_grams = 10_000_000
+pub const max_order_grams = 1_000_000_000_000
+pub const max_chest_cents = 100_000_000_000
+pub const max_level = 10_000_000
+pub const hundred_percent = 100_000
+
+pub type Chests = Int where 0 <= it <= max_chests
+pub type ChestGrams = Int where 1 <= it <= max_chest_grams
+pub type OrderGrams = Int where 1 <= it <= max_order_grams
+pub type ChestCents = Int where 0 <= it <= max_chest_cents
+
+// A score or a percentage, in thousandths.
+pub type Level = Int where 0 <= it <= max_level
+
+pub data Lot {
+  name: Text,
+  origin: Text,
+  grams: ChestGrams,
+  cents: ChestCents,
+  chests: Chests,
+  scores: List<Level>,  // One for each of the stock's qualities.
+}
+
+pub data Stock { qualities: List<Text>, lots: List<Lot> }
+
+// Something that's averaged by weight over a blend: the score for the quality at a position, or the
+// percentage from an origin.
+pub type Measure = score(Size) | share(Text)
+
+// An order's range for one measure, which includes both ends.
+pub data Target { measure: Measure, low: Level, high: Level }
+
+pub data Order { name: Text, least: OrderGrams, most: OrderGrams, targets: List<Target> }
+
+// The number of chests to take from each lot, in the stock's order.
+pub type Recipe = List<Int>
+
+// A recipe for each order.
+pub type Plan = List<Recipe>
+
+// A tea is 100% from its own origin and 0% from any other, so a blend's percentage from an origin
+// is an average by weight, just as its scores are.
+pub fn Lot.level(self, measure: Measure) -> Level {
+  match measure {
+    :score(quality) => @scores.get(quality) else 0
+    :share(origin) => if @origin == origin { hundred_percent } else { 0 }
+  }
+}
