@@ -1,0 +1,50 @@
+import ./sheet { Mistake }
+
+const header = "lot,origin,chest_kg,chest_price,chests,strength\n"
+
+fn mistake_in(text: Str) -> Text {
+  _ = read(text) catch Mistake(e) { return "{e.line}: {e.message}" }
+  "none"
+}
+
+test "columns are found by name, and the others are qualities" {
+  stock = read("Body, CHESTS,lot,origin,chest_price,chest_kg,color\n7.25,4,A1,Assam,99.5,52.4,3\n")
+  expect stock.qualities == ["Body", "color"]
+  expect stock.lots == [
+    Lot {
+      name: "A1",
+      origin: "Assam",
+      grams: 52_400,
+      cents: 9_950,
+      chests: 4,
+      scores: [7_250, 3_000],
+    },
+  ]
+}
+
+test "a file saved by a spreadsheet is read" {
+  stock = read("\u{feff}{header}\"A, 1\",Assam,50,1,1,1\r\n,,,,,\r\nA2,ASSAM ,50,1,0,1\r\n")
+  expect stock.lots.map(lot => "{lot.name}/{lot.origin}") == ["A, 1/Assam", "A2/Assam"]
+}
+
+test "a mistake in the header is reported" {
+  expect mistake_in("") == "1: the header row is missing"
+  expect mistake_in("lot,origin\n") == "1: there's no column called \"chest_kg\""
+  expect mistake_in("lot,,origin\n") == "1: a column has no name"
+  expect mistake_in("Lot,{header}") == "1: there are two columns called \"lot\""
+  expect mistake_in("KG,{header}") == "1: a quality can't be called \"KG\""
+  expect mistake_in("dust %,{header}") == "1: a quality can't be called \"dust %\""
+}
+
+test "a mistake in a row is reported with its line" {
+  expect mistake_in("{header}\nA,Assam,50,1,1\n") == "3: expected 6 cells, but found 5"
+  expect mistake_in("{header}A,,50,1,1,1\n") == "2: origin is blank"
+  expect mistake_in("{header}A,X,50,1,1,1\na,X,50,1,1,1\n") == "3: lot \"a\" is listed twice"
+  expect mistake_in("{header}\"A,X,50,1,1,1\n") == "2: a quote isn't closed"
+  expect mistake_in("{header}A,X,50,1,1.5,1\n")
+    == "2: chests must be a whole number from 0 to 1000000, not \"1.5\""
+  expect mistake_in("{header}A,X,0,1,1,1\n")
+    == "2: chest_kg must be a number from 0.001 to 10000 with at most 3 decimal places, not \"0\""
+  expect mistake_in("{header}A,X,50,-1,1,1\n").starts_with("2: chest_price must be")
+  expect mistake_in("{header}A,X,50,1,1,\n").starts_with("2: strength must be")
+}
