@@ -50,3 +50,18 @@ pub fn Lot.level(self, measure: Measure) -> Level {
     :share(origin) => if @origin == origin { hundred_percent } else { 0 }
   }
 }
+
+pub fn Measure.highest(self) -> Level {
+  match self {
+    :score(_) => max_level
+    :share(_) => hundred_percent
+  }
+}
+
+// The measure's name, as the orders file spells it.
+pub fn Stock.label(self, measure: Measure) -> Text {
+  match measure {
+    :score(quality) => @qualities[quality]
+    :share(origin) => "{origin} %"
+  }
+}

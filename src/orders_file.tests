@@ -1,0 +1,48 @@
+import ./sheet { Mistake }
+import ./tea { Lot }
+
+const stock = Stock {
+  qualities: ["strength", "brightness"],
+  lots: [Lot { name: "A", origin: "Assam", grams: 1, cents: 1, chests: 0, scores: [1, 1] }],
+}
+
+fn orders_in(rows: Str) -> List<Order> { read("order,item,min,max\n{rows}", stock) }
+
+fn mistake_in(rows: Str) -> Text {
+  _ = orders_in(rows) catch Mistake(e) { return "{e.line}: {e.message}" }
+  "none"
+}
+
+test "an order's rows are gathered, wherever they are" {
+  orders = orders_in("Gold,Brightness,6.5,\nRed,kg,1,2.5\ngold,KG,10,20\nGold,assam%,,40\n")
+  targets = [
+    Target { measure: :score(1), low: 6_500, high: tea.max_level },
+    Target { measure: :share("Assam"), low: 0, high: 40_000 },
+  ]
+
+  expect orders == [
+    Order { name: "Gold", least: 10_000, most: 20_000, targets },
+    Order { name: "Red", least: 1_000, most: 2_500, targets: [] },
+  ]
+}
+
+test "a name that the stock doesn't have is refused" {
+  expect mistake_in("A,body,1,2")
+    == "2: \"body\" isn't kg, a quality in the stock file, or an origin followed by %"
+  expect mistake_in("A,Asam %,,0")
+    == "2: no lot is from \"Asam\" (if it has run out, list a lot with 0 chests)"
+}
+
+test "a missing or repeated range is refused" {
+  expect mistake_in("A,kg,1,2\nB,strength,1,2") == "3: order \"B\" has no row for kg"
+  expect mistake_in("A,kg,1,2\nA,kg,1,2") == "3: order \"A\" already has a range for \"kg\""
+  expect mistake_in("A,Assam %,1,\nA,ASSAM%,,2")
+    == "3: order \"A\" already has a range for \"ASSAM%\""
+}
+
+test "a range that makes no sense is refused" {
+  expect mistake_in(each("A,kg,2,1", "A,strength,2,1")) == "2: min is above max"
+  expect mistake_in("A,strength,,") == "2: min and max are both blank"
+  expect mistake_in("A,kg,0,1").starts_with("2: min must be a number from 0.001 to 1000000000 ")
+  expect mistake_in("A,Assam %,0,101").starts_with("2: max must be a number from 0 to 100 ")
+}
