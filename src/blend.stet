@@ -1,0 +1,63 @@
+// Restates an order's ranges as linear rows.
+import ./bounds { Row, Span }
+import ./tea { Level, Lot, Measure, Order }
+
+// With more chest sizes than this, counting each one slows the search more than it helps.
+const max_sizes_to_count = 8
+
+// The rows before `rule_count` are the order's rules. The rest are tallies, such as the number of
+// chests. They limit nothing, but they're whole numbers, and splitting the search on one settles
+// at once what would take many splits on single lots.
+pub data Blend { rows: List<Row>, spans: List<Span>, rule_count: Size }
+
+pub fn of_order(lots: [Lot], order: Order) -> Blend {
+  var rows: List<Row> = [lots.map(lot => Int(lot.grams))]
+  var spans: List<Span> = [Span { low: order.least, high: order.most }]
+  for target in order.targets {
+    if lots.any(lot => lot.level(target.measure) < target.low) {
+      rows.push(excess_over(lots, target.measure, target.low))
+      spans.push(Span { low: 0 })
+    }
+
+    if lots.any(lot => lot.level(target.measure) > target.high) {
+      rows.push(excess_over(lots, target.measure, target.high))
+      spans.push(Span { high: 0 })
+    }
+  }
+
+  rule_count = rows.size
+  for tally in tallies(lots, order) {
+    rows.push(tally)
+    spans.push(Span {})
+  }
+
+  Blend { rows, spans, rule_count }
+}
+
+// A blend's average is above a level exactly when this row adds up to more than 0.
+fn excess_over(lots: [Lot], measure: Measure, level: Level) -> Row {
+  lots.map(lot => lot.grams * (lot.level(measure) - level))
+}
+
+fn tallies(lots: [Lot], order: Order) -> List<Row> {
+  var rows: List<Row> = [List.filled(lots.size, 1)]
+  for target in order.targets {
+    if target.measure is :share(origin) {
+      rows.push_unique(lots.map(lot => Int(lot.origin == origin)))
+    }
+  }
+
+  sizes = Set.of(lots.filter(lot => lot.chests > 0).map(lot => Int(lot.grams)))
+  if sizes.size <= max_sizes_to_count {
+    for size in sizes { rows.push_unique(lots.map(lot => Int(lot.grams == size))) }
+  }
+
+  // If every chest weighs a multiple of 2 kg, this shows at once that no recipe weighs 101 kg.
+  var step = 0
+  for size in sizes { step = step.gcd(size) }
+  if step > 1 and (order.least % step != 0 or order.most % step != 0) {
+    rows.push_unique(lots.map(lot => lot.grams / step))
+  }
+
+  rows
+}

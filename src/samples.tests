@@ -1,0 +1,73 @@
+// Small random days for tests, and a slow, obvious solver that's written from SPEC.md alone.
+import random
+import ./tea { Lot, Measure, Order, Recipe, Target }
+
+pub data Day { lots: List<Lot>, orders: List<Order> }
+
+// The values come from short lists, so that ties and exact fits are common.
+pub fn small_day(seed: u64, order_count: Int) -> Day {
+  var rng = random.new(seed)
+  lots = List.filled_by(rng.between(2, 5), at => Lot {
+    name: "L{at}",
+    origin: if rng.chance(0.5) { "Assam" } else { "Kenya" },
+    grams: [20_000, 30_000, 30_000, 40_000, 45_500][rng.below(5)],
+    cents: [0, 1_000, 1_001, 1_500, 2_000, 9_999][rng.below(6)],
+    chests: rng.between(0, 4),
+    scores: [rng.between(2, 8) * 1_000, rng.between(2, 8) * 1_000],
+  })
+
+  Day { lots, orders: List.filled_by(order_count, at => small_order(edit rng, "O{at}")) }
+}
+
+fn small_order(edit rng: random.Rng, name: Str) -> Order {
+  var targets = List<Target>()
+  for quality in 0..2 {
+    low = rng.between(2, 5) * 1_000
+    high = low + rng.between(0, 6) * 1_000
+    if rng.chance(0.5) { targets.push(Target { measure: :score(quality), low, high }) }
+  }
+
+  if rng.chance(0.4) {
+    low = rng.below(3) * 25_000
+    targets.push(Target { measure: :share("Assam"), low, high: low + rng.between(1, 2) * 25_000 })
+  }
+
+  least = rng.between(2, 9) * 10_000
+  Order { name, least, most: least + rng.below(5) * 10_000, targets }
+}
+
+// Every way to take chests from the stock.
+pub fn all_recipes(lots: [Lot]) -> List<Recipe> {
+  var recipes: List<Recipe> = [[]]
+  for lot in lots {
+    recipes = recipes.flat_map(start => List.filled_by(lot.chests + 1, chests => start + [chests]))
+  }
+
+  recipes
+}
+
+pub fn suits(lots: [Lot], order: Order, recipe: [Int]) -> Bool {
+  var grams = 0
+  for at, lot in lots { grams += lot.grams * recipe[at] }
+  order.least <= grams <= order.most and order.targets.all(target => {
+    var points: i128 = 0
+    for at, lot in lots {
+      points += i128(lot.grams * recipe[at]) * level(lot, target.measure)
+    }
+
+    i128(target.low) * grams <= points <= i128(target.high) * grams
+  })
+}
+
+fn level(lot: Lot, measure: Measure) -> Int {
+  match measure {
+    :score(quality) => lot.scores[quality]
+    :share(origin) => if origin == lot.origin { 100 * 1_000 } else { 0 }
+  }
+}
+
+pub fn price(lots: [Lot], recipe: [Int]) -> Int {
+  var cents = 0
+  for at, lot in lots { cents += lot.cents * recipe[at] }
+  cents
+}
