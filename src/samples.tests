@@ -1,5 +1,6 @@
 // Small random days for tests, and a slow, obvious solver that's written from SPEC.md alone.
 import random
+import ./meter { Alarm }
 import ./tea { Lot, Measure, Order, Recipe, Target }
 
 pub data Day { lots: List<Lot>, orders: List<Order> }
@@ -70,4 +71,18 @@ pub fn price(lots: [Lot], recipe: [Int]) -> Int {
   var cents = 0
   for at, lot in lots { cents += lot.cents * recipe[at] }
   cents
+}
+
+// An alarm that rings once it has been asked a number of times.
+pub type Countdown { checks_left: Int }
+
+pub fn ring_after(checks: Int) -> Countdown { Countdown { checks_left: checks } }
+
+pub fn never_ring() -> Countdown { ring_after(Int.max_value()) }
+
+pub Countdown is Alarm {
+  fn has_rung(edit self) -> Bool {
+    @checks_left -= 1
+    @checks_left < 0
+  }
 }

@@ -1,0 +1,25 @@
+// Counts the search's work, and asks now and then whether it has to stop. Work is shared out by
+// this count and never by the clock, so a search that finishes gives the same plan on any machine.
+
+const steps_between_checks = 256
+
+pub port Alarm {
+  has_rung() -> Bool
+}
+
+pub type Meter {
+  pub readonly steps: Int = 0,
+  pub readonly is_stopped: Bool = false,
+  next_check: Int = 0,
+}
+
+pub fn Meter.new() -> Meter { Meter {} }
+
+// A step is about as much work as one branch in the search for a recipe.
+pub fn Meter.spend(edit self, steps: Int) {
+  @steps += steps
+  if @is_stopped or @steps < @next_check { return }
+
+  @next_check = @steps + steps_between_checks
+  @is_stopped = Alarm.has_rung()
+}

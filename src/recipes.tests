@@ -1,0 +1,49 @@
+import ./meter { Alarm }
+import ./samples
+import ./tea { Lot, Order }
+
+with Alarm = samples.never_ring()
+
+fn hunt_for(lots: [Lot], order: Order, steps: Int) -> (Floor, Hunt) {
+  var hunt = Hunt { steps_left: steps }, meter = Meter()
+  costs = lots.map(lot => Int(lot.cents))
+  box = lots.map(lot => Range { low: 0, high: lot.chests })
+  floor = search(blend.of_order(lots, order), costs, box, edit hunt, edit meter)
+  (floor, hunt)
+}
+
+fn true_floor(lots: [Lot], order: Order) -> Floor {
+  suitable = samples.all_recipes(lots).filter(recipe => samples.suits(lots, order, recipe))
+  cents = suitable.map(recipe => samples.price(lots, recipe)).min() else return :unreachable
+  :at_least(cents)
+}
+
+test "finds the cheapest recipe, or that there's none" (seed: u64) {
+  samples.Day { lots, orders } = samples.small_day(seed, 1)
+  (floor, hunt) = hunt_for(lots, orders[0], 10_000)
+  expect floor == true_floor(lots, orders[0])
+  expect hunt.found.all(recipe => samples.suits(lots, orders[0], recipe))
+  expect floor
+    == (hunt.found.last().map(best => Floor.at_least(samples.price(lots, best))) else :unreachable)
+}
+
+test "a search that runs out of steps still gives a true floor" (seed: u64) {
+  samples.Day { lots, orders } = samples.small_day(seed, 1)
+  for steps in 1..6 {
+    expect not true_floor(lots, orders[0]).is_below(hunt_for(lots, orders[0], steps).0)
+  }
+}
+
+test "an odd weight from even chests is ruled out in a few steps" {
+  lots = List.filled_by(30, at => Lot {
+    name: "L{at}",
+    origin: "Assam",
+    grams: 40_000 + 2_000 * at,
+    cents: 1_000 + at,
+    chests: 50,
+    scores: [],
+  })
+
+  order = Order { name: "Odd", least: 1_001_000, most: 1_001_000, targets: [] }
+  expect hunt_for(lots, order, 10).0 == :unreachable
+}

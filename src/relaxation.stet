@@ -1,0 +1,144 @@
+// The search for one recipe, with chests allowed to be split. It advises the exact search on which
+// multipliers to use, which recipe to try and where to branch, and nothing here has to be right.
+import ./blend { Blend }
+import ./bounds { Multipliers, Range, Space, Span }
+import ./floors { Floor }
+import ./simplex { Simplex }
+import ./tea { Recipe }
+
+const whole_tolerance = 1e-6
+
+// Below this depth the widest range is halved, which puts a limit on how deep a search can go.
+const max_guided_depth = 300
+
+// Multipliers stay below the first, and their products with a rate below the second, which leaves
+// room in an i128 to multiply by a number of chests and add up.
+const max_multiplier = 1e18
+const max_product = 1e23
+
+pub type Relaxation { simplex: Simplex, largest_rates: Frozen<List<F64>>, largest_cost: F64 }
+
+pub type Axis = lot(Size) | row(Size)
+
+// Divides a space into the recipes with at most `at` on an axis, and those with more.
+pub data Split { axis: Axis, at: Int, is_up_first: Bool }
+
+pub fn Relaxation.new(blend: Blend, costs: [Int], box: [Range]) -> Relaxation {
+  var simplex = Simplex(
+    costs.map(cost => F64(cost)),
+    box.map(range => F64(range.low)),
+    box.map(range => F64(range.high)),
+  )
+
+  for at, row in blend.rows {
+    (low, high) = ends(blend.spans[at])
+    simplex.add_row(row.map(rate => F64(rate)), low, high)
+  }
+
+  largest_rates = Frozen.of(blend.rows.map(row => largest(row)))
+  Relaxation { simplex, largest_rates, largest_cost: largest(costs) }
+}
+
+// Copies an axis's limits from the space.
+pub fn Relaxation.follow(edit self, space: Space, axis: Axis) {
+  match axis {
+    :lot(lot) => @simplex.set_range(lot, F64(space.box[lot].low), F64(space.box[lot].high))
+    :row(row) => {
+      (low, high) = ends(space.spans[row])
+      @simplex.set_range(space.box.size + row, low, high)
+    }
+  }
+}
+
+// Stops early once the cost has passed `goal`.
+pub fn Relaxation.solve(edit self, space: Space, goal: Floor) -> Multipliers {
+  max_pivots = 50 + 2 * (space.box.size + space.spans.size)
+  match @simplex.solve(max_pivots, goal.to_float() * (1.0 + 1e-9)) {
+    :infeasible(multipliers) => @to_whole_numbers(0.0, multipliers)
+    :optimal | :unfinished => @to_whole_numbers(1.0, @simplex.multipliers())
+  }
+}
+
+// Returns the solution, if it splits no chest.
+pub fn Relaxation.whole_recipe(self, lot_count: Size) -> Recipe? {
+  for lot in 0..lot_count {
+    if not is_whole(@simplex.value(lot)) { return none }
+  }
+
+  List.filled_by(lot_count, lot => @simplex.value(lot).round().to_int_clamped(0, tea.max_chests))
+}
+
+// Returns none if the space has only one point. Otherwise both sides of the split are smaller.
+pub fn Relaxation.choose_split(self, blend: Blend, space: Space, depth: Int) -> Split? {
+  if depth <= max_guided_depth and @costliest_split(blend, space) is some(split) { return split }
+
+  lot = try space.box.find_max_by(range => range.high - range.low)
+  Range { low, high } = space.box[lot]
+  if low >= high { return none }
+  at = low + (high - low) / 2
+  Split { axis: :lot(lot), at, is_up_first: @simplex.value(lot) > F64(at) + 0.5 }
+}
+
+// Of the axes whose value isn't whole, picks the one that raises the cost most on both sides.
+fn Relaxation.costliest_split(self, blend: Blend, space: Space) -> Split? {
+  var best: Split? = none, best_score = -1.0
+  lot_count = space.box.size
+  for id in 0..lot_count + space.spans.size {
+    value = @simplex.value(id)
+    if is_whole(value) or lot_count <= id < lot_count + blend.rule_count { continue }
+
+    axis = if id < lot_count { Axis.lot(id) } else { Axis.row(id - lot_count) }
+    at = value.floor().to_int(0, tea.max_order_grams) else continue
+    if not can_split(space, axis, at) { continue }
+
+    down = @cost_of_moving(id, F64(at) - value)
+    up = @cost_of_moving(id, F64(at + 1) - value)
+    if down * up > best_score {
+      (best, best_score) = (Split { axis, at, is_up_first: up < down }, down * up)
+    }
+  }
+
+  best
+}
+
+// This is kept above 0 and finite, so that a product of two still depends on both.
+fn Relaxation.cost_of_moving(self, id: Size, distance: F64) -> F64 {
+  share = @simplex.cost_of_moving(id, distance) / @largest_cost
+  min(share, 1e3) + 1e-4 * distance.abs()
+}
+
+fn Relaxation.to_whole_numbers(self, cost: F64, rows: [F64]) -> Multipliers {
+  var fullness = cost * max(1.0 / max_multiplier, @largest_cost / max_product)
+  for at, multiplier in rows {
+    share = max(1.0 / max_multiplier, @largest_rates[at] / max_product)
+    fullness = max(fullness, multiplier.abs() * share)
+  }
+
+  // Any multiplier is sound, so 0 will do for one that isn't a number.
+  Multipliers {
+    cost: (cost / fullness).to_int(low: 0) else 0,
+    rows: rows.map(multiplier => (multiplier / fullness).to_int() else 0),
+  }
+}
+
+fn can_split(space: Space, axis: Axis, at: Int) -> Bool {
+  match axis {
+    :lot(lot) => space.box[lot].low <= at < space.box[lot].high
+    :row(row) => (space.spans[row].low else at) <= at < (space.spans[row].high else at + 1)
+  }
+}
+
+fn is_whole(value: F64) -> Bool { (value - (value + 0.5).floor()).abs() <= whole_tolerance }
+
+fn ends(span: Span) -> (F64, F64) {
+  (
+    span.low.map(low => F64(low)) else -F64.infinity(),
+    span.high.map(high => F64(high)) else F64.infinity(),
+  )
+}
+
+fn largest(numbers: [Int]) -> F64 {
+  var most = 1
+  for number in numbers { most = max(most, number.abs()) }
+  F64(most)
+}
