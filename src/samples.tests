@@ -86,3 +86,40 @@ pub Countdown is Alarm {
     @checks_left < 0
   }
 }
+
+// The cost of the cheapest plan, by trying every recipe for every order.
+pub fn lowest_cost(lots: [Lot], orders: [Order]) -> Int? {
+  order = orders.first() else return 0
+  all_recipes(lots)
+    .filter(recipe => suits(lots, order, recipe))
+    .filter_map(recipe => {
+      left =
+        List.filled_by(lots.size, at => Lot { ..lots[at], chests: lots[at].chests - recipe[at] })
+      price(lots, recipe) + try lowest_cost(left, orders[1..])
+    })
+    .min()
+}
+
+// Each order needs one chest. Both would like the cheap, strong one, but only the second has no
+// cheap substitute, so the best plan costs 150 + 100.
+pub fn contested_day() -> Day {
+  lot = Lot {
+    name: "Scarce",
+    origin: "Assam",
+    grams: 50_000,
+    cents: 100,
+    chests: 1,
+    scores: [8_000],
+  }
+
+  mild = Order { name: "Mild", least: 50_000, most: 50_000, targets: [] }
+  strength = Target { measure: :score(0), low: 7_000, high: 9_000 }
+  Day {
+    lots: [
+      lot,
+      Lot { ..lot, name: "Weak", cents: 150, chests: 5, scores: [4_000] },
+      Lot { ..lot, name: "Dear", cents: 900, chests: 5 },
+    ],
+    orders: [mild, Order { ..mild, name: "Strong", targets: [strength] }],
+  }
+}
