@@ -55,8 +55,10 @@ pub fn Market.new(lots: [Lot], take known: List<List<Recipe>>, start: Premiums) 
 
 pub fn Market.learn(edit self, order: Size, recipes: [Recipe]) { @known[order].extend(recipes) }
 
-pub fn Market.cheapest_known(self, order: Size, premiums: Premiums) -> Recipe {
-  @known[order][@cheapest(order, premiums.map(premium => premium / @unit)).0]
+// Returns a recipe for each order.
+pub fn Market.cheapest_known(self, premiums: Premiums) -> List<Recipe> {
+  in_units = premiums.map(premium => premium / @unit)
+  List.filled_by(@known.size, order => @known[order][@cheapest(order, in_units).0])
 }
 
 // Moves the center to the last proposal, if that still looks better now that orders have answered.

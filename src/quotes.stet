@@ -12,7 +12,7 @@ import ./tea { Lot, Order }
 import ./vectors { total }
 
 // A tariff's costs are scaled up to about this, so that premiums can be fractions of a cent.
-const full_scale = 1e17
+const full_scale = 1e15
 
 pub type Day {
   pub readonly lots: List<Lot>,

@@ -114,10 +114,13 @@ fn Relaxation.to_whole_numbers(self, cost: F64, rows: [F64]) -> Multipliers {
     fullness = max(fullness, multiplier.abs() * share)
   }
 
+  // The cost's multiplier has to be exact, since an error in it would be an error in every row's.
+  scale = if fullness < 1.0 { (1.0 / fullness).floor() } else { 1.0 / fullness }
+
   // Any multiplier is sound, so 0 will do for one that isn't a number.
   Multipliers {
-    cost: (cost / fullness).to_int(low: 0) else 0,
-    rows: rows.map(multiplier => (multiplier / fullness).to_int() else 0),
+    cost: (cost * scale).to_int(low: 0) else 0,
+    rows: rows.map(multiplier => (multiplier * scale).to_int() else 0),
   }
 }
 

@@ -1,0 +1,103 @@
+// Lets the market and the orders answer each other until the premiums settle. The market proposes
+// premiums, and each order looks for its cheapest recipe at those. This is column generation.
+import ./book { Book }
+import ./floors { Floor, higher }
+import ./market { Market, Mix, Premiums }
+import ./meter { Meter }
+import ./quotes { Day, Region, Tariff, quote }
+import ./recipes { Hunt }
+import ./tea { Plan, Recipe }
+import ./vectors { total }
+
+const max_rounds = 200
+
+// How many steps each order's hunt may take. Most rounds are quick, and a thorough one confirms
+// that the premiums have settled.
+pub data Effort { quick: Int, thorough: Int }
+
+pub data Deal {
+  floor: Floor,
+  premiums: Premiums,
+  mix: Mix? = none,
+  estimate: F64 = F64.infinity(),  // What the mix costs, in cents.
+  needs_more_effort: Bool = true,  // Whether longer hunts might raise the floor.
+}
+
+// Stops as soon as the floor reaches `goal`.
+pub fn bargain(
+  day: Day,
+  region: Region,
+  start: Premiums,
+  goal: Floor,
+  effort: Effort,
+  edit book: Book,
+  edit meter: Meter,
+) -> Deal {
+  var known = List.filled_by(day.orders.size, order => book.recipes_in(order, region[order]))
+  var tariff = Tariff(day.lots, start)
+  var hunts =
+    known.map(recipes => Hunt { steps_left: if recipes.is_empty() { effort.thorough } else { 1 } })
+  var floor = quote(day, region, tariff, edit hunts, edit meter)
+  for order, hunt in hunts {
+    for recipe in hunt.found { book.note(order, recipe) }
+    known[order].extend(hunt.found)
+  }
+
+  if known.any(recipes => recipes.is_empty()) { return Deal { floor, premiums: start } }
+
+  var market = Market(day.lots, known, start), was_thorough = false
+  for _ in 0..max_rounds {
+    market.propose(steps => {
+      meter.spend(steps)
+      not meter.is_stopped
+    })
+
+    is_settled = market.is_settled()
+    if meter.is_stopped or not floor.is_below(goal) or is_settled and was_thorough { break }
+
+    premiums = if is_settled { market.best_premiums() } else { market.proposal() }
+    tariff =
+      Tariff(day.lots, premiums, counts_prices: not (is_settled and market.is_short_of_stock()))
+    steps = if is_settled { effort.thorough } else { effort.quick }
+    hunts = hunts_to_beat(day, market.cheapest_known(premiums), tariff, steps)
+    floor = higher(floor, quote(day, region, tariff, edit hunts, edit meter))
+    for order, hunt in hunts {
+      for recipe in hunt.found { book.note(order, recipe) }
+      market.learn(order, hunt.found)
+    }
+
+    if not is_settled { market.recenter() }
+    was_thorough = is_settled
+  }
+
+  mix = market.mix()
+  for order, portions in mix {
+    for portion in portions { book.note(order, portion.recipe) }
+  }
+
+  Deal {
+    floor,
+    premiums: market.best_premiums(),
+    mix: if mix.all(portions => not portions.is_empty()) { mix } else { none },
+    estimate: market.estimate(),
+    needs_more_effort: hunts.any(hunt => hunt.is_exhausted()),
+  }
+}
+
+// The tolerances add up to a quarter of a cent, so a floor can still round up to the true cost.
+fn hunts_to_beat(day: Day, best: [Recipe], tariff: Tariff, steps: Int) -> List<Hunt> {
+  costs = tariff.costs(day.lots)
+  best.map(recipe => {
+    var hunt = Hunt { steps_left: steps, tolerance: tariff.weight / (4 * best.size) }
+    hunt.aim_below(total(costs, recipe))
+    hunt
+  })
+}
+
+// Takes the recipe with the largest share of each order. Together they may overdraw the stock.
+pub fn main_recipes(mix: Mix) -> Plan {
+  mix.map(portions => {
+    largest = portions.max_by(portion => portion.share) else panic("a deal's mix has every order")
+    largest.recipe
+  })
+}
