@@ -15,6 +15,10 @@ const max_rounds = 200
 // that the premiums have settled.
 pub data Effort { quick: Int, thorough: Int }
 
+pub fn Effort.increased(self) -> Effort {
+  Effort { quick: @quick * 3 / 2, thorough: @thorough * 4 }
+}
+
 pub data Deal {
   floor: Floor,
   premiums: Premiums,

@@ -1,0 +1,51 @@
+import ./meter { Alarm }
+import ./samples
+
+with Alarm = samples.never_ring()
+
+fn solved(day: samples.Day) -> Outcome {
+  var meter = Meter()
+  solve(day.lots, day.orders, edit meter)
+}
+
+// Checks the plan without the program's own rules, and returns its cost.
+fn checked_cost(day: samples.Day, plan: Plan) -> Int {
+  expect plan.size == day.orders.size
+  for at, order in day.orders { expect samples.suits(day.lots, order, plan[at]) }
+  for at, lot in day.lots {
+    expect plan.all(recipe => recipe[at] >= 0) and plan.sum(recipe => recipe[at]) <= lot.chests
+  }
+
+  plan.sum(recipe => samples.price(day.lots, recipe))
+}
+
+fn expect_right_answer(day: samples.Day) {
+  lowest = samples.lowest_cost(day.lots, day.orders)
+  match solved(day) {
+    :cheapest(plan) => expect lowest == checked_cost(day, plan)
+    :impossible => expect lowest is none
+    :cut_short(_, _) => panic("the alarm never rang")
+  }
+}
+
+test "an order leaves a scarce tea to the one that needs it" {
+  expect solved(samples.contested_day()) == :cheapest([[0, 1, 0], [1, 0, 0]])
+}
+
+test "agrees with trying every plan" (seed: u64) {
+  for order_count in 1..=3 { expect_right_answer(samples.small_day(seed, order_count)) }
+}
+
+test "a day with no orders costs nothing, and one with no stock is impossible" {
+  day = samples.contested_day()
+  expect solved(samples.Day { ..day, orders: [] }) == :cheapest([])
+  expect solved(samples.Day { ..day, lots: [] }) == :impossible
+}
+
+// An order takes 3 small chests or 2 large ones, so there is enough for 1 2/3 + 1 1/2 orders.
+test "orders that only fit in fractions are impossible" {
+  lot = Lot { name: "A", origin: "X", grams: 30_000, cents: 1, chests: 3, scores: [] }
+  order = Order { name: "O", least: 60_000, most: 60_000, targets: [] }
+  lots: List<Lot> = [Lot { ..lot, grams: 20_000, chests: 5 }, Lot { ..lot, chests: 3 }]
+  expect solved(samples.Day { lots, orders: [order, order, order] }) == :impossible
+}
