@@ -1,49 +1,75 @@
-// program [FILE]
-//
-// Reads the named file, or standard input if there's none, passes the bytes to the rules module,
-// and writes the result to standard output.
+// blend STOCK ORDERS [--time-limit 1m]
 import cli
 import io
 import system
-import ./sample
+import ./meter { Alarm, Meter }
+import ./orders_file
+import ./report
+import ./sheet { Mistake }
+import ./solver { Outcome }
+import ./stock_file
 
-// Reads a file, and writes the result.
-data Options { file: cli.File? }
-
-Options is cli.Cli { file as "FILE" }
-
-// The ways that a run can fail. Each one holds the message for the user.
-type Failure = read_failed(Text) | write_failed(Text)
-
-// This keeps the whole input in memory. If it may be large, use the reader's `each_line` instead.
-fn read_input(file: cli.File?) -> List<u8> {
-  reader = if file is some(named) { io.reader(named.path()) } else { io.stdin() }
-  reader.read_all()
+// Finds the cheapest way to fill tea blend orders from whole chests.
+//
+// STOCK is a CSV file with the columns lot, origin, chest_kg, chest_price and chests, and one more
+// for each quality. ORDERS is a CSV file with the columns order, item, min and max, where an item
+// is kg, a quality, or an origin followed by %.
+data Options {
+  stock: cli.File,
+  orders: cli.File,
+  time_limit: TimeLimit = 1m,  // stop searching after this long, such as 90s or 10m
 }
 
-// If you add commands that change saved data, have them all save through one function, and check
-// your rules about that data there (`stet doc PROVE-MORE.change`).
-fn run(options: Options) {
-  input = read_input(options.file) catch e { fail Failure.read_failed("{e}") }
-  output = sample.process(input)
-  io.with_stdout(printer => printer(output)) catch e {
-    fail Failure.write_failed("the output is incomplete: {e.text()}")
+type TimeLimit = Duration where it > 0s, "must be more than 0s"
+
+Options is cli.Cli {
+  stock as "STOCK", orders as "ORDERS", time_limit as "-t --time-limit"
+}
+
+type BadInput { message: Text }
+
+const bad_input_code: u8 = 2
+const lost_output_code: u8 = 5
+
+table exit_code(outcome: Outcome) -> u8 {
+  :cheapest(_)           => 0
+  :impossible            => 1
+  :cut_short(some(_), _) => 3
+  :cut_short(none, _)    => 4
+}
+
+type Deadline { started: MonotonicTime, limit: Duration }
+
+Deadline is Alarm {
+  fn has_rung(self) -> Bool { Clock.monotonic() - @started >= @limit }
+}
+
+fn read_file<T: Owned>(file: cli.File, parse: fn(Str) -> T fails Mistake) -> T {
+  text = io.read_text(file.path()) catch e { fail BadInput { message: "{e.unquoted()}" } }
+  parse(text) catch e {
+    fail BadInput { message: "{file.text()}: line {e.line}: {e.message}" }
   }
 }
 
-// Prints the message on standard error, with any control characters escaped, and returns the code.
-fn report_error(exit_code: u8, message: Str) -> u8 {
-  io.report(exit_code, "program: {system.unquoted_line(message)}")
+fn run(options: Options) -> u8 {
+  stock = read_file(options.stock, text => stock_file.read(text))
+  orders = read_file(options.orders, text => orders_file.read(text, stock))
+
+  var meter = Meter()
+  outcome = with Alarm = Deadline { started: Clock.monotonic(), limit: options.time_limit } {
+    solver.solve(stock.lots, orders, edit meter)
+  }
+
+  io.write_stdout(report.text(stock, orders, outcome)) catch e {
+    return io.report(lost_output_code, "blend: the output is incomplete: {e}")
+  }
+
+  exit_code(outcome)
 }
 
 fn main() -> u8 {
-  options = cli.read<Options>("program") catch e { return cli.report(e) }
-  run(options) catch failure {
-    return match failure {
-      :read_failed(message) => report_error(2, message)
-      :write_failed(message) => report_error(3, message)
-    }
+  options = cli.read<Options>("blend") catch e { return cli.report(e) }
+  run(options) catch e {
+    io.report(bad_input_code, "blend: {system.unquoted_line(e.message)}")
   }
-
-  0
 }

@@ -1,81 +1,96 @@
-// These tests run the real main on a simulated machine. Add your spec's examples here.
-import tasks
-import server/scenarios { CommandResult, check_concurrent, run_command, start_command }
+// These tests run the real main on a simulated machine.
+import server/scenarios { CommandResult, run_command }
 
-// Runs a test's commands on a machine that starts with these files.
-fn with_tool(scene: fn()) {
-  scenarios.run(main, autostart: false, files: [("in", "a\nb\n")], scene)
-}
+const stock = """
+  lot,origin,chest_kg,chest_price,chests,strength
+  Scarce,Assam,60,100,1,8
+  Weak,Kenya,30.5,75.25,5,4
+  Dear,Assam,60,900,5,8
+  """
 
-// Commands that may run at the same time on the same files. List every command that writes, and one
-// that reads. The test pauses one command at each of its file operations in turn, and runs the
-// other meanwhile. If two runs never share a file, delete this table and its test.
-table Concurrent | arguments: Str {
-  read           | "in"
-}
+const orders = """
+  order,item,min,max
+  Mild,kg,60,65
+  Strong,kg,90,95
+  Strong,strength,6.5,
+  Strong,Kenya %,,40
+  """
 
-test "two commands at once act as if one ran after the other" (
-  first: Concurrent,
-  second: Concurrent,
-) with scenarios {
-  // `busy` lists the messages with which a command refuses to run beside another on purpose.
-  with_tool(() => check_concurrent(first.arguments, second.arguments, busy: ["it's busy"]))
-}
-
-// A test like this one suits a command that writes files. It tries a kill, a power loss and a
-// failing disk at each of the command's file operations, and then runs the command again. `reads`
-// are commands that print the state. Without them, it compares the files.
-//
-//   test "whatever fails, the state is the old one or the new one" with scenarios {
-//     with_tool(() => check_all_or_nothing("append in c", reads: ["show c"]))
-//   }
-
-// The generated input uses only a few words, so that the same word often appears more than once.
-table Word | text: Str {
-  a        | "a"
-  b        | "b"
-  blank    | ""
-}
-
-// Replace this with a model of your spec: work out the answer in a slow and obvious way, and
-// compare the whole output.
-test "matches a simple model" (words: List<Word>, ends_with_newline: Bool) with scenarios {
-  var input = words.map(word => word.text).join("\n")
-  if ends_with_newline { input += "\n" }
-  expected = input  // Compute this from `words`, as the spec describes.
-  with_tool(() => {
-    expect run_command("", input: input) == CommandResult { stdout: expected }
-  })
-}
-
-// Changes one byte of a valid input, or truncates the input there. A loop that stops making
-// progress runs into the limits and fails this test.
-test "damaged input doesn't hang the program" (position: u16, new_byte: u8?) {
-  var input = copy "a\nb\n".bytes  // Use an input that has every part of your format in it.
-  index = Int(position) % input.size
-  if new_byte is some(byte) { input[index] = byte } else { input.truncate(index) }
-  _ = tasks.isolated(
-    limits: tasks.Limits { cpu: :total(1s), memory: 1 << 28 },
-    () => sample.process(input).size,
+fn run_on(stock_text: Str, orders_text: Str, check: fn(CommandResult)) {
+  files = [("stock.csv", stock_text), ("orders.csv", orders_text)]
+  scenarios.run(
+    main,
+    autostart: false,
+    files: files.map(x => (x.0, x.1.bytes)),
+    () => check(run_command("stock.csv orders.csv")),
   )
 }
 
-// Write one line for each case. Keep long output in a file:
-// `const expected: [u8] = embed "../test/a.out"`.
-test "the spec's examples, and each exit code" with scenarios {
-  with_tool(() => {
-    expect run_command("in") == CommandResult { stdout: "a\nb\n" }
-    expect run_command("x")
-      == CommandResult { exit_code: 2, stderr: "program: \"x\": no such file or folder\n" }
-    expect run_command("--help").stdout.contains("usage")
+test "prints a recipe and a cost for every order" with scenarios {
+  expected = """
+    Mild
+      lot    origin  chests  kg    cost
+      Weak   Kenya        2  61  150.50
+      total               2  61  150.50
+
+      item  blend  wanted
+      kg       61  60 to 65
+
+    Strong
+      lot     origin  chests    kg    cost
+      Scarce  Assam        1    60  100.00
+      Weak    Kenya        1  30.5   75.25
+      total                2  90.5  175.25
+
+      item       blend  wanted
+      kg          90.5  90 to 95
+      strength   6.652  at least 6.5
+      Kenya %   33.702  at most 40
+
+    Total cost: 325.75
+    This plan is proven to be the cheapest.
+
+    """
+  run_on(stock, orders, result => expect result == CommandResult { stdout: expected })
+}
+
+test "impossible orders exit with 1" with scenarios {
+  stdout = "The orders are proven to be impossible with this stock.\n"
+  run_on(stock, "{orders}\nMild,strength,9,", result => {
+    expect result == CommandResult { exit_code: 1, stdout }
   })
 }
 
-// To choose another code, print with `io.write_stdout`.
-test "a reader that goes away ends the tool with 141" with scenarios {
-  with_tool(() => {
-    process = start_command("in")
-    process.close_output()
-    expect process.wait_for_exit(1m) == 141
+test "a mistake names its file and line, and exits with 2" with scenarios {
+  stderr = "blend: orders.csv: line 6: min is above max\n"
+  run_on(stock, "{orders}\nMild,strength,2,1", result => {
+    expect result == CommandResult { exit_code: 2, stderr }
+  })
+}
+
+test "a missing file or a bad command line exits with 2" with scenarios {
+  scenarios.run(main, autostart: false, () => {
+    expect run_command("a b")
+      == CommandResult { exit_code: 2, stderr: "blend: a: no such file or folder\n" }
+    expect run_command("a").exit_code == 2
+    expect run_command("a b --time-limit 0s").stderr.contains("must be more than 0s")
+    expect run_command("--help").stdout.contains("chest_price")
+  })
+}
+
+// Changes one byte of a valid file, or cuts the file off there.
+fn damaged(text: Str, position: u16, new_byte: u8?) -> Text {
+  var bytes = copy text.bytes
+  at = Int(position) % bytes.size
+  if new_byte is some(byte) { bytes[at] = byte } else { bytes.truncate(at) }
+  bytes.utf8_lossy()
+}
+
+test "a damaged file is solved or refused" (position: u16, new_byte: u8?, is_stock: Bool)
+    with scenarios {
+  stock_text = if is_stock { damaged(stock, position, new_byte) } else { "{stock}" }
+  orders_text = if is_stock { "{orders}" } else { damaged(orders, position, new_byte) }
+  run_on(stock_text, orders_text, result => {
+    expect result.exit_code <= 2 and (result.exit_code == 2) == result.stdout.is_empty()
   })
 }
