@@ -9,14 +9,12 @@ import ./recipes { Hunt }
 import ./tea { Plan, Recipe }
 import ./vectors { total }
 
-const max_rounds = 200
-
-// How many steps each order's hunt may take. Most rounds are quick, and a thorough one confirms
-// that the premiums have settled.
-pub data Effort { quick: Int, thorough: Int }
+// How many rounds there may be, and how many steps each order's hunt may take in one. Most rounds
+// are quick, and a thorough one confirms that the premiums have settled.
+pub data Effort { rounds: Int, quick: Int, thorough: Int }
 
 pub fn Effort.increased(self) -> Effort {
-  Effort { quick: @quick * 3 / 2, thorough: @thorough * 4 }
+  Effort { rounds: @rounds * 3 / 2, quick: @quick * 3 / 2, thorough: @thorough * 4 }
 }
 
 pub data Deal {
@@ -50,7 +48,7 @@ pub fn bargain(
   if known.any(recipes => recipes.is_empty()) { return Deal { floor, premiums: start } }
 
   var market = Market(day.lots, known, start), was_thorough = false
-  for _ in 0..max_rounds {
+  for _ in 0..effort.rounds {
     market.propose(steps => {
       meter.spend(steps)
       not meter.is_stopped
@@ -84,7 +82,7 @@ pub fn bargain(
     premiums: market.best_premiums(),
     mix: if mix.all(portions => not portions.is_empty()) { mix } else { none },
     estimate: market.estimate(),
-    needs_more_effort: hunts.any(hunt => hunt.is_exhausted()),
+    needs_more_effort: not was_thorough or hunts.any(hunt => hunt.is_exhausted()),
   }
 }
 

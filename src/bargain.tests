@@ -7,7 +7,7 @@ fn deal_for(sample: samples.Day) -> Deal {
   day = Day(sample.lots, sample.orders)
   var book = Book(day.orders.size), meter = Meter()
   start = List.filled(day.lots.size, 0.0)
-  effort = Effort { quick: 5, thorough: 1_000 }
+  effort = Effort { rounds: 100, quick: 5, thorough: 1_000 }
   bargain(day, day.whole_region(), start, :unreachable, effort, edit book, edit meter)
 }
 

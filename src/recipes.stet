@@ -57,7 +57,7 @@ fn explore(
 
   if not floor.is_below(hunt.goal) or hunt.is_exhausted() { return floor }
 
-  split = relaxation.choose_split(blend, space, depth) else {
+  split = relaxation.choose_split(blend, space, depth, hunt.goal) else {
     only_recipe = space.box.map(range => range.low)
     return lower(goal, try_recipe(blend, costs, space, only_recipe, edit hunt))
   }

@@ -69,8 +69,22 @@ pub fn Relaxation.whole_recipe(self, lot_count: Size) -> Recipe? {
 }
 
 // Returns none if the space has only one point. Otherwise both sides of the split are smaller.
-pub fn Relaxation.choose_split(self, blend: Blend, space: Space, depth: Int) -> Split? {
-  if depth <= max_guided_depth and @costliest_split(blend, space) is some(split) { return split }
+pub fn Relaxation.choose_split(
+  self,
+  blend: Blend,
+  space: Space,
+  depth: Int,
+  goal: Floor,
+) -> Split? {
+  if depth <= max_guided_depth and @costliest_split(blend, space) is some(split) {
+    // Taking a chest reaches a first recipe sooner than leaving one, which only brings in another
+    // lot.
+    return if goal is :unreachable and split.axis is :lot(_) {
+      Split { ..split, is_up_first: true }
+    } else {
+      split
+    }
+  }
 
   lot = try space.box.find_max_by(range => range.high - range.low)
   Range { low, high } = space.box[lot]

@@ -8,9 +8,10 @@ import ./market { Premiums }
 import ./meter { Meter }
 import ./quotes { Day }
 import ./rules { cents_of_plan, check_plan }
+import ./scout { Scout }
 import ./tea { Lot, Order, Plan }
 
-const first_effort = Effort { quick: 100, thorough: 1_000 }
+const first_effort = Effort { rounds: 60, quick: 100, thorough: 1_000 }
 
 pub type Outcome =
   | cheapest(Plan)
@@ -28,12 +29,29 @@ pub fn solve(lots: [Lot], orders: [Order], edit meter: Meter) -> Outcome {
   premiums = List.filled(lots.size, 0.0)
   open.push(Branch { cuts: [], floor: :at_least(0), premiums, effort: first_effort }, is_lower)
 
+  var scout = Scout(orders.size), proof_steps = 0
   while open.pop(is_lower) is some(branch) {
     :at_least(floor) = branch.floor else continue
+    if branch.cuts.is_empty()
+        and scout.start_afresh(day, branch.premiums, edit book, edit meter) is some(plan) {
+      best.offer(day, plan)
+    }
+
+    // The scout works until it has gone for half as long as the proof has without a find.
+    while scout.idle_steps < proof_steps / 2
+        and branch.floor.is_below(best.goal)
+        and not meter.is_stopped {
+      if scout.refill(day, best.plan, branch.premiums, edit book, edit meter) is some(plan) {
+        best.offer(day, plan)
+      }
+    }
+
     if not branch.floor.is_below(best.goal) { continue }
     if meter.is_stopped { return :cut_short(best.plan, floor) }
 
+    steps_before = meter.steps
     for next in work_on(day, branch, edit best, edit book, edit meter) { open.push(next, is_lower) }
+    proof_steps += meter.steps - steps_before
   }
 
   if best.plan is some(plan) { :cheapest(plan) } else { :impossible }

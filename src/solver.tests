@@ -49,3 +49,31 @@ test "orders that only fit in fractions are impossible" {
   lots: List<Lot> = [Lot { ..lot, grams: 20_000, chests: 5 }, Lot { ..lot, chests: 3 }]
   expect solved(samples.Day { lots, orders: [order, order, order] }) == :impossible
 }
+
+test "wherever the search is cut short, all that it says is true" (seed: u64) {
+  day = samples.small_day(seed, 2)
+  lowest = samples.lowest_cost(day.lots, day.orders)
+  for steps in [0, 1, 2, 3, 5, 8, 13, 21, 34, 55] {
+    // This puts the meter's second check, which rings, that many steps into the search.
+    outcome = with Alarm = samples.ring_after(1) {
+      var meter = Meter()
+      meter.spend(0)
+      meter.spend(255 - steps)
+      solve(day.lots, day.orders, edit meter)
+    }
+
+    match outcome {
+      :cheapest(plan) => expect lowest == checked_cost(day, plan)
+      :impossible => expect lowest is none
+      :cut_short(best, floor) => {
+        if lowest is some(cents) { expect floor <= cents }
+        if best is some(plan) { expect floor < checked_cost(day, plan) }
+      }
+    }
+  }
+}
+
+test "a search that's stopped at once doesn't call a possible day impossible"
+    with Alarm = samples.ring_after(0) {
+  expect solved(samples.contested_day()) is :cut_short(_, _)
+}

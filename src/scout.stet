@@ -1,0 +1,171 @@
+// Looks for good plans quickly, and proves nothing. It takes a few orders out of its plan, fills
+// them again from the stock that's left, and keeps the result if it's cheaper.
+import random
+import ./bargain { Effort, bargain }
+import ./book { Book }
+import ./bounds { Range }
+import ./floors { Floor }
+import ./market { Mix, Premiums }
+import ./meter { Meter }
+import ./quotes { Day, Region, Tariff }
+import ./recipes { Hunt }
+import ./rules { cents_of_plan }
+import ./tea { Plan, Recipe }
+
+// A plan in which some orders may have no recipe yet. It never overdraws the stock.
+type Draft = List<Recipe?>
+
+pub type Scout {
+  rng: random.Rng = random.new(1),
+  draft: Draft,
+  failures: Int = 0,
+  pub readonly idle_steps: Int = 0,
+}
+
+pub fn Scout.new(order_count: Size) -> Scout { Scout { draft: List.filled(order_count, none) } }
+
+// Fills all the orders one at a time, which is quick but may leave a later one without its tea.
+pub fn Scout.start_afresh(
+  edit self,
+  day: Day,
+  premiums: Premiums,
+  edit book: Book,
+  edit meter: Meter,
+) -> Plan? {
+  @draft = List.filled(day.orders.size, none)
+  @fill_in_turn(day, premiums, edit book, edit meter)
+}
+
+// Tries once for a plan that's cheaper than `best`. With no plan yet, it goes on from its last try.
+pub fn Scout.refill(
+  edit self,
+  day: Day,
+  best: Plan?,
+  premiums: Premiums,
+  edit book: Book,
+  edit meter: Meter,
+) -> Plan? {
+  var goal = Floor.unreachable
+  if best is some(plan) {
+    @draft = plan.map(recipe => some(recipe))
+    goal = :at_least(cents_of_plan(day.lots, plan))
+  }
+
+  var count = 1
+  while @rng.chance(0.65) { count += 1 }
+  for order in @shuffled(List.filled_by(day.orders.size, order => order)).first_items(count) {
+    @draft[order] = none
+  }
+
+  steps_before = meter.steps
+  found = @dive(day, premiums, goal, edit book, edit meter)
+  if found is some(plan) and Floor.at_least(cents_of_plan(day.lots, plan)).is_below(goal) {
+    (@failures, @idle_steps) = (0, 0)
+    return found
+  }
+
+  @failures += 1
+  @idle_steps += 1 + meter.steps - steps_before
+  none
+}
+
+fn Scout.fill_in_turn(
+  edit self,
+  day: Day,
+  premiums: Premiums,
+  edit book: Book,
+  edit meter: Meter,
+) -> Plan? {
+  costs = Tariff(day.lots, premiums).costs(day.lots)
+  for order in @shuffled(unfilled(@draft)) {
+    for steps in [200, 2_000, 20_000] {
+      var hunt = Hunt { steps_left: steps }
+      _ = recipes.search(day.blends[order], costs, box_left(day, @draft), edit hunt, edit meter)
+      if hunt.found.last() is some(recipe) {
+        book.note(order, recipe)
+        @draft[order] = recipe
+        break
+      }
+    }
+  }
+
+  completed(@draft)
+}
+
+// Commits to a few of the mix's recipes, lets the other orders bargain for what's left, and
+// repeats.
+fn Scout.dive(
+  edit self,
+  day: Day,
+  start: Premiums,
+  goal: Floor,
+  edit book: Book,
+  edit meter: Meter,
+) -> Plan? {
+  var premiums = copy start
+  while not meter.is_stopped and @draft.has(none) {
+    deal = bargain(day, region_left(day, @draft), premiums, goal, @effort(), edit book, edit meter)
+    mix = try deal.mix
+    if not deal.floor.is_below(goal) or deal.estimate > goal.to_float() - 0.5 { return none }
+    if not @commit(day, mix) { return none }
+    premiums = deal.premiums
+  }
+
+  completed(@draft)
+}
+
+// Starts with an order that's split between recipes, since those are what make the mix unusable.
+fn Scout.commit(edit self, day: Day, mix: Mix) -> Bool {
+  open = @shuffled(unfilled(@draft)).sorted_by(order => mix[order].size == 1)
+  is_whole = open.all(order => mix[order].size == 1)
+  var committed = 0
+  for order in open {
+    portions = mix[order]
+    chosen =
+      @rng.weighted(portions.map(portion => portion.share.powi(2))) else panic("shares are above 0")
+    if not bounds.is_in_box(box_left(day, @draft), portions[chosen].recipe) { continue }
+
+    @draft[order] = portions[chosen].recipe
+    committed += 1
+    if not is_whole and committed > open.size / 6 { break }
+  }
+
+  committed > 0
+}
+
+// The longer it goes without a find, the harder it looks.
+fn Scout.effort(self) -> Effort {
+  quick = 100 + 5 * @failures
+  Effort { rounds: 30, quick, thorough: 5 * quick }
+}
+
+fn Scout.shuffled(edit self, take orders: List<Size>) -> List<Size> {
+  @rng.shuffle(edit orders)
+  orders
+}
+
+fn unfilled(draft: Draft) -> List<Size> {
+  List.filled_by(draft.size, order => Size(order)).filter(order => draft[order] is none)
+}
+
+fn completed(draft: Draft) -> Plan? {
+  if draft.has(none) { none } else { draft.filter_map(recipe => recipe) }
+}
+
+fn box_left(day: Day, draft: Draft) -> List<Range> {
+  var box = day.lots.map(lot => Range { low: 0, high: lot.chests })
+  for entry in draft {
+    recipe = entry else continue
+    for lot, chests in recipe { box[lot].high -= chests }
+  }
+
+  box
+}
+
+fn region_left(day: Day, draft: Draft) -> Region {
+  left = box_left(day, draft)
+  draft.map(entry => match entry {
+    some(recipe) => recipe.map(chests => Range { low: chests, high: chests })
+    none => left
+  })
+}
