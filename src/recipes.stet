@@ -57,13 +57,10 @@ fn explore(
 
   if not floor.is_below(hunt.goal) or hunt.is_exhausted() { return floor }
 
+  relaxation.follow_narrowing(space, wide_box)
   split = relaxation.choose_split(blend, space, depth, hunt.goal) else {
     only_recipe = space.box.map(range => range.low)
     return lower(goal, try_recipe(blend, costs, space, only_recipe, edit hunt))
-  }
-
-  for lot, range in space.box {
-    if range != wide_box[lot] { relaxation.follow(space, :lot(lot)) }
   }
 
   first = side_of(space, split, split.is_up_first)

@@ -50,6 +50,15 @@ pub fn Relaxation.follow(edit self, space: Space, axis: Axis) {
   }
 }
 
+// Copies the ranges that differ from those in `wide_box`.
+pub fn Relaxation.follow_narrowing(edit self, space: Space, wide_box: [Range]) {
+  for lot, range in space.box {
+    if range != wide_box[lot] { @follow(space, :lot(lot)) }
+  }
+
+  @simplex.retire_fixed_columns()
+}
+
 // Stops early once the cost has passed `goal`.
 pub fn Relaxation.solve(edit self, space: Space, goal: Floor) -> Multipliers {
   max_pivots = 50 + 2 * (space.box.size + space.spans.size)

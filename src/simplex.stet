@@ -3,7 +3,8 @@
 //
 // Each column and each row is a variable with a range, and the columns are numbered first. As many
 // variables as there are columns are "resting" at an end of their range. The others are "basic",
-// and the tableau gives each of them as a combination of the resting ones.
+// and the tableau gives each of them as a combination of the resting ones. A column that can no
+// longer move may be "retired" from the tableau.
 import math
 
 const range_tolerance = 1e-9
@@ -13,7 +14,7 @@ const smallest_pivot = 1e-9
 // A variable's true value is `value * scale`, which keeps the tableau's entries near 1.
 type Variable { low: F64, high: F64, value: F64, scale: F64, place: Place }
 
-type Place = resting(Size) | basic(Size)
+type Place = resting(Size) | basic(Size) | retired
 
 pub type Simplex {
   variables: List<Variable>,
@@ -22,7 +23,9 @@ pub type Simplex {
   tableau: List<F64> = [],  // A row for each basic variable, with an entry for each resting one.
   slopes: List<F64>,        // How the cost changes with each resting variable.
   headings: List<F64>,      // Which way each resting variable is free to move: 1, -1 or 0.
+  scaled_cost: F64,
   cost_scale: F64,
+  column_count: Size,
 }
 
 pub type Outcome =
@@ -44,7 +47,9 @@ pub fn Simplex.new(costs: [F64], lows: [F64], highs: [F64]) -> Simplex {
     resting: List.filled_by(costs.size, at => at),
     slopes: costs.map(cost => cost / cost_scale),
     headings,
+    scaled_cost: math.dot(costs, variables.map(variable => variable.value)) / cost_scale,
     cost_scale,
+    column_count: costs.size,
   }
 }
 
@@ -58,6 +63,7 @@ pub fn Simplex.add_row(edit self, rates: [F64], low: F64, high: F64) {
     match @variables[column].place {
       :resting(at) => entries[at] += rate / scale
       :basic(row) => add_multiple(edit entries, rate / scale, @entries(row))
+      :retired => {}
     }
   }
 
@@ -79,6 +85,34 @@ pub fn Simplex.set_range(edit self, id: Size, low: F64, high: F64) {
   @move(at, if is_at_top { variable.high } else { variable.low })
 }
 
+// Drops the resting columns that have no room to move, once there are enough to be worth it. Their
+// ranges mustn't be changed afterward.
+pub fn Simplex.retire_fixed_columns(edit self) {
+  width = @resting.size
+  if @headings.count(way => way == 0.0) <= width / 4 { return }
+
+  var kept = List<Size>()
+  for at, id in @resting {
+    if @headings[at] == 0.0 and id < @column_count {
+      @variables[id].place = :retired
+    } else {
+      @variables[id].place = :resting(kept.size)
+      kept.push(at)
+    }
+  }
+
+  var tableau = List<F64>()
+  tableau.reserve(@basic.size * kept.size)
+  for row in 0..@basic.size {
+    for at in kept { tableau.push(@tableau[row * width + at]) }
+  }
+
+  @tableau = tableau
+  @resting = kept.map(at => @resting[at])
+  @slopes = kept.map(at => @slopes[at])
+  @headings = kept.map(at => @headings[at])
+}
+
 // The cost only rises with each pivot, so it's a lower bound even when the work is unfinished.
 pub fn Simplex.solve(edit self, max_pivots: Int, enough_cost: F64 = F64.infinity()) -> Outcome {
   for _ in 0..max_pivots {
@@ -96,11 +130,7 @@ pub fn Simplex.solve(edit self, max_pivots: Int, enough_cost: F64 = F64.infinity
 
 pub fn Simplex.value(self, id: Size) -> F64 { @variables[id].value * @variables[id].scale }
 
-pub fn Simplex.cost(self) -> F64 {
-  var cost = 0.0
-  for at, id in @resting { cost += @slopes[at] * @variables[id].value }
-  cost * @cost_scale
-}
+pub fn Simplex.cost(self) -> F64 { @scaled_cost * @cost_scale }
 
 // Returns how fast the cost rises with each row's limit, which is 0 unless the row is at a limit.
 pub fn Simplex.multipliers(self) -> List<F64> { @by_row(@slopes, @cost_scale) }
@@ -185,6 +215,7 @@ fn Simplex.move(edit self, at: Size, value: F64) {
   if distance == 0.0 { return }
 
   @variables[@resting[at]].value = value
+  @scaled_cost += @slopes[at] * distance
   for row in 0..@basic.size {
     @variables[@basic[row]].value += @tableau[row * @resting.size + at] * distance
   }
@@ -193,8 +224,8 @@ fn Simplex.move(edit self, at: Size, value: F64) {
 fn Simplex.contradiction(self, row: Size, direction: F64) -> List<F64> {
   var multipliers = @by_row(@entries(row), -direction)
   id = @basic[row]
-  if id >= @resting.size {
-    multipliers[id - @resting.size] = direction / @variables[id].scale
+  if id >= @column_count {
+    multipliers[id - @column_count] = direction / @variables[id].scale
   }
 
   multipliers
@@ -204,8 +235,8 @@ fn Simplex.contradiction(self, row: Size, direction: F64) -> List<F64> {
 fn Simplex.by_row(self, numbers: [F64], factor: F64) -> List<F64> {
   var picked = List.filled(@basic.size, 0.0)
   for at, id in @resting {
-    if id >= @resting.size {
-      picked[id - @resting.size] = numbers[at] * factor / @variables[id].scale
+    if id >= @column_count {
+      picked[id - @column_count] = numbers[at] * factor / @variables[id].scale
     }
   }
 

@@ -37,3 +37,11 @@ test "names the rows that contradict each other" {
   :infeasible(multipliers) = simplex.solve(10) else panic("x + y can't be both 4 and 3")
   expect multipliers[0] > 0.0 and is_near(multipliers[0] * 100.0, -multipliers[2])
 }
+
+test "a retired column still counts toward the rows and the cost" {
+  var simplex = Simplex([1.0, 5.0], [0.0, 2.0], [9.0, 2.0])
+  simplex.add_row([1.0, 1.0], 6.0, F64.infinity())
+  simplex.retire_fixed_columns()
+  expect simplex.resting == [0] and simplex.solve(10) is :optimal
+  expect is_near(simplex.cost(), 14.0) and is_near(simplex.multipliers()[0], 1.0)
+}
