@@ -1,6 +1,8 @@
 // Restates an order's ranges as linear rows.
-import ./bounds { Row, Span }
-import ./tea { Level, Lot, Measure, Order }
+import ./bounds { Row, Span, in_spans }
+import ./rules { fills, is_on_target, points, weight }
+import ./tea { Level, Lot, Measure, Order, Recipe }
+import ./vectors { dot }
 
 // With more chest sizes than this, counting each one slows the search more than it helps.
 const max_sizes_to_count = 8
@@ -10,10 +12,20 @@ const max_sizes_to_count = 8
 // at once what would take many splits on single lots.
 pub data Blend { rows: List<Row>, spans: List<Span>, rule_count: Size }
 
+pub spec fn admits_every_recipe(lots: [Lot], order: Order, rows: [Row], spans: [Span]) -> Bool {
+  rows.size == spans.size and every recipe: Recipe {
+    if fills(lots, order, recipe) { in_spans(rows, spans, recipe) }
+  }
+}
+
 pub fn of_order(lots: [Lot], order: Order) -> Blend {
+  claim admits_every_recipe(lots, order, result.rows, result.spans)
+
   var rows: List<Row> = [lots.map(lot => Int(lot.grams))]
   var spans: List<Span> = [Span { low: order.least, high: order.most }]
   for target in order.targets {
+    invariant admits_every_recipe(lots, order, rows, spans)
+
     if lots.any(lot => lot.level(target.measure) < target.low) {
       rows.push(excess_over(lots, target.measure, target.low))
       spans.push(Span { low: 0 })
@@ -27,6 +39,8 @@ pub fn of_order(lots: [Lot], order: Order) -> Blend {
 
   rule_count = rows.size
   for tally in tallies(lots, order) {
+    invariant admits_every_recipe(lots, order, rows, spans)
+
     rows.push(tally)
     spans.push(Span {})
   }
@@ -36,6 +50,13 @@ pub fn of_order(lots: [Lot], order: Order) -> Blend {
 
 // A blend's average is above a level exactly when this row adds up to more than 0.
 fn excess_over(lots: [Lot], measure: Measure, level: Level) -> Row {
+  claim every recipe: Recipe {
+    dot(result, recipe) == points(lots, measure, recipe) - level * weight(lots, recipe)
+  } by {
+    spec all_points = lots.map(lot => lot.grams * lot.level(measure))
+    vectors.dot_is_linear(result, 1, all_points, -level, lots.map(lot => lot.grams), recipe)
+  }
+
   lots.map(lot => lot.grams * (lot.level(measure) - level))
 }
 

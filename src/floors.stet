@@ -34,6 +34,12 @@ pub fn from_scaled(least: i128, weight: Int) -> Floor {
   if weight == 0 { :unreachable } else { :at_least((least - 1) / weight + 1) }
 }
 
+pub proof fn scaled_floor_is_true(least: i128, weight: Int, cost: Int) {
+  require 0 <= weight <= Int.max_value(), cost >= 0, weight * cost >= least
+  require i128.min_value() <= least <= i128.max_value()
+  claim from_scaled(least, weight).allows(cost)
+}
+
 expect from_scaled(10, 5) == :at_least(2) and from_scaled(11, 5) == :at_least(3)
 expect from_scaled(1, 0) == :unreachable and from_scaled(0, 0) == :at_least(0)
 expect lower(:unreachable, :at_least(1)) == :at_least(1)

@@ -1,11 +1,11 @@
 // Finds the cheapest recipe for one order, by branch and bound.
 import ./blend { Blend }
-import ./bounds { Range, Space, Span }
+import ./bounds { Range, Row, Space, in_box, in_spans }
 import ./floors { Floor, higher, lower }
 import ./meter { Meter }
 import ./relaxation { Relaxation, Split }
 import ./tea { Recipe }
-import ./vectors { total }
+import ./vectors { dot, none_negative, total }
 
 // What a search looks for, and what it has found.
 pub data Hunt {
@@ -28,6 +28,13 @@ pub fn search(
   edit hunt: Hunt,
   edit meter: Meter,
 ) -> Floor {
+  proved require none_negative(costs)
+  claim every recipe: Recipe {
+    if none_negative(recipe) and in_box(box, recipe) and in_spans(blend.rows, blend.spans, recipe) {
+      result.allows(dot(costs, recipe))
+    }
+  }
+
   space = Space { box: copy box, spans: blend.spans }
   explore(blend, costs, space, Relaxation(blend, costs, box), 0, edit hunt, edit meter)
 }
@@ -41,6 +48,11 @@ fn explore(
   edit hunt: Hunt,
   edit meter: Meter,
 ) -> Floor {
+  proved require none_negative(costs)
+  claim every recipe: Recipe {
+    if (old space).holds(blend.rows, recipe) { result.allows(dot(costs, recipe)) }
+  }
+
   meter.spend(1)
   hunt.steps_left = if meter.is_stopped { 0 } else { hunt.steps_left - 1 }
 
@@ -60,16 +72,19 @@ fn explore(
   relaxation.follow_narrowing(space, wide_box)
   split = relaxation.choose_split(blend, space, depth, hunt.goal) else {
     only_recipe = space.box.map(range => range.low)
+    prove every recipe: Recipe {
+      if in_box(space.box, recipe) { recipe == only_recipe }
+    }
+
     return lower(goal, try_recipe(blend, costs, space, only_recipe, edit hunt))
   }
 
-  first = side_of(space, split, split.is_up_first)
+  (first, second) = divide(space, split)
   var first_relaxation = copy relaxation
   first_relaxation.follow(first, split.axis)
   first_floor = explore(blend, costs, first, first_relaxation, depth + 1, edit hunt, edit meter)
   if not floor.is_below(hunt.goal) or hunt.is_exhausted() { return floor }
 
-  second = side_of(space, split, not split.is_up_first)
   relaxation.follow(second, split.axis)
   second_floor = explore(blend, costs, second, relaxation, depth + 1, edit hunt, edit meter)
   higher(floor, lower(goal, lower(first_floor, second_floor)))
@@ -77,6 +92,8 @@ fn explore(
 
 // Returns the floor for just this recipe, and keeps the recipe if it's the best so far.
 fn try_recipe(blend: Blend, costs: [Int], space: Space, recipe: Recipe, edit hunt: Hunt) -> Floor {
+  claim if space.holds(blend.rows, recipe) { result.allows(dot(costs, recipe)) }
+
   if not space.has(blend.rows, recipe) { return :unreachable }
 
   cost = total(costs, recipe)
@@ -88,13 +105,19 @@ fn try_recipe(blend: Blend, costs: [Int], space: Space, recipe: Recipe, edit hun
   :at_least(cost)
 }
 
-fn side_of(take space: Space, split: Split, is_up: Bool) -> Space {
-  match split.axis {
-    :lot(lot) if is_up => space.box[lot].low = split.at + 1
-    :lot(lot) => space.box[lot].high = split.at
-    :row(row) if is_up => space.spans[row].low = split.at + 1
-    :row(row) => space.spans[row].high = split.at
+// Returns the two sides of the split, in the order that they should be searched.
+fn divide(take space: Space, split: Split) -> (Space, Space) {
+  claim every rows: List<Row>, recipe: Recipe {
+    if (old space).holds(rows, recipe) {
+      result.0.holds(rows, recipe) or result.1.holds(rows, recipe)
+    }
   }
 
-  space
+  var down = copy space, up = space
+  match split.axis {
+    :lot(lot) => (down.box[lot].high, up.box[lot].low) = (split.at, split.at + 1)
+    :row(row) => (down.spans[row].high, up.spans[row].low) = (split.at, split.at + 1)
+  }
+
+  if split.is_up_first { (up, down) } else { (down, up) }
 }

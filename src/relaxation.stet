@@ -85,6 +85,10 @@ pub fn Relaxation.choose_split(
   depth: Int,
   goal: Floor,
 ) -> Split? {
+  claim if result is none {
+    every range in space.box { range.low >= range.high }
+  }
+
   if depth <= max_guided_depth and @costliest_split(blend, space) is some(split) {
     // Taking a chest reaches a first recipe sooner than leaving one, which only brings in another
     // lot.

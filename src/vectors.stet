@@ -25,5 +25,34 @@ pub fn total(rates: [Int], counts: [Int]) -> i128 {
   sum
 }
 
+pub spec fn none_negative(xs: [Int]) -> Bool {
+  every x in xs { x >= 0 }
+}
+
+pub proof fn dot_is_not_negative(rates: [Int], counts: [Int]) {
+  require none_negative(rates), none_negative(counts)
+  claim dot(rates, counts) >= 0
+
+  prove every size in 0..=rates.size { dot_up_to(rates, counts, size) >= 0 }
+}
+
+pub proof fn dot_is_linear(sums: [Int], j: Int, a: [Int], k: Int, b: [Int], counts: [Int]) {
+  require a.size == sums.size, b.size == sums.size
+  require every at in 0..sums.size { sums[at] == j * a[at] + k * b[at] }
+  claim dot(sums, counts) == j * dot(a, counts) + k * dot(b, counts)
+
+  linear_up_to(sums, j, a, k, b, counts, sums.size)
+}
+
+proof fn linear_up_to(sums: [Int], j: Int, a: [Int], k: Int, b: [Int], counts: [Int], size: Int) {
+  require a.size == sums.size, b.size == sums.size, size <= sums.size
+  require every at in 0..sums.size { sums[at] == j * a[at] + k * b[at] }
+  claim dot_up_to(sums, counts, size)
+    == j * dot_up_to(a, counts, size) + k * dot_up_to(b, counts, size)
+  decreases size
+
+  if size > 0 { linear_up_to(sums, j, a, k, b, counts, size - 1) }
+}
+
 expect total([2, -3], [10, 1]) == 17
 expect total([Int.max_value()], [4]) == i128(Int.max_value()) * 4
