@@ -35,6 +35,8 @@ pub fn bargain(
   edit book: Book,
   edit meter: Meter,
 ) -> Deal {
+  claim day.is_floor(region, result.floor)
+
   var known = List.filled_by(day.orders.size, order => book.recipes_in(order, region[order]))
   var tariff = Tariff(day.lots, start)
   var hunts =
@@ -49,6 +51,8 @@ pub fn bargain(
 
   var market = Market(day.lots, known, start), was_thorough = false
   for _ in 0..effort.rounds {
+    invariant day.is_floor(region, floor)
+
     market.propose(steps => {
       meter.spend(steps)
       not meter.is_stopped

@@ -2,17 +2,35 @@
 import ./bargain { Deal }
 import ./bounds { Range }
 import ./market { Portion }
-import ./quotes { Day, Region }
+import ./quotes { Day, Region, in_region }
+import ./tea { Plan, Recipe }
+import ./vectors { item }
 
 // Keeps the plans in which an order takes at most `at` chests of a lot, or those where it takes
 // more.
 pub data Cut { order: Size, lot: Size, at: Int, is_up: Bool = false }
 
+pub spec fn Cut.keeps(self, plan: [Recipe]) -> Bool {
+  (item(plan.get(@order) else [], @lot) > @at) == @is_up
+}
+
+pub spec fn survives(cuts: [Cut], plan: [Recipe]) -> Bool {
+  every cut in cuts { cut.keeps(plan) }
+}
+
 pub fn Cut.opposite(self) -> Cut { Cut { ..self, is_up: not @is_up } }
 
 pub fn region_of(day: Day, cuts: [Cut]) -> Region {
+  claim every plan: Plan {
+    if day.accepts(plan) and survives(cuts, plan) { in_region(result, plan) }
+  }
+
   var region = day.whole_region()
   for cut in cuts {
+    invariant every plan: Plan {
+      if day.accepts(plan) and survives(cuts, plan) { in_region(region, plan) }
+    }
+
     edit range = region[cut.order][cut.lot]
     if cut.is_up {
       range.low = max(range.low, cut.at + 1)
@@ -27,7 +45,13 @@ pub fn region_of(day: Day, cuts: [Cut]) -> Region {
 // Cuts where the deal's recipes disagree most about a scarce lot. Both sides of the cut are smaller
 // than the region, and it's none only if the region has a single plan.
 pub fn choose_cut(region: Region, deal: Deal) -> Cut? {
-  var best: Cut? = none, best_score = -1.0
+  claim if result is none {
+    every box in region {
+      every range in box { range.low >= range.high }
+    }
+  }
+
+  var best: Cut? = none, best_score = 0.0
   for order, box in region {
     portions = deal.mix.map(mix => mix[order]) else []
     for lot, range in box {
@@ -35,7 +59,7 @@ pub fn choose_cut(region: Region, deal: Deal) -> Cut? {
 
       (at, disagreement) = dividing_line(portions, lot, range)
       score = (deal.premiums[lot] + 1.0) * (disagreement + 1e-9)
-      if score > best_score { (best, best_score) = (Cut { order, lot, at }, score) }
+      if best is none or score > best_score { (best, best_score) = (Cut { order, lot, at }, score) }
     }
   }
 

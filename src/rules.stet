@@ -107,3 +107,12 @@ pub fn check_plan(lots: [Lot], orders: [Order], plan: Plan) -> Bool {
 
   true
 }
+
+pub proof fn costs_are_not_negative(lots: [Lot], orders: [Order], plan: [Recipe]) {
+  require is_valid(lots, orders, plan)
+  claim plan_cost(lots, plan) >= 0
+
+  prove every order in 0..plan.size { cost(lots, plan[order]) >= 0 } by {
+    vectors.dot_is_not_negative(lots.map(lot => lot.cents), plan[order])
+  }
+}

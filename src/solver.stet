@@ -2,14 +2,14 @@
 // cheaper than the best one so far is in some open branch, and the search ends when none is left.
 import ./bargain { Effort, bargain, main_recipes }
 import ./book { Book }
-import ./branches { Cut, choose_cut, region_of }
+import ./branches { Cut, choose_cut, region_of, survives }
 import ./floors { Floor, higher }
 import ./market { Premiums }
 import ./meter { Meter }
-import ./quotes { Day }
-import ./rules { cents_of_plan, check_plan }
+import ./quotes { Day, in_region }
+import ./rules { cents_of_plan, check_plan, is_valid, plan_cost }
 import ./scout { Scout }
-import ./tea { Lot, Order, Plan }
+import ./tea { Lot, Order, Plan, Recipe }
 
 const first_effort = Effort { rounds: 60, quick: 100, thorough: 1_000 }
 
@@ -23,38 +23,122 @@ type Branch { cuts: List<Cut>, floor: Floor, premiums: Premiums, effort: Effort 
 // The best plan so far, and its cost, which is the goal to beat.
 type Best { plan: Plan? = none, goal: Floor = :unreachable }
 
+spec fn Branch.covers(self, day: Day, plan: [Recipe]) -> Bool {
+  survives(@cuts, plan) and @floor.allows(plan_cost(day.lots, plan))
+}
+
+spec fn any_covers(branches: [Branch], day: Day, plan: [Recipe]) -> Bool {
+  any branch in branches { branch.covers(day, plan) }
+}
+
+spec fn Best.is_true(self, day: Day) -> Bool {
+  match @plan {
+    some(plan) =>
+      day.accepts(plan) and @goal is :at_least(cents) and cents == plan_cost(day.lots, plan)
+    none => @goal is :unreachable
+  }
+}
+
+spec fn Best.is_beaten_by(self, day: Day, plan: [Recipe]) -> Bool {
+  day.accepts(plan) and not @goal.allows(plan_cost(day.lots, plan))
+}
+
 pub fn solve(lots: [Lot], orders: [Order], edit meter: Meter) -> Outcome {
+  // Any plan that's returned meets every range, within the stock.
+  claim if result is :cheapest(plan) { is_valid(lots, orders, plan) }
+  claim if result is :cut_short(some(plan), _) { is_valid(lots, orders, plan) }
+
+  // A plan is called the cheapest only if no valid plan costs less.
+  claim if result is :cheapest(plan) {
+    every other: Plan {
+      if is_valid(lots, orders, other) { plan_cost(lots, plan) <= plan_cost(lots, other) }
+    }
+  }
+
+  // Orders are called impossible only if no plan is valid.
+  claim if result is :impossible {
+    every plan: Plan { not is_valid(lots, orders, plan) }
+  }
+
+  // The search only gives up when it's told to, and then no valid plan costs less than its floor.
+  claim if result is :cut_short(_, floor) {
+    meter.is_stopped and every plan: Plan {
+      if is_valid(lots, orders, plan) { floor <= plan_cost(lots, plan) }
+    }
+  }
+
   day = Day(copy lots, copy orders)
   var best = Best {}, book = Book(orders.size), open = Heap<Branch>()
   premiums = List.filled(lots.size, 0.0)
   open.push(Branch { cuts: [], floor: :at_least(0), premiums, effort: first_effort }, is_lower)
 
+  prove every plan: Plan {
+    if day.accepts(plan) { any_covers(open.items(), day, plan) }
+  } by {
+    rules.costs_are_not_negative(day.lots, day.orders, plan)
+  }
+
   var scout = Scout(orders.size), proof_steps = 0
-  while open.pop(is_lower) is some(branch) {
-    :at_least(floor) = branch.floor else continue
-    if branch.cuts.is_empty()
-        and scout.start_afresh(day, branch.premiums, edit book, edit meter) is some(plan) {
-      best.offer(day, plan)
+  loop {
+    invariant best.is_true(day) and is_heap(open.items(), is_lower)
+    invariant every plan: Plan {
+      if best.is_beaten_by(day, plan) { any_covers(open.items(), day, plan) }
     }
 
-    // The scout works until it has gone for half as long as the proof has without a find.
-    while scout.idle_steps < proof_steps / 2
-        and branch.floor.is_below(best.goal)
-        and not meter.is_stopped {
-      if scout.refill(day, best.plan, branch.premiums, edit book, edit meter) is some(plan) {
-        best.offer(day, plan)
+    spec before = open.items()
+    branch = open.pop(is_lower) else break
+    prove every plan: Plan {
+      if any_covers(before, day, plan) {
+        branch.floor.allows(plan_cost(day.lots, plan))
+          and (branch.covers(day, plan) or any_covers(open.items(), day, plan))
       }
     }
 
-    if not branch.floor.is_below(best.goal) { continue }
+    :at_least(floor) = branch.floor else break
+    if not branch.floor.is_below(best.goal) { break }
     if meter.is_stopped { return :cut_short(best.plan, floor) }
 
+    // The scout works until it has gone for half as long as the proof has without a find.
+    send_scout(day, branch, proof_steps / 2, edit scout, edit best, edit book, edit meter)
+
     steps_before = meter.steps
-    for next in work_on(day, branch, edit best, edit book, edit meter) { open.push(next, is_lower) }
+    push_all(edit open, work_on(day, branch, edit best, edit book, edit meter))
     proof_steps += meter.steps - steps_before
   }
 
   if best.plan is some(plan) { :cheapest(plan) } else { :impossible }
+}
+
+fn push_all(edit open: Heap<Branch>, branches: [Branch]) {
+  proved require is_heap(open.items(), is_lower)
+  claim is_heap(open.items(), is_lower)
+  claim is_permutation(open.items(), old open.items() + branches)
+
+  for branch in branches { open.push(branch, is_lower) }
+}
+
+fn send_scout(
+  day: Day,
+  branch: Branch,
+  patience: Int,
+  edit scout: Scout,
+  edit best: Best,
+  edit book: Book,
+  edit meter: Meter,
+) {
+  proved require best.is_true(day)
+  claim best.is_true(day) and not (old best).goal.is_below(best.goal)
+
+  if branch.cuts.is_empty()
+      and scout.start_afresh(day, branch.premiums, edit book, edit meter) is some(plan) {
+    best.offer(day, plan)
+  }
+
+  while scout.idle_steps < patience and branch.floor.is_below(best.goal) and not meter.is_stopped {
+    if scout.refill(day, best.plan, branch.premiums, edit book, edit meter) is some(plan) {
+      best.offer(day, plan)
+    }
+  }
 }
 
 fn is_lower(a: Branch, b: Branch) -> Bool { a.floor.is_below(b.floor) }
@@ -67,6 +151,12 @@ fn work_on(
   edit book: Book,
   edit meter: Meter,
 ) -> List<Branch> {
+  proved require best.is_true(day)
+  claim best.is_true(day) and not (old best).goal.is_below(best.goal)
+  claim every plan: Plan {
+    if best.is_beaten_by(day, plan) and branch.covers(day, plan) { any_covers(result, day, plan) }
+  }
+
   region = region_of(day, branch.cuts)
   deal = bargain(day, region, branch.premiums, best.goal, branch.effort, edit book, edit meter)
   if deal.mix is some(mix) { best.offer(day, main_recipes(mix)) }
@@ -86,12 +176,21 @@ fn work_on(
     ]
   }
 
-  best.offer(day, region.map(box => box.map(range => range.low)))
+  only_plan = region.map(box => box.map(range => range.low))
+  prove every plan: Plan {
+    if in_region(region, plan) { plan == only_plan }
+  }
+
+  best.offer(day, only_plan)
   []
 }
 
 // Keeps the plan if it's valid and cheaper.
 fn Best.offer(edit self, day: Day, take plan: Plan) {
+  proved require @is_true(day)
+  claim @is_true(day) and not (old self).goal.is_below(@goal)
+  claim not @is_beaten_by(day, old plan)
+
   if not check_plan(day.lots, day.orders, plan) { return }
 
   cost = Floor.at_least(cents_of_plan(day.lots, plan))
