@@ -86,7 +86,7 @@ pub fn bargain(
     premiums: market.best_premiums(),
     mix: if mix.all(portions => not portions.is_empty()) { mix } else { none },
     estimate: market.estimate(),
-    needs_more_effort: not was_thorough or hunts.any(hunt => hunt.is_exhausted()),
+    needs_more_effort: hunts.any(hunt => hunt.is_exhausted()),
   }
 }
 
