@@ -7,6 +7,7 @@ import ./blend { Blend, admits_every_recipe }
 import ./bounds { Range, in_box }
 import ./floors { Floor }
 import ./meter { Meter }
+import ./price_steps
 import ./recipes { Hunt }
 import ./rules { chests_used, cost, is_valid, plan_cost }
 import ./tea { Lot, Order, Plan, Recipe }
@@ -19,7 +20,9 @@ pub type Day {
   pub readonly lots: List<Lot>,
   pub readonly orders: List<Order>,
   pub readonly blends: List<Blend>,
+  price_step: Int,
 }
+  claim price_steps.divides_prices(@price_step, @lots)
   claim @blends.size == @orders.size
   claim every at, order in @orders {
     admits_every_recipe(@lots, order, @blends[at].rows, @blends[at].spans)
@@ -29,7 +32,8 @@ pub fn Day.new(take lots: List<Lot>, take orders: List<Order>) -> Day {
   claim result.lots == old lots and result.orders == old orders
 
   blends = orders.map(order => blend.of_order(lots, order))
-  Day { lots, orders, blends }
+  price_step = price_steps.largest(lots)
+  Day { lots, orders, blends, price_step }
 }
 
 // A set of plans: for each order, the range of chests that it may take from each lot.
@@ -108,10 +112,9 @@ pub fn quote(
     least += cheapest
   }
 
+  floor = floors.from_scaled(least, tariff.weight)
   prove every plan: Plan {
-    if day.accepts(plan) and in_region(region, plan) {
-      floors.from_scaled(least, tariff.weight).allows(plan_cost(day.lots, plan))
-    }
+    if day.accepts(plan) and in_region(region, plan) { floor.allows(plan_cost(day.lots, plan)) }
   } by {
     charge_splits(day.lots, tariff.weight, premiums, costs, plan)
     refund_covers_premiums(day.lots, premiums, plan, premiums.size)
@@ -119,7 +122,7 @@ pub fn quote(
     floors.scaled_floor_is_true(least, tariff.weight, plan_cost(day.lots, plan))
   }
 
-  floors.from_scaled(least, tariff.weight)
+  price_steps.round_up(floor, day.price_step, proof_only(day.lots))
 }
 
 pub fn Day.whole_region(self) -> Region {
