@@ -2,12 +2,14 @@
 import cli
 import io
 import system
+import ./conflicts
 import ./meter { Alarm, Meter }
 import ./orders_file
 import ./report
 import ./sheet { Mistake }
 import ./solver { Outcome }
 import ./stock_file
+import ./tea { Order, Stock }
 
 // Finds the cheapest way to fill tea blend orders from whole chests.
 //
@@ -51,20 +53,29 @@ fn read_file<T: Owned>(file: cli.File, parse: fn(Str) -> T fails Mistake) -> T {
   }
 }
 
+// Returns the exit code and the output.
+fn answer(stock: Stock, orders: [Order]) -> (u8, Text) {
+  var meter = Meter()
+  outcome = solver.solve(stock.lots, orders, edit meter)
+  var output = report.text(stock, orders, outcome)
+  if outcome is :impossible {
+    output.add(report.conflict_text(stock, conflicts.narrow_down(stock.lots, orders)))
+  }
+
+  (exit_code(outcome), output)
+}
+
 fn run(options: Options) -> u8 {
   stock = read_file(options.stock, text => stock_file.read(text))
   orders = read_file(options.orders, text => orders_file.read(text, stock))
 
-  var meter = Meter()
-  outcome = with Alarm = Deadline { started: Clock.monotonic(), limit: options.time_limit } {
-    solver.solve(stock.lots, orders, edit meter)
-  }
-
-  io.write_stdout(report.text(stock, orders, outcome)) catch e {
+  deadline = Deadline { started: Clock.monotonic(), limit: options.time_limit }
+  (code, output) = with Alarm = deadline { answer(stock, orders) }
+  io.write_stdout(output) catch e {
     return io.report(lost_output_code, "blend: the output is incomplete: {e}")
   }
 
-  exit_code(outcome)
+  code
 }
 
 fn main() -> u8 {

@@ -54,8 +54,15 @@ test "prints a recipe and a cost for every order" with scenarios {
   run_on(stock, orders, result => expect result == CommandResult { stdout: expected })
 }
 
-test "impossible orders exit with 1" with scenarios {
-  stdout = "The orders are proven to be impossible with this stock.\n"
+test "impossible orders exit with 1, and name the ranges at fault" with scenarios {
+  stdout = """
+    The orders are proven to be impossible with this stock.
+    Even by themselves, these ranges can't be met from it:
+      order  item      wanted
+      Mild   kg        60 to 65
+      Mild   strength  at least 9
+
+    """
   run_on(stock, "{orders}\nMild,strength,9,", result => {
     expect result == CommandResult { exit_code: 1, stdout }
   })

@@ -11,9 +11,10 @@ pub type Meter {
   pub readonly steps: Int = 0,
   pub readonly is_stopped: Bool = false,
   next_check: Int = 0,
+  max_steps: Int?,
 }
 
-pub fn Meter.new() -> Meter { Meter {} }
+pub fn Meter.new(max_steps: Int? = none) -> Meter { Meter { max_steps } }
 
 // A step is about as much work as one branch in the search for a recipe.
 pub fn Meter.spend(edit self, steps: Int) {
@@ -21,5 +22,5 @@ pub fn Meter.spend(edit self, steps: Int) {
   if @is_stopped or @steps < @next_check { return }
 
   @next_check = @steps + steps_between_checks
-  @is_stopped = Alarm.has_rung()
+  @is_stopped = Alarm.has_rung() or (@max_steps is some(most) and @steps >= most)
 }

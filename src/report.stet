@@ -21,6 +21,19 @@ pub fn text(stock: Stock, orders: [Order], outcome: Outcome) -> Text {
   }
 }
 
+pub fn conflict_text(stock: Stock, conflict: [Order]) -> Text {
+  var rows: List<List<Text>> = [["order", "item", "wanted"]]
+  for order in conflict {
+    rows.push([order.name, "kg", wanted_weight(order)])
+    for target in order.targets {
+      rows.push([order.name, stock.label(target.measure), wanted(target)])
+    }
+  }
+
+  "Even by themselves, these ranges can't be met from it:\n"
+    + indented(unicode.format_table(rows, []))
+}
+
 fn plan_text(stock: Stock, orders: [Order], plan: Plan) -> Text {
   var out = ""
   for at, order in orders {
@@ -57,7 +70,7 @@ fn range_table(stock: Stock, order: Order, recipe: Recipe) -> Text {
   grams = grams_of(stock.lots, recipe)
   var rows: List<List<Text>> = [
     ["item", "blend", "wanted"],
-    ["kg", short(grams), "{short(order.least)} to {short(order.most)}"],
+    ["kg", short(grams), wanted_weight(order)],
   ]
 
   for target in order.targets {
@@ -68,6 +81,8 @@ fn range_table(stock: Stock, order: Order, recipe: Recipe) -> Text {
 
   unicode.format_table(rows, [:left, :right, :left])
 }
+
+fn wanted_weight(order: Order) -> Text { "{short(order.least)} to {short(order.most)}" }
 
 fn wanted(target: Target) -> Text {
   if target.high == target.measure.highest() { return "at least {short(target.low)}" }

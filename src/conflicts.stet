@@ -1,0 +1,58 @@
+// Explains an impossible day, by leaving out the orders and ranges that aren't needed to make it
+// so.
+import ./meter { Meter }
+import ./rules { fills, is_on_target, is_valid }
+import ./solver
+import ./tea { Lot, Order, Plan }
+
+// The answer is already known, so a trial that's hard isn't worth much of the blender's time.
+const max_trial_steps = 100_000
+
+pub spec fn is_impossible(lots: [Lot], orders: [Order]) -> Bool {
+  every plan: Plan { not is_valid(lots, orders, plan) }
+}
+
+// Something is only left out when the rest is proven impossible, so more may remain than has to.
+pub fn narrow_down(lots: [Lot], orders: [Order]) -> List<Order> {
+  proved require is_impossible(lots, orders)
+  claim is_impossible(lots, result)
+
+  var conflict = copy orders
+  for order in reverse 0..conflict.size {
+    var fewer = copy conflict
+    _ = fewer.remove(order)
+    if is_proven_impossible(lots, fewer) { conflict = fewer }
+  }
+
+  for order in 0..conflict.size {
+    for target in reverse 0..conflict[order].targets.size {
+      var looser = copy conflict
+      _ = looser[order].targets.remove(target)
+      if is_proven_impossible(lots, looser) { conflict = looser }
+    }
+  }
+
+  conflict
+}
+
+fn is_proven_impossible(lots: [Lot], orders: [Order]) -> Bool {
+  claim if result { is_impossible(lots, orders) }
+
+  var meter = Meter(max_trial_steps)
+  meter.spend(0)
+  if meter.is_stopped { return false }
+
+  // When tea is free, the first plan that's found is the cheapest, and ends the search.
+  free_lots = lots.map(lot => Lot { ..lot, cents: 0 })
+  prove every plan: Plan {
+    if is_valid(lots, orders, plan) { is_valid(free_lots, orders, plan) }
+  } by {
+    prove free_lots.map(lot => lot.grams) == lots.map(lot => lot.grams)
+    prove every measure: tea.Measure {
+      free_lots.map(lot => lot.grams * lot.level(measure))
+        == lots.map(lot => lot.grams * lot.level(measure))
+    }
+  }
+
+  solver.solve(free_lots, orders, edit meter) is :impossible
+}

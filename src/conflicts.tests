@@ -1,0 +1,33 @@
+import ./meter { Alarm }
+import ./samples
+import ./tea { Target }
+
+with Alarm = samples.never_ring()
+
+test "keeps only the orders and ranges that compete" {
+  samples.Day { lots, orders } = samples.contested_day()
+  strong = orders[1]
+  assam = Target { measure: :share("Assam"), low: 1, high: 100_000 }
+  picky = Order { ..strong, name: "Picky", targets: strong.targets + [assam] }
+  expect narrow_down(lots[..2], [strong, orders[0], picky])
+    == [strong, Order { ..strong, name: "Picky" }]
+}
+
+test "the conflict is impossible, and needs each of its orders" (seed: u64) {
+  samples.Day { lots, orders } = samples.small_day(seed, 3)
+  if samples.lowest_cost(lots, orders) is not none { return }
+
+  conflict = narrow_down(lots, orders)
+  expect samples.lowest_cost(lots, conflict) is none
+  for spared in conflict {
+    others = orders.filter(
+      order => order.name != spared.name and conflict.any(kept => kept.name == order.name)
+    )
+    expect samples.lowest_cost(lots, others) is not none
+  }
+}
+
+test "when time is up, nothing is left out" with Alarm = samples.ring_after(0) {
+  orders = samples.contested_day().orders
+  expect narrow_down([], orders) == orders
+}
