@@ -1,7 +1,9 @@
 // blend STOCK ORDERS [--time-limit 1m]
 import cli
 import io
+import sockets
 import system
+import tasks
 import ./conflicts
 import ./meter { Alarm, Meter }
 import ./orders_file
@@ -16,6 +18,8 @@ import ./tea { Order, Stock }
 // STOCK is a CSV file with the columns lot, origin, chest_kg, chest_price and chests, and one more
 // for each quality. ORDERS is a CSV file with the columns order, item, min and max, where an item
 // is kg, a quality, or an origin followed by %.
+//
+// Ctrl-C stops the search, and prints the best plan so far.
 data Options {
   stock: cli.File,
   orders: cli.File,
@@ -40,10 +44,13 @@ table exit_code(outcome: Outcome) -> u8 {
   :cut_short(none, _)    => 4
 }
 
-type Deadline { started: MonotonicTime, limit: Duration }
+// Rings at the time limit, or once Ctrl-C has canceled the task.
+type Timer { started: MonotonicTime, limit: Duration }
 
-Deadline is Alarm {
-  fn has_rung(self) -> Bool { Clock.monotonic() - @started >= @limit }
+Timer is Alarm {
+  fn check(self) -> Alarm.check {
+    if Clock.monotonic() - @started < @limit and tasks.yield_now() { :quiet } else { :rung }
+  }
 }
 
 fn read_file<T: Owned>(file: cli.File, parse: fn(Str) -> T fails Mistake) -> T {
@@ -69,8 +76,9 @@ fn run(options: Options) -> u8 {
   stock = read_file(options.stock, text => stock_file.read(text))
   orders = read_file(options.orders, text => orders_file.read(text, stock))
 
-  deadline = Deadline { started: Clock.monotonic(), limit: options.time_limit }
-  (code, output) = with Alarm = deadline { answer(stock, orders) }
+  timer = Timer { started: Clock.monotonic(), limit: options.time_limit }
+  ((code, output), _) =
+    sockets.until_signal([:int], 1m, () => with Alarm = timer { answer(stock, orders) })
   io.write_stdout(output) catch e {
     return io.report(lost_output_code, "blend: the output is incomplete: {e}")
   }

@@ -4,7 +4,7 @@
 const steps_between_checks = 256
 
 pub port Alarm {
-  has_rung() -> Bool
+  check() within forever -> rung | quiet
 }
 
 pub type Meter {
@@ -22,5 +22,5 @@ pub fn Meter.spend(edit self, steps: Int) {
   if @is_stopped or @steps < @next_check { return }
 
   @next_check = @steps + steps_between_checks
-  @is_stopped = Alarm.has_rung() or (@max_steps is some(most) and @steps >= most)
+  @is_stopped = Alarm.check() is not :quiet or (@max_steps is some(most) and @steps >= most)
 }

@@ -81,9 +81,9 @@ pub fn ring_after(checks: Int) -> Countdown { Countdown { checks_left: checks } 
 pub fn never_ring() -> Countdown { ring_after(Int.max_value()) }
 
 pub Countdown is Alarm {
-  fn has_rung(edit self) -> Bool {
+  fn check(edit self) -> Alarm.check {
     @checks_left -= 1
-    @checks_left < 0
+    if @checks_left < 0 { :rung } else { :quiet }
   }
 }
 

@@ -1,0 +1,100 @@
+"""Makes up realistic days, and checks the program's answers without using any of its code."""
+import random
+import subprocess
+from fractions import Fraction
+
+ORIGINS = ["Assam", "Ceylon", "Kenya", "Malawi", "Java", "Nilgiri"]
+QUALITIES = ["strength", "brightness", "body", "aroma"]
+
+
+def average(lots, recipe, item):
+    kg = sum(lots[name]["kg"] * chests for name, chests in recipe.items())
+    if item == "kg":
+        return kg
+
+    def level(lot):
+        return 100 * (lot["origin"] + " %" == item) if item.endswith("%") else lot[item]
+
+    return sum(lots[name]["kg"] * chests * level(lots[name]) for name, chests in recipe.items()) / kg
+
+
+def make(seed, lot_count, order_count, spare=3.0, chests=25, sizes=None, kg_slack=0.03):
+    """Builds the orders around a hidden plan, so they're possible. The stock is that plan's chests,
+    and about `spare` times as many again."""
+    rng = random.Random(seed)
+    lots = {}
+    for at in range(lot_count):
+        lot = {quality: Fraction(rng.randint(30, 90), 10) for quality in QUALITIES}
+        lot["origin"] = rng.choice(ORIGINS)
+        lot["kg"] = Fraction(rng.choice(sizes)) if sizes else Fraction(rng.randint(80, 130), 2)
+        per_kg = sum(lot[quality] for quality in QUALITIES) / 7 * rng.uniform(0.8, 1.2)
+        lot["price"] = Fraction(round(per_kg * lot["kg"] * 100), 100)
+        lot["chests"] = round(rng.uniform(0, 2) * spare * order_count * chests / lot_count)
+        lots[f"L{at}"] = lot
+
+    orders = {}
+    for at in range(order_count):
+        names = rng.sample(sorted(lots), 5)
+        recipe = {name: rng.randint(1, 2 * chests // 5) for name in names}
+        for name in names:
+            lots[name]["chests"] += recipe[name]
+
+        kg = average(lots, recipe, "kg")
+        ranges = {"kg": (kg - int(kg * kg_slack / 2), kg + int(kg * kg_slack / 2))}
+        for quality in QUALITIES:
+            tenths = round(average(lots, recipe, quality) * 10)
+            ranges[quality] = (Fraction(tenths - 2, 10), Fraction(tenths + 4, 10))
+        for name in names[:2]:
+            item = lots[name]["origin"] + " %"
+            percent = round(average(lots, recipe, item))
+            ranges[item] = (max(percent - 10, 0), min(percent + 10, 100))
+        orders[f"O{at}"] = ranges
+
+    return lots, orders
+
+
+def write(lots, orders, folder="."):
+    with open(f"{folder}/stock.csv", "w") as file:
+        print("lot,origin,chest_kg,chest_price,chests", *QUALITIES, sep=",", file=file)
+        for name, lot in lots.items():
+            numbers = [lot[key] for key in ["kg", "price", "chests"] + QUALITIES]
+            print(name, lot["origin"], *map(float, numbers), sep=",", file=file)
+
+    with open(f"{folder}/orders.csv", "w") as file:
+        print("order,item,min,max", file=file)
+        for name, ranges in orders.items():
+            for item, (low, high) in ranges.items():
+                print(name, item, float(low), float(high), sep=",", file=file)
+
+
+def start(program, time_limit, folder="."):
+    command = [program, "stock.csv", "orders.csv", "--time-limit", time_limit]
+    return subprocess.Popen(command, cwd=folder, stdout=subprocess.PIPE, text=True)
+
+
+def check(lots, orders, output):
+    """Checks a printed plan against every rule. Returns its cost, and the floor that's quoted."""
+    plan, total, floor = {}, None, None
+    for line in output.splitlines():
+        words = line.split()
+        if line in orders:
+            recipe = plan[line] = {}
+        elif words and words[0] in lots:
+            recipe[words[0]] = int(words[2])
+            assert Fraction(words[4]) == int(words[2]) * lots[words[0]]["price"], line
+        elif words and words[0] == "total":
+            assert Fraction(words[3]) == sum(lots[name]["price"] * n for name, n in recipe.items()), line
+        elif line.startswith("Total cost:"):
+            total = floor = Fraction(words[2])
+        elif line.startswith("No plan costs less than"):
+            floor = Fraction(words[5].rstrip(","))
+
+    assert plan.keys() == orders.keys(), output
+    for name, ranges in orders.items():
+        for item, (low, high) in ranges.items():
+            assert low <= average(lots, plan[name], item) <= high, (name, item)
+
+    used = {name: sum(recipe.get(name, 0) for recipe in plan.values()) for name in lots}
+    assert all(used[name] <= lot["chests"] for name, lot in lots.items())
+    assert floor <= total == sum(used[name] * lot["price"] for name, lot in lots.items())
+    return total, floor
