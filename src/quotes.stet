@@ -13,8 +13,9 @@ import ./rules { chests_used, cost, is_valid, plan_cost }
 import ./tea { Lot, Order, Plan, Recipe }
 import ./vectors { dot, dot_up_to, item, none_negative, total }
 
-// A tariff's costs are scaled up to about this, so that premiums can be fractions of a cent.
-const full_scale = 1e15
+// A tariff's costs are scaled up to about this, so that premiums can be fractions of a cent. It has
+// to be far below the largest Int, since a row's multiplier can be many times a chest's cost.
+const full_scale = 1e12
 
 pub type Day {
   pub readonly lots: List<Lot>,
@@ -63,7 +64,7 @@ pub fn Tariff.new(lots: [Lot], premiums: [F64], counts_prices: Bool = true) -> T
   var dearest = 1.0
   for at, lot in lots { dearest = max(dearest, F64(lot.cents) + premiums[at]) }
 
-  scale = (full_scale / dearest).floor()
+  scale = max((full_scale / dearest).floor(), 1.0)
   weight = scale.to_int(low: 0) else panic("prices and premiums are finite")
   Tariff {
     weight: if counts_prices { weight } else { 0 },

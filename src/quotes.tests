@@ -30,3 +30,11 @@ test "no premiums give a floor above the cheapest plan" (
   floor = floor_at(day, premiums[..day.lots.size].map(premium => F64(premium) / 7.0), counts_prices)
   expect not Floor.at_least(cents).is_below(floor)
 }
+
+// A row's multiplier that doesn't fit beside the cost's pushes the cost's down to 0, and then no
+// branch below is ever pruned. Ordinary days have multipliers of over 1,000 times the dearest
+// chest.
+test "a tariff leaves room for large multipliers" {
+  lots = samples.contested_day().lots
+  expect Tariff(lots, [0.0, 0.0, 0.0]).costs(lots).all(cost => cost <= Int.max_value() / 1_000_000)
+}
