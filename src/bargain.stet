@@ -72,6 +72,10 @@ pub fn bargain(
       market.learn(order, hunt.found)
     }
 
+    if market.has_steep_premium() {
+      floor = higher(floor, glance_for_shortage(day, region, premiums, edit meter))
+    }
+
     if not is_settled { market.recenter() }
     was_thorough = is_settled
   }
@@ -88,6 +92,14 @@ pub fn bargain(
     estimate: market.estimate(),
     needs_more_effort: hunts.any(hunt => hunt.is_exhausted()),
   }
+}
+
+// A plain shortage shows up with split chests, long before the premiums have finished climbing.
+fn glance_for_shortage(day: Day, region: Region, premiums: Premiums, edit meter: Meter) -> Floor {
+  claim day.is_floor(region, result)
+
+  var hunts = List.filled(day.orders.size, Hunt { steps_left: 1 })
+  quote(day, region, Tariff(day.lots, premiums, counts_prices: false), edit hunts, edit meter)
 }
 
 // The tolerances add up to a quarter of a cent, so a floor can still round up to the true cost.

@@ -99,6 +99,8 @@ pub fn Market.is_settled(self) -> Bool {
   @value_at(@proposed()) - value <= tolerance + 1e-12 * value.abs()
 }
 
+pub fn Market.has_steep_premium(self) -> Bool { @center.any(premium => premium > 1.0) }
+
 // A premium that no saving could explain suggests that the stock can't cover the orders at all.
 pub fn Market.is_short_of_stock(self) -> Bool {
   @center.any(premium => premium > max_premium / 2.0)
