@@ -5,7 +5,8 @@ import ./rules { fills, is_on_target, is_valid }
 import ./solver
 import ./tea { Lot, Order, Plan }
 
-// The answer is already known, so a trial that's hard isn't worth much of the blender's time.
+// The answer is already known, so explaining it is only worth a few seconds of the blender's time.
+const max_steps = 1_000_000
 const max_trial_steps = 100_000
 
 pub spec fn is_impossible(lots: [Lot], orders: [Order]) -> Bool {
@@ -17,28 +18,33 @@ pub fn narrow_down(lots: [Lot], orders: [Order]) -> List<Order> {
   proved require is_impossible(lots, orders)
   claim is_impossible(lots, result)
 
-  var conflict = copy orders
+  var conflict = copy orders, steps_left = max_steps
+
+  // There may simply be too little tea, and then one trial clears all the other ranges.
+  weights_only = orders.map(order => Order { ..order, targets: [] })
+  if is_proven_impossible(lots, weights_only, edit steps_left) { conflict = weights_only }
+
   for order in reverse 0..conflict.size {
     var fewer = copy conflict
     _ = fewer.remove(order)
-    if is_proven_impossible(lots, fewer) { conflict = fewer }
+    if is_proven_impossible(lots, fewer, edit steps_left) { conflict = fewer }
   }
 
   for order in 0..conflict.size {
     for target in reverse 0..conflict[order].targets.size {
       var looser = copy conflict
       _ = looser[order].targets.remove(target)
-      if is_proven_impossible(lots, looser) { conflict = looser }
+      if is_proven_impossible(lots, looser, edit steps_left) { conflict = looser }
     }
   }
 
   conflict
 }
 
-fn is_proven_impossible(lots: [Lot], orders: [Order]) -> Bool {
+fn is_proven_impossible(lots: [Lot], orders: [Order], edit steps_left: Int) -> Bool {
   claim if result { is_impossible(lots, orders) }
 
-  var meter = Meter(max_trial_steps)
+  var meter = Meter(min(max_trial_steps, steps_left))
   meter.spend(0)
   if meter.is_stopped { return false }
 
@@ -54,5 +60,7 @@ fn is_proven_impossible(lots: [Lot], orders: [Order]) -> Bool {
     }
   }
 
-  solver.solve(free_lots, orders, edit meter) is :impossible
+  outcome = solver.solve(free_lots, orders, edit meter)
+  steps_left -= meter.steps
+  outcome is :impossible
 }

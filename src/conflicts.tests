@@ -20,9 +20,7 @@ test "the conflict is impossible, and needs each of its orders" (seed: u64) {
   conflict = narrow_down(lots, orders)
   expect samples.lowest_cost(lots, conflict) is none
   for spared in conflict {
-    others = orders.filter(
-      order => order.name != spared.name and conflict.any(kept => kept.name == order.name)
-    )
+    others = conflict.filter(order => order.name != spared.name)
     expect samples.lowest_cost(lots, others) is not none
   }
 }
@@ -30,4 +28,9 @@ test "the conflict is impossible, and needs each of its orders" (seed: u64) {
 test "when time is up, nothing is left out" with Alarm = samples.ring_after(0) {
   orders = samples.contested_day().orders
   expect narrow_down([], orders) == orders
+}
+
+test "too little tea is blamed on the weights alone" {
+  samples.Day { lots, orders } = samples.contested_day()
+  expect narrow_down(lots[..1], orders) == orders.map(order => Order { ..order, targets: [] })
 }
