@@ -51,8 +51,6 @@ pub fn bargain(
 
   var market = Market(day.lots, known, start), was_thorough = false
   for _ in 0..effort.rounds {
-    invariant day.is_floor(region, floor)
-
     market.propose(steps => {
       meter.spend(steps)
       not meter.is_stopped

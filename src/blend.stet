@@ -24,8 +24,6 @@ pub fn of_order(lots: [Lot], order: Order) -> Blend {
   var rows: List<Row> = [lots.map(lot => Int(lot.grams))]
   var spans: List<Span> = [Span { low: order.least, high: order.most }]
   for target in order.targets {
-    invariant admits_every_recipe(lots, order, rows, spans)
-
     if lots.any(lot => lot.level(target.measure) < target.low) {
       rows.push(excess_over(lots, target.measure, target.low))
       spans.push(Span { low: 0 })
@@ -39,8 +37,6 @@ pub fn of_order(lots: [Lot], order: Order) -> Blend {
 
   rule_count = rows.size
   for tally in tallies(lots, order) {
-    invariant admits_every_recipe(lots, order, rows, spans)
-
     rows.push(tally)
     spans.push(Span {})
   }

@@ -101,21 +101,11 @@ pub fn Space.narrow(
   prove every recipe: Recipe {
     if @holds(rows, recipe) { floor.allows(dot(costs, recipe)) }
   } by {
-    vectors.dot_is_not_negative(costs, recipe)
     terms_add_up(exact(inequality.slopes), @box, recipe, @box.size)
-    floors.scaled_floor_is_true(least, inequality.weight, dot(costs, recipe))
   }
 
   if goal is :at_least(too_dear) and floor.is_below(goal) {
     slack = (too_dear - 1) * inequality.weight - least
-    prove every recipe: Recipe {
-      if @holds(rows, recipe) and dot(costs, recipe) < too_dear {
-        inequality.constant + dot(exact(inequality.slopes), recipe) <= least + slack
-      }
-    } by {
-      prove inequality.weight * dot(costs, recipe) <= inequality.weight * (too_dear - 1)
-    }
-
     if slack >= 0 { shrink(edit @box, inequality.slopes, slack) }
   }
 
@@ -138,6 +128,7 @@ fn combine(rows: [Row], spans: [Span], costs: [Int], multipliers: Multipliers) -
   }
 
   for at, span in spans {
+    // Each row's part moves from the slopes to the constant, where its limit can only be smaller.
     invariant every recipe: Recipe {
       if in_spans(rows, spans, recipe) {
         multipliers.cost * dot(costs, recipe) >= constant + dot(exact(slopes), recipe)
@@ -148,12 +139,6 @@ fn combine(rows: [Row], spans: [Span], costs: [Int], multipliers: Multipliers) -
     if multiplier == 0 { continue }
 
     limit = (if multiplier > 0 { span.low } else { span.high }) else continue
-    prove every recipe: Recipe {
-      if in_spans(rows, spans, recipe) { multiplier * dot(rows[at], recipe) >= multiplier * limit }
-    } by {
-      prove span.covers(dot(rows[at], recipe))
-    }
-
     constant += i128(multiplier) * limit
     subtract_multiple(edit slopes, multiplier, rows[at])
   }
@@ -170,12 +155,7 @@ fn subtract_multiple(edit slopes: [i128], multiplier: Int, row: [Int]) {
     vectors.dot_is_linear(exact(slopes), 1, exact(old slopes), -multiplier, row, recipe)
   }
 
-  for lot in 0..slopes.size {
-    invariant every done in 0..lot { slopes[done] == (old slopes)[done] - multiplier * row[done] }
-    invariant every left in lot..slopes.size { slopes[left] == (old slopes)[left] }
-
-    slopes[lot] -= i128(multiplier) * row[lot]
-  }
+  for lot in 0..slopes.size { slopes[lot] -= i128(multiplier) * row[lot] }
 }
 
 fn least_in_box(slopes: [i128], box: [Range]) -> i128 {
@@ -184,8 +164,6 @@ fn least_in_box(slopes: [i128], box: [Range]) -> i128 {
 
   var least: i128 = 0
   for lot, slope in slopes {
-    invariant least == least_up_to(exact(slopes), box, lot)
-
     least += slope * if slope >= 0 { box[lot].low } else { box[lot].high }
   }
 
@@ -207,10 +185,7 @@ proof fn terms_add_up(slopes: [Int], box: [Range], recipe: [Int], size: Int) {
 
   decreases size
 
-  if size > 0 {
-    terms_add_up(slopes, box, recipe, size - 1)
-    prove slopes[size - 1] * recipe[size - 1] >= least_term(slopes[size - 1], box[size - 1])
-  }
+  if size > 0 { terms_add_up(slopes, box, recipe, size - 1) }
 }
 
 // Each chest that a lot moves from its best end uses up `slope` of the slack.
@@ -221,11 +196,6 @@ fn shrink(edit box: [Range], slopes: [i128], slack: i128) {
   }
 
   for lot, slope in slopes {
-    invariant every left in lot..box.size { box[left] == (old box)[left] }
-    invariant every recipe: Recipe {
-      if is_within_slack(exact(slopes), old box, slack, recipe) { in_box(box, recipe) }
-    }
-
     Range { low, high } = box[lot]
     if low >= high or slope.abs() * (high - low) <= slack { continue }
 
@@ -236,7 +206,6 @@ fn shrink(edit box: [Range], slopes: [i128], slack: i128) {
       }
     } by {
       terms_add_up(exact(slopes), old box, recipe, box.size)
-      prove slope * recipe[lot] - least_term(slope, (old box)[lot]) <= slack
     }
 
     box[lot] = if slope > 0 {

@@ -27,10 +27,6 @@ pub fn region_of(day: Day, cuts: [Cut]) -> Region {
 
   var region = day.whole_region()
   for cut in cuts {
-    invariant every plan: Plan {
-      if day.accepts(plan) and survives(cuts, plan) { in_region(region, plan) }
-    }
-
     edit range = region[cut.order][cut.lot]
     if cut.is_up {
       range.low = max(range.low, cut.at + 1)

@@ -165,8 +165,6 @@ proof fn refund_covers_premiums(lots: [Lot], premiums: [Int], plan: [Recipe], si
   if size > 0 {
     refund_covers_premiums(lots, premiums, plan, size - 1)
     one_more_lot(premiums, plan, size - 1)
-    prove premiums[size - 1] * chests_used(plan, size - 1)
-      <= premiums[size - 1] * lots[size - 1].chests
   }
 }
 

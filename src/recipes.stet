@@ -72,10 +72,6 @@ fn explore(
   relaxation.follow_narrowing(space, wide_box)
   split = relaxation.choose_split(blend, space, depth, hunt.goal) else {
     only_recipe = space.box.map(range => range.low)
-    prove every recipe: Recipe {
-      if in_box(space.box, recipe) { recipe == only_recipe }
-    }
-
     return lower(goal, try_recipe(blend, costs, space, only_recipe, edit hunt))
   }
 

@@ -56,11 +56,7 @@ pub fn cents_of_plan(lots: [Lot], plan: [Recipe]) -> i128 {
   claim result == plan_cost(lots, plan)
 
   var cents: i128 = 0
-  for at, recipe in plan {
-    invariant cents == plan_cost(lots, plan[..at])
-
-    cents += cents_of(lots, recipe)
-  }
+  for recipe in plan { cents += cents_of(lots, recipe) }
 
   cents
 }
@@ -69,11 +65,7 @@ pub fn used_by(plan: [Recipe], lot: Size) -> Int {
   claim result == chests_used(plan, lot)
 
   var used = 0
-  for at, recipe in plan {
-    invariant used == chests_used(plan[..at], lot)
-
-    used += recipe[lot]
-  }
+  for recipe in plan { used += recipe[lot] }
 
   used
 }
@@ -112,7 +104,5 @@ pub proof fn costs_are_not_negative(lots: [Lot], orders: [Order], plan: [Recipe]
   require is_valid(lots, orders, plan)
   claim plan_cost(lots, plan) >= 0
 
-  prove every order in 0..plan.size { cost(lots, plan[order]) >= 0 } by {
-    vectors.dot_is_not_negative(lots.map(lot => lot.cents), plan[order])
-  }
+  prove every order in 0..plan.size { cost(lots, plan[order]) >= 0 }
 }

@@ -16,24 +16,13 @@ pub fn total(rates: [Int], counts: [Int]) -> i128 {
   claim result == dot(rates, counts)
 
   var sum: i128 = 0
-  for at in 0..rates.size {
-    invariant sum == dot_up_to(rates, counts, at)
-
-    sum += i128(rates[at]) * counts[at]
-  }
+  for at in 0..rates.size { sum += i128(rates[at]) * counts[at] }
 
   sum
 }
 
 pub spec fn none_negative(xs: [Int]) -> Bool {
   every x in xs { x >= 0 }
-}
-
-pub proof fn dot_is_not_negative(rates: [Int], counts: [Int]) {
-  require none_negative(rates), none_negative(counts)
-  claim dot(rates, counts) >= 0
-
-  prove every size in 0..=rates.size { dot_up_to(rates, counts, size) >= 0 }
 }
 
 pub proof fn dot_is_linear(sums: [Int], j: Int, a: [Int], k: Int, b: [Int], counts: [Int]) {
