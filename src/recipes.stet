@@ -7,6 +7,10 @@ import ./relaxation { Relaxation, Split }
 import ./tea { Recipe }
 import ./vectors { dot, none_negative, total }
 
+// Each level keeps a copy of the tableau, so this limits memory. A space that's left here keeps its
+// floor, and the search over whole plans divides it further if it has to.
+const max_depth = 400
+
 // What a search looks for, and what it has found.
 pub data Hunt {
   steps_left: Int,
@@ -20,7 +24,7 @@ pub fn Hunt.aim_below(edit self, cost: i128) { @goal = lower(@goal, :at_least(co
 pub fn Hunt.is_exhausted(self) -> Bool { @steps_left <= 0 }
 
 // Returns a floor for the blend's recipes in the box, at these costs per chest. Unless the hunt
-// runs out of steps, that floor reaches its goal.
+// runs out of steps or depth, that floor reaches its goal.
 pub fn search(
   blend: Blend,
   costs: [Int],
@@ -68,6 +72,8 @@ fn explore(
   }
 
   if not floor.is_below(hunt.goal) or hunt.is_exhausted() { return floor }
+
+  if depth >= max_depth { return floor }
 
   relaxation.follow_narrowing(space, wide_box)
   split = relaxation.choose_split(blend, space, depth, hunt.goal) else {

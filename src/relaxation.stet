@@ -8,8 +8,9 @@ import ./tea { Recipe }
 
 const whole_tolerance = 1e-6
 
-// Below this depth the widest range is halved, which puts a limit on how deep a search can go.
-const max_guided_depth = 300
+// Below this depth the widest range is halved, so that a search can't creep along a chest at a
+// time.
+const max_guided_depth = 200
 
 // Multipliers stay below the first, and their products with a rate below the second, which leaves
 // room in an i128 to multiply by a number of chests and add up.
