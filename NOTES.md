@@ -14,4 +14,21 @@
 4. When orders are called impossible, there really is no way to fill them.
 5. When the search is cut short, the tool says so, and any lowest cost that it quotes is true.
 6. The costs that are printed are what the printed chests cost.
-7. A mistake in a file is reported with its line, and never read as something else.
+7. A cell that can't be read exactly is reported with its line, and never rounded or guessed at.
+
+## Other rules
+- Names of lots, origins, orders, qualities and columns match whatever their case or surrounding
+  spaces. An order's rows needn't be next to each other, and orders are printed as first listed.
+- An order that names an origin which no lot has is refused, since it's likely a misspelling. To
+  keep a range for an origin that has run out, list a lot from it with 0 chests.
+- An origin that an order doesn't mention may make up any share of it.
+- Every lot needs a score for every quality. A quality can't be called `kg` or end in `%`.
+- Two lots with one name, or two ranges for one item of an order, are refused.
+- Empty rows are skipped, and so are extra columns in the orders file. Only the first mistake is
+  reported.
+- A day with no orders costs 0.00.
+- A blend's scores and percentages are printed to three places, but are judged unrounded.
+- When plans tie for cheapest, any one of them may be printed. A search that finishes prints the
+  same one each time for the same files.
+- An impossible day lists one conflict, and may have others. Narrowing it down gets a few seconds
+  within the time limit, so on a large day it may list more ranges than it needs to.

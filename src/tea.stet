@@ -43,7 +43,8 @@ pub type Recipe = List<Int>
 pub type Plan = List<Recipe>
 
 // A tea is 100% from its own origin and 0% from any other, so a blend's percentage from an origin
-// is an average by weight, just as its scores are.
+// is an average by weight, just as its scores are. The files are only accepted if every lot has
+// every quality. A missing score is 0 so that the rules are defined for any value in a proof.
 pub fn Lot.level(self, measure: Measure) -> Level {
   match measure {
     :score(quality) => @scores.get(quality) else 0
