@@ -1,6 +1,6 @@
 // Restates an order's ranges as linear rows.
 import ./bounds { Row, Span, in_spans }
-import ./rules { fills, is_on_target, points, weight }
+import ./rules { fills, is_on_target, level_of, points, weight }
 import ./tea { Level, Lot, Measure, Order, Recipe }
 import ./vectors { dot }
 
@@ -49,7 +49,7 @@ fn excess_over(lots: [Lot], measure: Measure, level: Level) -> Row {
   claim every recipe: Recipe {
     dot(result, recipe) == points(lots, measure, recipe) - level * weight(lots, recipe)
   } by {
-    spec all_points = lots.map(lot => lot.grams * lot.level(measure))
+    spec all_points = lots.map(lot => lot.grams * level_of(lot, measure))
     vectors.dot_is_linear(result, 1, all_points, -level, lots.map(lot => lot.grams), recipe)
   }
 

@@ -1,7 +1,7 @@
 // Explains an impossible day, by leaving out the orders and ranges that aren't needed to make it
 // so.
 import ./meter { Meter }
-import ./rules { fills, is_on_target, is_valid }
+import ./rules { fills, is_on_target, is_valid, level_of }
 import ./solver
 import ./tea { Lot, Order, Plan }
 
@@ -55,8 +55,8 @@ fn is_proven_impossible(lots: [Lot], orders: [Order], edit steps_left: Int) -> B
   } by {
     prove free_lots.map(lot => lot.grams) == lots.map(lot => lot.grams)
     prove every measure: tea.Measure {
-      free_lots.map(lot => lot.grams * lot.level(measure))
-        == lots.map(lot => lot.grams * lot.level(measure))
+      free_lots.map(lot => lot.grams * level_of(lot, measure))
+        == lots.map(lot => lot.grams * level_of(lot, measure))
     }
   }
 

@@ -1,5 +1,6 @@
 // What makes a plan valid, and what it costs. The spec functions are the rules in SPEC.md's terms,
-// and every claim about the search is stated with them.
+// and every claim about the search is stated with them. They call none of the program's code, so a
+// slip in that can't change them too.
 import ./tea { Lot, Measure, Order, Plan, Recipe, Target }
 import ./vectors { dot, item, total }
 
@@ -7,9 +8,19 @@ pub spec fn weight(lots: [Lot], recipe: [Int]) -> Int { dot(lots.map(lot => lot.
 
 pub spec fn cost(lots: [Lot], recipe: [Int]) -> Int { dot(lots.map(lot => lot.cents), recipe) }
 
+// What a lot brings to a blend, in thousandths. A tea is 100% from its own origin and 0% from any
+// other, so a blend's percentage from an origin is an average by weight, just as its scores are. A
+// missing score is 0 only so that the rules are defined for any value in a proof.
+pub spec fn level_of(lot: Lot, measure: Measure) -> Int {
+  match measure {
+    :score(quality) => if quality < lot.scores.size { lot.scores[quality] } else { 0 }
+    :share(origin) => if origin == lot.origin { 100 * 1_000 } else { 0 }
+  }
+}
+
 // A blend's average for a measure is its points divided by its weight.
 pub spec fn points(lots: [Lot], measure: Measure, recipe: [Int]) -> Int {
-  dot(lots.map(lot => lot.grams * lot.level(measure)), recipe)
+  dot(lots.map(lot => lot.grams * level_of(lot, measure)), recipe)
 }
 
 pub spec fn is_on_target(lots: [Lot], target: Target, recipe: [Int]) -> Bool {
@@ -105,4 +116,26 @@ pub proof fn costs_are_not_negative(lots: [Lot], orders: [Order], plan: [Recipe]
   claim plan_cost(lots, plan) >= 0
 
   prove every order in 0..plan.size { cost(lots, plan[order]) >= 0 }
+}
+
+// This checks the definitions from the customer's side: one who rules out an origin gets none of
+// it.
+pub proof fn an_excluded_origin_is_left_out(lots: [Lot], order: Order, recipe: [Int], lot: Int) {
+  require fills(lots, order, recipe), 0 <= lot < lots.size
+  require any target in order.targets {
+    target.measure is :share(origin) and origin == lots[lot].origin and target.high == 0
+  }
+
+  claim recipe[lot] == 0
+
+  prove every target in order.targets {
+    lots[lot].grams * level_of(lots[lot], target.measure) * recipe[lot]
+      <= points(lots, target.measure, recipe)
+  } by {
+    vectors.no_term_exceeds_the_sum(
+      lots.map(each => each.grams * level_of(each, target.measure)),
+      recipe,
+      lots.size,
+    )
+  }
 }

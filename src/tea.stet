@@ -1,5 +1,6 @@
 // The stock and the orders. Every amount is a whole number of small units, so that no rule depends
 // on rounding. The upper limits are there so that every product and sum fits in an i128.
+import ./rules
 
 pub const max_chests = 1_000_000
 pub const max_chest_grams = 10_000_000
@@ -42,12 +43,11 @@ pub type Recipe = List<Int>
 // A recipe for each order.
 pub type Plan = List<Recipe>
 
-// A tea is 100% from its own origin and 0% from any other, so a blend's percentage from an origin
-// is an average by weight, just as its scores are. The files are only accepted if every lot has
-// every quality. A missing score is 0 so that the rules are defined for any value in a proof.
 pub fn Lot.level(self, measure: Measure) -> Level {
+  claim result == rules.level_of(self, measure)
+
   match measure {
-    :score(quality) => @scores.get(quality) else 0
+    :score(quality) => @scores[quality]
     :share(origin) => if @origin == origin { hundred_percent } else { 0 }
   }
 }

@@ -43,5 +43,17 @@ proof fn linear_up_to(sums: [Int], j: Int, a: [Int], k: Int, b: [Int], counts: [
   if size > 0 { linear_up_to(sums, j, a, k, b, counts, size - 1) }
 }
 
+pub proof fn no_term_exceeds_the_sum(rates: [Int], counts: [Int], size: Int) {
+  require none_negative(rates), none_negative(counts)
+  claim dot_up_to(rates, counts, size) >= 0
+  claim every at in 0..size {
+    item(rates, at) * item(counts, at) <= dot_up_to(rates, counts, size)
+  }
+
+  decreases size
+
+  if size > 0 { no_term_exceeds_the_sum(rates, counts, size - 1) }
+}
+
 expect total([2, -3], [10, 1]) == 17
 expect total([Int.max_value()], [4]) == i128(Int.max_value()) * 4
