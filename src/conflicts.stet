@@ -13,10 +13,28 @@ pub spec fn is_impossible(lots: [Lot], orders: [Order]) -> Bool {
   every plan: Plan { not is_valid(lots, orders, plan) }
 }
 
+// An order as it was given, except that some of its targets may be left out.
+pub spec fn is_excerpt(excerpt: Order, order: Order) -> Bool {
+  excerpt.name == order.name
+    and excerpt.least == order.least
+    and excerpt.most == order.most
+    and every target in excerpt.targets { order.targets.has(target) }
+}
+
+// The conflict makes up no order or range, and doesn't count an order twice.
+pub spec fn is_drawn_from(conflict: [Order], orders: [Order]) -> Bool {
+  (every excerpt in conflict {
+    any order in orders { is_excerpt(excerpt, order) }
+  })
+    and every name: Text {
+      conflict.count(order => order.name == name) <= orders.count(order => order.name == name)
+    }
+}
+
 // Something is only left out when the rest is proven impossible, so more may remain than has to.
 pub fn narrow_down(lots: [Lot], orders: [Order]) -> List<Order> {
   proved require is_impossible(lots, orders)
-  claim is_impossible(lots, result)
+  claim is_impossible(lots, result) and is_drawn_from(result, orders)
 
   var conflict = copy orders, steps_left = max_steps
 

@@ -25,6 +25,23 @@ test "the conflict is impossible, and needs each of its orders" (seed: u64) {
   }
 }
 
+test "the conflict needs each of its ranges, and they're all the user's own" (seed: u64) {
+  samples.Day { lots, orders } = samples.small_day(seed, 2)
+  if samples.lowest_cost(lots, orders) is not none { return }
+
+  conflict = narrow_down(lots, orders)
+  for at, excerpt in conflict {
+    given = orders.first_where(order => order.name == excerpt.name) else panic("a made-up order")
+    expect excerpt
+      == Order { ..given, targets: given.targets.filter(target => excerpt.targets.has(target)) }
+    for target in 0..excerpt.targets.size {
+      var looser = copy conflict
+      _ = looser[at].targets.remove(target)
+      expect samples.lowest_cost(lots, looser) is not none
+    }
+  }
+}
+
 test "when time is up, nothing is left out" with Alarm = samples.ring_after(0) {
   orders = samples.contested_day().orders
   expect narrow_down([], orders) == orders
