@@ -17,6 +17,7 @@ pub data Hunt {
   tolerance: Int = 0,          // A saving of this much or less isn't worth looking for.
   goal: Floor = :unreachable,  // Only recipes that cost less than this are of interest.
   found: List<Recipe> = [],    // Each is cheaper than the one before.
+  deepest: Int = 0,            // The most levels that it has held at once, for tests.
 }
 
 pub fn Hunt.aim_below(edit self, cost: i128) { @goal = lower(@goal, :at_least(cost - @tolerance)) }
@@ -52,12 +53,13 @@ fn explore(
   edit hunt: Hunt,
   edit meter: Meter,
 ) -> Floor {
-  proved require none_negative(costs)
+  proved require none_negative(costs), depth <= max_depth
   claim every recipe: Recipe {
     if (old space).holds(blend.rows, recipe) { result.allows(dot(costs, recipe)) }
   }
 
   meter.spend(1)
+  hunt.deepest = max(hunt.deepest, depth)
   hunt.steps_left = if meter.is_stopped { 0 } else { hunt.steps_left - 1 }
 
   // The recipes that `narrow` cuts away cost at least this.

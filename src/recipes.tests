@@ -47,3 +47,12 @@ test "an odd weight from even chests is ruled out in a few steps" {
   order = Order { name: "Odd", least: 1_001_000, most: 1_001_000, targets: [] }
   expect hunt_for(lots, order, 10).0 == :unreachable
 }
+
+// Only the heaviest chest has an odd weight, and it's too heavy, so a dive goes on fixing lots
+// until half of them are taken. Without the cap, such dives took 20 GB on a stock of 5,000 lots.
+test "a hunt through a large stock goes no more than 400 levels deep" {
+  lot = Lot { name: "", origin: "Assam", grams: 9_999_999, cents: 1_000, chests: 1, scores: [] }
+  lots = List.filled_by(1_200, at => Lot { ..lot, grams: 1_000 + 2 * at }) + [lot]
+  order = Order { name: "Odd", least: 1_300_001, most: 1_300_001, targets: [] }
+  expect hunt_for(lots, order, 600).1.deepest == 400
+}
