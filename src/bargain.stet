@@ -51,7 +51,10 @@ pub fn bargain(
 
   var market = Market(day.lots, known, start), was_thorough = false
   for _ in 0..effort.rounds {
+    if meter.is_stopped { break }
     market.propose(steps => {
+      invariant not meter.is_stopped
+
       meter.spend(steps)
       not meter.is_stopped
     })

@@ -18,8 +18,11 @@ pub fn Meter.new(max_steps: Int? = none) -> Meter { Meter { max_steps } }
 
 // A step is about as much work as one branch in the search for a recipe.
 pub fn Meter.spend(edit self, steps: Int) {
+  // Nothing goes on searching once it has been told to stop.
+  proved require not @is_stopped
+
   @steps += steps
-  if @is_stopped or @steps < @next_check { return }
+  if @steps < @next_check { return }
 
   @next_check = @steps + steps_between_checks
   @is_stopped = Alarm.check() is not :quiet or (@max_steps is some(most) and @steps >= most)

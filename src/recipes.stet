@@ -40,6 +40,18 @@ pub fn search(
     }
   }
 
+  // Even the first step is slow on a large stock, and each of the other orders would take one.
+  if meter.is_stopped {
+    hunt.steps_left = 0
+    prove every recipe: Recipe {
+      if none_negative(recipe) { dot(costs, recipe) >= 0 }
+    } by {
+      vectors.no_term_exceeds_the_sum(costs, recipe, costs.size)
+    }
+
+    return :at_least(0)
+  }
+
   space = Space { box: copy box, spans: blend.spans }
   explore(blend, costs, space, Relaxation(blend, costs, box), 0, edit hunt, edit meter)
 }
@@ -53,7 +65,8 @@ fn explore(
   edit hunt: Hunt,
   edit meter: Meter,
 ) -> Floor {
-  proved require none_negative(costs), depth <= max_depth
+  proved require none_negative(costs), depth <= max_depth, not meter.is_stopped
+  claim if meter.is_stopped { hunt.is_exhausted() }
   claim every recipe: Recipe {
     if (old space).holds(blend.rows, recipe) { result.allows(dot(costs, recipe)) }
   }

@@ -78,6 +78,7 @@ fn Scout.fill_in_turn(
 ) -> Plan? {
   costs = Tariff(day.lots, premiums).costs(day.lots)
   for order in @shuffled(unfilled(@draft)) {
+    if meter.is_stopped { break }
     for steps in [200, 2_000, 20_000] {
       var hunt = Hunt { steps_left: steps }
       _ = recipes.search(day.blends[order], costs, box_left(day, @draft), edit hunt, edit meter)

@@ -77,3 +77,19 @@ test "a search that's stopped at once doesn't call a possible day impossible"
     with Alarm = samples.ring_after(0) {
   expect solved(samples.contested_day()) is :cut_short(_, _)
 }
+
+// The meter asks the alarm every 256 steps. A search that went on to each of the other orders took
+// 7.6 s to stop at a limit of 3 s, on a day with 2,000 lots and 1,000 orders.
+test "once the alarm has rung, the search takes no more steps" {
+  day = samples.contested_day()
+  lots = day.lots.map(lot => Lot { ..lot, chests: 25 * lot.chests })
+  orders = List.filled_by(60, at => day.orders[at % 2])
+  ring_step = each(1, 30, 100, 200, 250)
+  with Alarm = samples.ring_after(1) {
+    var meter = Meter()
+    meter.spend(0)
+    meter.spend(256 - ring_step)
+    expect solve(lots, orders, edit meter) is :cut_short(_, _)
+    expect meter.steps == 256
+  }
+}
