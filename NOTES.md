@@ -31,4 +31,5 @@
 - When plans tie for cheapest, any one of them may be printed. A search that finishes prints the
   same one each time for the same files.
 - An impossible day lists one conflict, and may have others. Narrowing it down gets a few seconds
-  within the time limit, so on a large day it may list more ranges than it needs to.
+  within the time limit, however large the stock, so on a large day it may list more ranges than it
+  needs to.

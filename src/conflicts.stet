@@ -6,7 +6,9 @@ import ./solver
 import ./tea { Lot, Order, Plan }
 
 // The answer is already known, so explaining it is only worth a few seconds of the blender's time.
+// A step takes longer the more lots there are, so a stock of more than `usual_lots` gets fewer.
 const max_steps = 1_000_000
+const usual_lots = 60
 const max_trial_steps = 100_000
 
 pub spec fn is_impossible(lots: [Lot], orders: [Order]) -> Bool {
@@ -36,11 +38,19 @@ pub fn narrow_down(lots: [Lot], orders: [Order]) -> List<Order> {
   proved require is_impossible(lots, orders)
   claim is_impossible(lots, result) and is_drawn_from(result, orders)
 
-  var conflict = copy orders, steps_left = max_steps
+  var conflict = copy orders, steps_left = max_steps * usual_lots / max(lots.size, usual_lots)
 
   // There may simply be too little tea, and then one trial clears all the other ranges.
   weights_only = orders.map(order => Order { ..order, targets: [] })
   if is_proven_impossible(lots, weights_only, edit steps_left) { conflict = weights_only }
+
+  // An order that can't be filled even alone takes far fewer steps to find than to whittle down to.
+  for order in copy conflict {
+    if is_proven_impossible(lots, [order], edit steps_left) {
+      conflict = [order]
+      break
+    }
+  }
 
   for order in reverse 0..conflict.size {
     var fewer = copy conflict

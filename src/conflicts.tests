@@ -42,6 +42,18 @@ test "the conflict needs each of its ranges, and they're all the user's own" (se
   }
 }
 
+test "an order that's impossible by itself is found in a few trials"
+    with Alarm = samples.ring_after(5) {
+  samples.Day { lots, orders } = samples.contested_day()
+  fussy = Order {
+    ..orders[1],
+    name: "Fussy",
+    targets: [Target { measure: :score(0), low: 9_000, high: 9_000 }],
+  }
+
+  expect narrow_down(lots, [fussy] + List.filled(9, orders[0])) == [fussy]
+}
+
 test "when time is up, nothing is left out" with Alarm = samples.ring_after(0) {
   orders = samples.contested_day().orders
   expect narrow_down([], orders) == orders
