@@ -85,6 +85,14 @@ test "a missing file or a bad command line exits with 2" with scenarios {
   })
 }
 
+test "the timer is quiet until its limit, and rings from then on" {
+  timer = Timer { started: Clock.monotonic(), limit: 3s }
+  _ = tasks.sleep(2999ms)
+  expect timer.check() == :quiet
+  _ = tasks.sleep(1ms)
+  expect timer.check() == :rung
+}
+
 // Changes one byte of a valid file, or cuts the file off there.
 fn damaged(text: Str, position: u16, new_byte: u8?) -> Text {
   var bytes = copy text.bytes

@@ -1,0 +1,13 @@
+import ./samples
+
+test "the alarm is asked at the first step, and then every 256" with Alarm = samples.ring_after(3) {
+  var meter = Meter()
+  while not meter.is_stopped { meter.spend(1) }
+  expect meter.steps == 1 + 3 * 256
+}
+
+test "a limit on steps stops the meter at the next check" with Alarm = samples.never_ring() {
+  var meter = Meter(300)
+  while not meter.is_stopped { meter.spend(1) }
+  expect meter.steps == 1 + 2 * 256
+}
