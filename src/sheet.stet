@@ -1,5 +1,6 @@
 // What the two input files have in common: CSV rows under a header, and mistakes that name a line.
 import csv
+import decimal
 import unicode
 import ./amounts
 
@@ -64,8 +65,15 @@ pub fn Row.name(self, column: Size, label: Str) -> Text {
 
 // Reads a number, in units of its last decimal place. `low` and `high` are in those units too.
 pub fn Row.amount(self, column: Size, label: Str, places: Int, low: Int, high: Int) -> Int {
+  require column < @cells.size
+
+  // The library's reading is exact: it's none for a number that would have to be rounded.
+  claim succeeds == (decimal.read(@cells[column], places) is some(units) and low <= units <= high)
+  claim if succeeds { decimal.read(@cells[column], places) == result }
+  claim if fails Mistake(mistake) { mistake.line == @line }
+
   cell = @cells[column]
-  if amounts.parse(cell, places) is some(units) and low <= units <= high { return units }
+  if decimal.read(cell, places) is some(units) and low <= units <= high { return units }
 
   range = "from {amounts.short(low, places)} to {amounts.short(high, places)}"
   wanted = if places == 0 {
