@@ -11,7 +11,24 @@ pub data Row { line: Int, cells: List<Text> }
 // Every row has as many cells as the header, and the header's names are distinct.
 pub data Sheet { header: Row, rows: List<Row> }
 
+pub spec fn same_name(a: Str, b: Str) -> Bool { unicode.name_key(a) == unicode.name_key(b) }
+
+pub spec fn are_distinct(names: [Text]) -> Bool {
+  every later in 0..names.size {
+    every earlier in 0..later { not same_name(names[earlier], names[later]) }
+  }
+}
+
 pub fn read(text: Str) -> Sheet {
+  claim if succeeds {
+    filled_rows(text) returns rows and [result.header] + result.rows == rows
+  }
+
+  claim if succeeds { are_distinct(result.header.cells) }
+  claim if succeeds {
+    every row in result.rows { row.cells.size == result.header.cells.size }
+  }
+
   var rows = filled_rows(text) catch e {
     fail Mistake { line: e.line, message: "{e.kind.message()}" }
   }
@@ -21,14 +38,7 @@ pub fn read(text: Str) -> Sheet {
   }
 
   header = rows.remove(0)
-  var names = Set<Text>()
-  for name in header.cells {
-    if name.is_empty() { fail header.mistake("a column has no name") }
-    if not names.add(unicode.name_key(name)) {
-      fail header.mistake("there are two columns called \"{name}\"")
-    }
-  }
-
+  check_header(header)
   for row in rows {
     if row.cells.size != header.cells.size {
       fail row.mistake("expected {header.cells.size} cells, but found {row.cells.size}")
@@ -38,20 +48,73 @@ pub fn read(text: Str) -> Sheet {
   Sheet { header, rows }
 }
 
+fn check_header(header: Row) {
+  claim if succeeds { are_distinct(header.cells) }
+
+  var names = Set<Text>()
+  for at, name in header.cells {
+    invariant are_distinct(header.cells[..at])
+    invariant every earlier in 0..at { names.has(unicode.name_key(header.cells[earlier])) }
+
+    if name.is_empty() { fail header.mistake("a column has no name") }
+    if not names.add(unicode.name_key(name)) {
+      fail header.mistake("there are two columns called \"{name}\"")
+    }
+  }
+}
+
 // A spreadsheet saves an empty row as a line of commas, so those are left out too.
 fn filled_rows(text: Str) -> List<Row> {
+  // No other row is left out, and a cell loses only the spaces around it.
+  claim if succeeds {
+    all_rows(text) returns rows
+      and result
+        == rows.map(row => row.trimmed()).filter(row => any cell in row.cells { cell != "" })
+  }
+
+  all_rows(text).map(row => row.trimmed()).filter(row => row.cells.any(cell => not cell.is_empty()))
+}
+
+fn all_rows(text: Str) -> List<Row> {
+  // These are the cells that the library's definition of CSV finds in the text.
+  claim if succeeds {
+    csv.has_same_cells(result.map(row => row.cells), csv_table(text))
+  }
+
   var reader = csv.reader(text, ','), rows = List<Row>()
   while reader.next() {
-    cells = reader.row.map(cell => "{unicode.trim(cell)}")
-    if cells.any(cell => not cell.is_empty()) { rows.push(Row { line: reader.line, cells }) }
+    invariant rows.size <= csv_table(text).size
+      and csv.table_of(reader.remaining(), ',') == csv_table(text)[rows.size..]
+    invariant csv.has_same_cells(rows.map(row => row.cells), csv_table(text)[..rows.size])
+
+    rows.push(Row { line: reader.line, cells: reader.row })
   }
 
   rows
 }
 
-pub fn is_same_name(a: Str, b: Str) -> Bool { unicode.name_key(a) == unicode.name_key(b) }
+spec fn csv_table(text: [u8]) -> List<List<List<u8>>> {
+  csv.table_of(csv.without_bom(text, true), ',')
+}
+
+fn Row.trimmed(self) -> Row {
+  claim result.line == @line and result.cells.size == @cells.size
+  claim every at, cell in @cells { result.cells[at] == unicode.trim(cell) }
+
+  Row { line: @line, cells: @cells.map(cell => "{unicode.trim(cell)}") }
+}
+
+pub fn is_same_name(a: Str, b: Str) -> Bool {
+  claim result == same_name(a, b)
+
+  unicode.name_key(a) == unicode.name_key(b)
+}
 
 pub fn Sheet.column(self, name: Str) -> Size {
+  claim if succeeds {
+    result < @header.cells.size and same_name(@header.cells[result], name)
+  }
+
   @header.cells.find_where(cell => is_same_name(cell, name))
     else fail @header.mistake("there's no column called \"{name}\"")
 }
