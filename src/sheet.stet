@@ -19,6 +19,21 @@ pub spec fn are_distinct(names: [Text]) -> Bool {
   }
 }
 
+// What a row has under the column with this name.
+pub spec fn Sheet.cell(self, row: Row, column: Str) -> Str {
+  at = @header.cells.find_where(name => same_name(name, column)) else return ""
+  row.cells.get(at) else ""
+}
+
+// That cell's exact number, in units of its last allowed place.
+pub spec fn Sheet.number(self, row: Row, column: Str, places: Int) -> Int? {
+  decimal.read(@cell(row, column), places)
+}
+
+pub spec fn Sheet.is_column(self, at: Int, column: Str) -> Bool {
+  @header.cells.find_where(name => same_name(name, column)) == at
+}
+
 pub fn read(text: Str) -> Sheet {
   claim if succeeds {
     filled_rows(text) returns rows and [result.header] + result.rows == rows
@@ -111,9 +126,7 @@ pub fn is_same_name(a: Str, b: Str) -> Bool {
 }
 
 pub fn Sheet.column(self, name: Str) -> Size {
-  claim if succeeds {
-    result < @header.cells.size and same_name(@header.cells[result], name)
-  }
+  claim if succeeds { result < @header.cells.size and @is_column(result, name) }
 
   @header.cells.find_where(cell => is_same_name(cell, name))
     else fail @header.mistake("there's no column called \"{name}\"")

@@ -1,9 +1,37 @@
 // Reads the stock file, which has a row for each lot. Any column but the five below is a quality.
 import unicode
-import ./sheet { is_same_name }
+import ./sheet { Row, Sheet, are_distinct, is_same_name, same_name }
 import ./tea { Lot, Stock }
 
+// Each of the lot's values is the one that its row has under that heading.
+pub spec fn is_lot_in(file: Sheet, row: Row, qualities: [Text], lot: Lot) -> Bool {
+  lot.name == file.cell(row, "lot")
+    and same_name(lot.origin, file.cell(row, "origin"))
+    and file.number(row, "chest_kg", 3) == lot.grams
+    and file.number(row, "chest_price", 2) == lot.cents
+    and file.number(row, "chests", 0) == lot.chests
+    and lot.scores.size == qualities.size
+    and every at, quality in qualities { file.number(row, quality, 3) == lot.scores[at] }
+}
+
+// The rules compare origins exactly, so a second spelling would be left out of a percentage.
+pub spec fn spells_origins_one_way(lots: [Lot]) -> Bool {
+  every a in lots {
+    every b in lots {
+      if same_name(a.origin, b.origin) { a.origin == b.origin }
+    }
+  }
+}
+
+pub spec fn is_stock_in(file: Sheet, stock: Stock) -> Bool {
+  stock.lots.size == file.rows.size
+    and (every at, row in file.rows { is_lot_in(file, row, stock.qualities, stock.lots[at]) })
+    and spells_origins_one_way(stock.lots)
+}
+
 pub fn read(text: Str) -> Stock {
+  claim if succeeds { sheet.read(text) returns file and is_stock_in(file, result) }
+
   file = sheet.read(text)
   name_column = file.column("lot")
   origin_column = file.column("origin")
@@ -19,7 +47,13 @@ pub fn read(text: Str) -> Stock {
   }
 
   var lots = List<Lot>(), names = Set<Text>(), spellings = Map<Text, Text>()
-  for row in file.rows {
+  prove every quality, at in score_columns { file.is_column(at, qualities[quality]) }
+  for done, row in file.rows {
+    invariant lots.size == done
+    invariant every at in 0..done { is_lot_in(file, file.rows[at], qualities, lots[at]) }
+    invariant every key, spelling in spellings { unicode.name_key(spelling) == key }
+    invariant every lot in lots { spellings.get(unicode.name_key(lot.origin)) == lot.origin }
+
     name = row.name(name_column, "lot")
     if not names.add(unicode.name_key(name)) { fail row.mistake("lot \"{name}\" is listed twice") }
 

@@ -1,3 +1,4 @@
+import decimal
 import ./sheet { Mistake }
 
 const header = "lot,origin,chest_kg,chest_price,chests,strength\n"
@@ -47,4 +48,26 @@ test "a mistake in a row is reported with its line" {
     == "2: chest_kg must be a number from 0.001 to 10000 with at most 3 decimal places, not \"0\""
   expect mistake_in("{header}A,X,50,-1,1,1\n").starts_with("2: chest_price must be")
   expect mistake_in("{header}A,X,50,1,1,\n").starts_with("2: strength must be")
+}
+
+data Numbers { grams: tea.ChestGrams, cents: tea.ChestCents, chests: tea.Chests, score: tea.Level }
+
+test "any stock within the limits is accepted" (rows: List<Numbers>) {
+  var text = "{header}", lots = List<Lot>()
+  for at, row in rows {
+    Numbers { grams, cents, chests, score } = row
+    text.add(
+      "L{at},X,{decimal.text(grams, 3)},{decimal.text(cents, 2)},{chests},{decimal.text(score, 3)}\n"
+    )
+    lots.push(Lot { name: "L{at}", origin: "X", grams, cents, chests, scores: [score] })
+  }
+
+  expect read(text) == Stock { qualities: ["strength"], lots }
+}
+
+test "a number that would be rounded is reported with its line, whatever comes before it" {
+  line_end = each("\n", "\r\n")
+  before = ["", "\"Two", "lines\",X,50,1,1,1", ",,,,,", ""].join(line_end)
+  row = each("A,X,50.0001,1,1,1", "A,X,50,1.001,1,1", "A,X,50,1,1.1,1", "A,X,50,1,1,1.0001")
+  expect mistake_in("{header}{before}{line_end}{row}").starts_with("7: ")
 }
