@@ -1,7 +1,7 @@
 // Reads the orders file, which has a row for each range: the order, an item, a min and a max. The
 // item is "kg", a quality such as "strength", or an origin's percentage such as "Assam %".
 import unicode
-import ./sheet { Row, is_same_name }
+import ./sheet { Row, Sheet, are_distinct, is_same_name, same_name }
 import ./tea { Measure, Order, OrderGrams, Stock, Target }
 
 type Columns { order: Size, item: Size, min: Size, max: Size }
@@ -14,7 +14,105 @@ type Draft {
   targets: List<Target> = [],
 }
 
+// The row's item is this measure.
+pub spec fn names_measure(item: Str, stock: Stock, measure: Measure) -> Bool {
+  match measure {
+    :score(at) => at < stock.qualities.size and same_name(stock.qualities[at], item)
+    :share(origin) => item.strip_suffix("%") is some(name)
+      and same_name(origin, name)
+      and any lot in stock.lots { lot.origin == origin }
+  }
+}
+
+pub spec fn gives_weight(file: Sheet, row: Row, least: Int, most: Int) -> Bool {
+  same_name(file.cell(row, "item"), "kg")
+    and file.number(row, "min", 3) == least
+    and file.number(row, "max", 3) == most
+}
+
+// A blank end lets through any score up to 10,000, or any percentage.
+pub spec fn gives_target(file: Sheet, row: Row, stock: Stock, target: Target) -> Bool {
+  top = if target.measure is :score(_) { 10_000 * 1_000 } else { 100 * 1_000 }
+  not same_name(file.cell(row, "item"), "kg")
+    and names_measure(file.cell(row, "item"), stock, target.measure)
+    and (if file.cell(row, "min") == "" {
+      target.low == 0
+    } else {
+      file.number(row, "min", 3) == target.low
+    })
+    and (if file.cell(row, "max") == "" {
+      target.high == top
+    } else {
+      file.number(row, "max", 3) == target.high
+    })
+}
+
+pub spec fn is_for(file: Sheet, row: Row, name: Str) -> Bool {
+  same_name(file.cell(row, "order"), name)
+}
+
+// The row's range is one of the order's.
+pub spec fn is_kept(file: Sheet, row: Row, stock: Stock, order: Order) -> Bool {
+  opaque
+  is_for(file, row, order.name)
+    and (gives_weight(file, row, order.least, order.most)
+      or any target in order.targets { gives_target(file, row, stock, target) })
+}
+
+// Each of the order's ranges is in one of its rows.
+pub spec fn is_given(file: Sheet, stock: Stock, order: Order) -> Bool {
+  opaque
+  (any row in file.rows {
+    is_for(file, row, order.name) and gives_weight(file, row, order.least, order.most)
+  })
+    and every target in order.targets {
+      any row in file.rows {
+        is_for(file, row, order.name) and gives_target(file, row, stock, target)
+      }
+    }
+}
+
+// No row is lost, no range is made up, and no order is there twice.
+pub spec fn are_orders_in(file: Sheet, stock: Stock, orders: [Order]) -> Bool {
+  (every row in file.rows {
+    any order in orders { is_kept(file, row, stock, order) }
+  })
+    and (every order in orders { is_given(file, stock, order) })
+    and are_distinct(orders.map(order => order.name))
+}
+
+spec fn Columns.are_in(self, file: Sheet) -> Bool {
+  file.is_column(@order, "order")
+    and file.is_column(@item, "item")
+    and file.is_column(@min, "min")
+    and file.is_column(@max, "max")
+}
+
+spec fn Draft.has_row(self, file: Sheet, row: Row, stock: Stock) -> Bool {
+  opaque
+  @grams is some((least, most)) and gives_weight(file, row, least, most)
+    or any target in @targets { gives_target(file, row, stock, target) }
+}
+
+spec fn Draft.is_given(self, file: Sheet, stock: Stock) -> Bool {
+  opaque
+  (if @grams is some((least, most)) {
+    any row in file.rows {
+      is_for(file, row, @name) and gives_weight(file, row, least, most)
+    }
+  })
+    and every target in @targets {
+      any row in file.rows {
+        is_for(file, row, @name) and gives_target(file, row, stock, target)
+      }
+    }
+}
+
 pub fn read(text: Str, stock: Stock) -> List<Order> {
+  claim if succeeds {
+    sheet.read(text) returns file and are_orders_in(file, stock, result)
+  }
+
   file = sheet.read(text)
   columns = Columns {
     order: file.column("order"),
@@ -23,17 +121,66 @@ pub fn read(text: Str, stock: Stock) -> List<Order> {
     max: file.column("max"),
   }
 
-  var drafts = Map<Text, Draft>()
-  for row in file.rows {
-    name = row.name(columns.order, "order")
-    edit draft = drafts.get_or_insert(unicode.name_key(name), Draft { name, first_row: row })
-    draft.add(row, columns, stock)
+  drafts = gather(file, columns, stock)
+  orders = drafts.values().map(draft => draft.finish())
+  prove every at in 0..drafts.size { unicode.name_key(orders[at].name) == drafts.keys()[at] }
+  prove every row in file.rows {
+    any order in orders { is_kept(file, row, stock, order) }
+  } by {
+    spec key = unicode.name_key(file.cell(row, "order"))
+    prove drafts.keys().find(key) is some(at) and is_kept(file, row, stock, orders[at])
   }
 
-  drafts.values().map(draft => draft.finish())
+  orders
 }
 
-fn Draft.add(edit self, row: Row, columns: Columns, stock: Stock) {
+// Returns the drafts by the keys of their names.
+fn gather(file: Sheet, columns: Columns, stock: Stock) -> Map<Text, Draft> {
+  proved require columns.are_in(file)
+  claim if succeeds {
+    every key, draft in result {
+      unicode.name_key(draft.name) == key and draft.is_given(file, stock)
+    }
+  }
+
+  claim if succeeds {
+    every row in file.rows { is_gathered(file, row, stock, result) }
+  }
+
+  var drafts = Map<Text, Draft>()
+  for done, row in file.rows {
+    invariant every key, draft in drafts {
+      unicode.name_key(draft.name) == key and draft.is_given(file, stock)
+    }
+
+    invariant every earlier in file.rows[..done] { is_gathered(file, earlier, stock, drafts) }
+
+    name = row.name(columns.order, "order")
+    prove name == file.cell(row, "order")
+    edit draft = drafts.get_or_insert(unicode.name_key(name), Draft { name, first_row: row })
+    prove draft.is_given(file, stock)
+    draft.add(proof_only(file), row, columns, stock)
+  }
+
+  drafts
+}
+
+spec fn is_gathered(file: Sheet, row: Row, stock: Stock, drafts: Map<Text, Draft>) -> Bool {
+  drafts.get(unicode.name_key(file.cell(row, "order"))) is some(draft)
+    and draft.has_row(file, row, stock)
+}
+
+fn Draft.add(edit self, file: ProofOnly<Sheet>, row: Row, columns: Columns, stock: Stock) {
+  proved require columns.are_in(file),
+    file.rows.has(row),
+    is_for(file, row, @name),
+    @is_given(file, stock)
+  claim @name == old @name
+  claim if succeeds { @is_given(file, stock) and @has_row(file, row, stock) }
+  claim every other in file.rows {
+    if (old self).has_row(file, other, stock) { @has_row(file, other, stock) }
+  }
+
   item = row.name(columns.item, "item")
   repeated = row.mistake("order \"{@name}\" already has a range for \"{item}\"")
   if is_same_name(item, "kg") {
@@ -47,12 +194,25 @@ fn Draft.add(edit self, row: Row, columns: Columns, stock: Stock) {
 }
 
 fn Draft.finish(self) -> Order {
+  claim if succeeds { result.name == @name }
+  claim every file: Sheet, stock: Stock {
+    if succeeds and @is_given(file, stock) { is_given(file, stock, result) }
+  }
+
+  claim every file: Sheet, row: Row, stock: Stock {
+    if succeeds and is_for(file, row, @name) and @has_row(file, row, stock) {
+      is_kept(file, row, stock, result)
+    }
+  }
+
   (least, most) = @grams else fail @first_row.mistake("order \"{@name}\" has no row for kg")
   Order { name: @name, least, most, targets: @targets }
 }
 
 // An unknown origin is refused, and not taken as 0%, or a misspelled "at most" would be ignored.
 fn find_measure(row: Row, item: Str, stock: Stock) -> Measure {
+  claim if succeeds { names_measure(item, stock, result) }
+
   if item.strip_suffix("%") is some(origin) {
     lot = stock.lots.first_where(lot => is_same_name(lot.origin, origin)) else fail row.mistake(
       "no lot is from \"{origin.trim()}\" (if it has run out, list a lot with 0 chests)"

@@ -1,3 +1,4 @@
+import decimal
 import ./sheet { Mistake }
 import ./tea { Lot }
 
@@ -45,4 +46,27 @@ test "a range that makes no sense is refused" {
   expect mistake_in("A,strength,,") == "2: min and max are both blank"
   expect mistake_in("A,kg,0,1").starts_with("2: min must be a number from 0.001 to 1000000000 ")
   expect mistake_in("A,Assam %,0,101").starts_with("2: max must be a number from 0 to 100 ")
+}
+
+test "any ranges within the limits are accepted" (
+  kg: [OrderGrams; 2],
+  score: [tea.Level; 2],
+  share: [u16; 2],
+) {
+  (least, most) = (min(kg[0], kg[1]), max(kg[0], kg[1]))
+  targets = [
+    Target { measure: :score(1), low: min(score[0], score[1]), high: max(score[0], score[1]) },
+    Target {
+      measure: :share("Assam"),
+      low: min(share[0], share[1]),
+      high: max(share[0], share[1]),
+    },
+  ]
+
+  var rows = "A,kg,{decimal.text(least, 3)},{decimal.text(most, 3)}\n"
+  for at, item in ["brightness", "Assam %"] {
+    rows.add("A,{item},{decimal.text(targets[at].low, 3)},{decimal.text(targets[at].high, 3)}\n")
+  }
+
+  expect orders_in(rows) == [Order { name: "A", least, most, targets }]
 }
