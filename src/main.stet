@@ -54,8 +54,8 @@ Timer is Alarm {
 }
 
 fn read_file<T: Owned>(file: cli.File, parse: fn(Str) -> T fails Mistake) -> T {
-  text = io.read_text(file.path()) catch e { fail BadInput { message: "{e.unquoted()}" } }
-  parse(text) catch e {
+  bytes = io.read(file.path()) catch e { fail BadInput { message: "{e.unquoted()}" } }
+  parse(sheet.decode(bytes)) catch e {
     fail BadInput { message: "{file.text()}: line {e.line}: {e.message}" }
   }
 }

@@ -75,6 +75,14 @@ test "a mistake names its file and line, and exits with 2" with scenarios {
   })
 }
 
+test "a cell that isn't UTF-8 is reported with its line" with scenarios {
+  latin_1 = concat([stock, "\nCaf", [0xe9], ",Assam,60,1,1,8\n"])
+  scenarios.run(main, autostart: false, files: [("stock.csv", latin_1[..])], () => {
+    expect run_command("stock.csv orders.csv")
+      == CommandResult { exit_code: 2, stderr: "blend: stock.csv: line 5: this isn't UTF-8 text\n" }
+  })
+}
+
 test "a missing file or a bad command line exits with 2" with scenarios {
   scenarios.run(main, autostart: false, () => {
     expect run_command("a b")

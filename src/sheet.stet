@@ -34,6 +34,17 @@ pub spec fn Sheet.is_column(self, at: Int, column: Str) -> Bool {
   @header.cells.find_where(name => same_name(name, column)) == at
 }
 
+// A spreadsheet may save in another encoding, which only shows in a cell that has an accent.
+pub fn decode(bytes: [u8]) -> Str {
+  claim succeeds == (bytes.utf8() is not none)
+  claim if succeeds { result.bytes == bytes }
+
+  if bytes.utf8() is some(text) { return text }
+  at = bytes.split('\n').list().find_where(line => line.utf8() is none)
+    else panic("lines of UTF-8 join into UTF-8")
+  fail Mistake { line: at + 1, message: "this isn't UTF-8 text" }
+}
+
 pub fn read(text: Str) -> Sheet {
   claim if succeeds {
     filled_rows(text) returns rows and [result.header] + result.rows == rows
