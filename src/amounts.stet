@@ -1,9 +1,9 @@
 // Writes decimal amounts, which the rest of the program holds as whole numbers of units.
 
-// The text is exactly `units` of the last of `places` decimal places, less any zeros at its end.
-pub spec fn shows(text: [u8], units: Int, places: Int) -> Bool {
-  text == fixed_point_text(units, places)
-    or places > 0 and units % 10 == 0 and shows(text, units / 10, places - 1)
+// A number of units of the last decimal place, less any zeros at the end of its fraction.
+pub spec fn short_text(units: Int, places: Int) -> [u8] {
+  if places <= 0 or units % 10 != 0 { return fixed_point_text(units, places) }
+  short_text(units / 10, places - 1)
 }
 
 // Writes every decimal place, as in 12.50.
@@ -19,7 +19,7 @@ pub fn fixed(units: i128, places: Int) -> Text {
 // Writes only the decimal places that are needed, as in 12.5.
 pub fn short(units: i128, places: Int) -> Text {
   require units >= 0, 0 <= places <= 3
-  claim shows(result, units, places)
+  claim result == short_text(units, places)
 
   if places > 0 and units % 10 == 0 { short(units / 10, places - 1) } else { fixed(units, places) }
 }
