@@ -4,14 +4,11 @@ import io
 import sockets
 import system
 import tasks
-import ./conflicts
-import ./meter { Alarm, Meter }
+import ./answers { answer }
+import ./meter { Alarm }
 import ./orders_file
-import ./report
 import ./sheet { Mistake }
-import ./solver { Outcome }
 import ./stock_file
-import ./tea { Order, Stock }
 
 // Finds the cheapest way to fill tea blend orders from whole chests.
 //
@@ -37,13 +34,6 @@ type BadInput { message: Text }
 const bad_input_code: u8 = 2
 const lost_output_code: u8 = 5
 
-table exit_code(outcome: Outcome) -> u8 {
-  :cheapest(_)           => 0
-  :impossible            => 1
-  :cut_short(some(_), _) => 3
-  :cut_short(none, _)    => 4
-}
-
 // Rings at the time limit, or once Ctrl-C has canceled the task.
 type Timer { started: MonotonicTime, limit: Duration }
 
@@ -58,18 +48,6 @@ fn read_file<T: Owned>(file: cli.File, parse: fn(Str) -> T fails Mistake) -> T {
   parse(sheet.decode(bytes)) catch e {
     fail BadInput { message: "{file.text()}: line {e.line}: {e.message}" }
   }
-}
-
-// Returns the exit code and the output.
-fn answer(stock: Stock, orders: [Order]) -> (u8, Text) {
-  var meter = Meter()
-  outcome = solver.solve(stock.lots, orders, edit meter)
-  var output = report.text(stock, orders, outcome)
-  if outcome is :impossible {
-    output.add(report.conflict_text(stock, conflicts.narrow_down(stock.lots, orders)))
-  }
-
-  (exit_code(outcome), output)
 }
 
 fn run(options: Options) -> u8 {

@@ -9,7 +9,7 @@ test "a plan that isn't proven is never called the cheapest" {
     No plan costs less than 2.05, so at most 7.95 could be saved.
 
     """
-  expect text(stock, day.orders, :cut_short([[1, 0, 0], [0, 0, 1]], 205)).ends_with(ending)
+  expect cut_short(stock, day.orders, [[1, 0, 0], [0, 0, 1]], 205).ends_with(ending)
 }
 
 test "a name can't put control characters on the terminal" {
@@ -17,6 +17,6 @@ test "a name can't put control characters on the terminal" {
   day.orders[0].name = "a\u{1b}b"
   day.lots[0].name = "c\u{1b}d"
   stock = Stock { qualities: ["strength"], lots: day.lots }
-  expect not text(stock, day.orders, :cheapest([[0, 1, 0], [1, 0, 0]])).has(27)
-  expect not conflict_text(stock, day.orders).has(27)
+  expect not cheapest(stock, day.orders, [[0, 1, 0], [1, 0, 0]]).has(27)
+  expect not impossible(stock, day.orders).has(27)
 }
