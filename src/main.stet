@@ -9,6 +9,7 @@ import ./meter { Alarm }
 import ./orders_file
 import ./sheet { Mistake }
 import ./stock_file
+import ./tea { Order, Stock }
 
 // Finds the cheapest way to fill tea blend orders from whole chests.
 //
@@ -50,9 +51,51 @@ fn read_file<T: Owned>(file: cli.File, parse: fn(Str) -> T fails Mistake) -> T {
   }
 }
 
+// The exit code and the output are a true answer for what the two files held when they were read.
+spec fn answers_files(options: Options, code: u8, output: [u8]) -> Bool {
+  any read_stock(stock_path) returned stock {
+    any read_orders(orders_path, given) returned orders {
+      stock_path == options.stock
+        and orders_path == options.orders
+        and given == stock
+        and answers.is_true(code, output, stock, orders)
+    }
+  }
+}
+
+fn read_stock(file: cli.File) -> Stock {
+  claim if succeeds {
+    any io.read(path, _) returned bytes {
+      path == file.path()
+        and bytes.utf8() is some(text)
+        and sheet.read(text) returns cells
+        and stock_file.is_stock_in(cells, result)
+    }
+  }
+
+  read_file(file, text => stock_file.read(text))
+}
+
+fn read_orders(file: cli.File, stock: Stock) -> List<Order> {
+  claim if succeeds {
+    any io.read(path, _) returned bytes {
+      path == file.path()
+        and bytes.utf8() is some(text)
+        and sheet.read(text) returns cells
+        and orders_file.are_orders_in(cells, stock, result)
+    }
+  }
+
+  read_file(file, text => orders_file.read(text, stock))
+}
+
 fn run(options: Options) -> u8 {
-  stock = read_file(options.stock, text => stock_file.read(text))
-  orders = read_file(options.orders, text => orders_file.read(text, stock))
+  claim if succeeds and result != lost_output_code {
+    io.printed() is some(output) and answers_files(options, result, output)
+  }
+
+  stock = read_stock(options.stock)
+  orders = read_orders(options.orders, stock)
 
   timer = Timer { started: Clock.monotonic(), limit: options.time_limit }
   ((code, output), _) =
@@ -65,6 +108,10 @@ fn run(options: Options) -> u8 {
 }
 
 fn main() -> u8 {
+  // Apart from help with the command line, the output and the exit code are those of `run`.
+  claim every run(_) returned code { result == code }
+  claim never uses Stdout except [run, cli.read, cli.report]
+
   options = cli.read<Options>("blend") catch e { return cli.report(e) }
   run(options) catch e {
     io.report(bad_input_code, "blend: {system.unquoted_line(e.message)}")
