@@ -52,7 +52,9 @@ pub fn narrow_down(lots: [Lot], orders: [Order]) -> List<Order> {
     }
   }
 
+  // Each of these trials begins with a copy of every order, which is too slow to make in vain.
   for order in reverse 0..conflict.size {
+    if steps_left <= 0 { return conflict }
     var fewer = copy conflict
     _ = fewer.remove(order)
     if is_proven_impossible(lots, fewer, edit steps_left) { conflict = fewer }
@@ -60,6 +62,7 @@ pub fn narrow_down(lots: [Lot], orders: [Order]) -> List<Order> {
 
   for order in 0..conflict.size {
     for target in reverse 0..conflict[order].targets.size {
+      if steps_left <= 0 { return conflict }
       var looser = copy conflict
       _ = looser[order].targets.remove(target)
       if is_proven_impossible(lots, looser, edit steps_left) { conflict = looser }
@@ -69,12 +72,18 @@ pub fn narrow_down(lots: [Lot], orders: [Order]) -> List<Order> {
   conflict
 }
 
+// If the alarm has already rung, this gives up all the steps that are left.
 fn is_proven_impossible(lots: [Lot], orders: [Order], edit steps_left: Int) -> Bool {
   claim if result { is_impossible(lots, orders) }
 
+  if steps_left <= 0 { return false }
+
   var meter = Meter(min(max_trial_steps, steps_left))
   meter.spend(0)
-  if meter.is_stopped { return false }
+  if meter.is_stopped {
+    steps_left = 0
+    return false
+  }
 
   // When tea is free, the first plan that's found is the cheapest, and ends the search.
   free_lots = lots.map(lot => Lot { ..lot, cents: 0 })

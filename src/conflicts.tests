@@ -59,6 +59,16 @@ test "when time is up, nothing is left out" with Alarm = samples.ring_after(0) {
   expect narrow_down([], orders) == orders
 }
 
+// Each trial copies the whole day, so 3,000 orders once took 9.7 s to stop at a limit of 3 s.
+test "once the alarm has rung, no more trials are set up" {
+  samples.Day { lots, orders } = samples.contested_day()
+  quiet_checks = each(0..9)
+  with Alarm = samples.ring_after(quiet_checks) {
+    _ = narrow_down(lots[..2], [orders[1], orders[0], Order { ..orders[1], name: "Picky" }])
+    expect Alarm.check.calls.size == quiet_checks + 1
+  }
+}
+
 test "too little tea is blamed on the weights alone" {
   samples.Day { lots, orders } = samples.contested_day()
   expect narrow_down(lots[..1], orders) == orders.map(order => Order { ..order, targets: [] })
