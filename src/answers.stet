@@ -42,6 +42,10 @@ pub spec fn is_true(code: u8, out: [u8], stock: Stock, orders: [Order]) -> Bool 
 pub fn answer(stock: Stock, orders: [Order]) -> (u8, Text) {
   claim is_true(result.0, result.1, stock, orders)
 
+  // Giving up would be a true answer to any day, so it's only allowed if the search was stopped.
+  claim if result.0 == 3 { solver.solve returned :cut_short(some(_), _) }
+  claim if result.0 == 4 { solver.solve returned :cut_short(none, _) }
+
   var meter = Meter()
   match solver.solve(stock.lots, orders, edit meter) {
     :cheapest(plan) => (0, report.cheapest(stock, orders, plan))

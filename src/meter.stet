@@ -21,6 +21,14 @@ pub fn Meter.spend(edit self, steps: Int) {
   // Nothing goes on searching once it has been told to stop.
   proved require not @is_stopped
 
+  // It only stops for the alarm or for its limit on steps, and it never ignores the alarm.
+  claim if @is_stopped {
+    (any Alarm.check() returned reply { reply is not :quiet })
+      or @max_steps is some(most) and @steps >= most
+  }
+
+  claim if Alarm.check returned :rung { @is_stopped }
+
   @steps += steps
   if @steps < @next_check { return }
 
