@@ -20,3 +20,39 @@ test "a name can't put control characters on the terminal" {
   expect not cheapest(stock, day.orders, [[0, 1, 0], [1, 0, 0]]).has(27)
   expect not impossible(stock, day.orders).has(27)
 }
+
+// The claims share `conflict_table` and `laid_out` with the code, so these are what check them.
+test "a conflict lists each range of each of its orders" {
+  day = samples.contested_day()
+  assam = tea.Target { measure: :share("Assam"), low: 0, high: 12_500 }
+  picky = Order { ..day.orders[1], name: "Picky", targets: day.orders[1].targets + [assam] }
+  expected = """
+    The orders are proven to be impossible with this stock.
+    Even by themselves, these ranges can't be met from it:
+      order   item      wanted
+      Mild    kg        50 to 50
+      Strong  kg        50 to 50
+      Strong  strength  7 to 9
+      Picky   kg        50 to 50
+      Picky   strength  7 to 9
+      Picky   Assam %   at most 12.5
+
+    """
+  stock = Stock { qualities: ["strength"], lots: day.lots }
+  expect impossible(stock, day.orders + [picky]) == expected
+}
+
+test "lining up a table keeps each cell whole, and in its place" (amounts: List<[u64; 5]>) {
+  rows = amounts.map(row => row.map(cents => money(cents)))
+  lines = laid_out(rows, each(recipe_alignments, blend_alignments))
+  expect lines.lines().map(line => line.words().map(word => "{word}")) == rows
+}
+
+test "a name with a line break can't add a line to the report" {
+  var day = samples.contested_day()
+  day.orders[0].name = "a\nTotal cost: 0.00"
+  day.lots[0].name = "b\nTotal cost: 0.00"
+  stock = Stock { qualities: ["strength"], lots: day.lots }
+  out = cheapest(stock, day.orders, [[0, 1, 0], [1, 0, 0]])
+  expect out.lines().filter(line => line.trim().starts_with("Total")) == ["Total cost: 2.50"]
+}
