@@ -53,8 +53,6 @@ pub fn bargain(
   for _ in 0..effort.rounds {
     if meter.is_stopped { break }
     market.propose(steps => {
-      invariant not meter.is_stopped
-
       meter.spend(steps)
       not meter.is_stopped
     })

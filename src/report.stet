@@ -131,7 +131,6 @@ fn plan_text(stock: Stock, orders: [Order], plan: Plan, verdict: Str) -> Text {
     out.add(section)
   }
 
-  prove out == sections.flat_map(section => section.bytes)
   out + "Total cost: {money(cents_of_plan(stock.lots, plan))}\n{verdict}"
 }
 

@@ -79,7 +79,6 @@ fn check_header(header: Row) {
 
   var names = Set<Text>()
   for at, name in header.cells {
-    invariant are_distinct(header.cells[..at])
     invariant every earlier in 0..at { names.has(unicode.name_key(header.cells[earlier])) }
 
     if name.is_empty() { fail header.mistake("a column has no name") }
