@@ -26,10 +26,12 @@
 - Two lots with one name, or two ranges for one item of an order, are refused.
 - Empty rows are skipped, and so are extra columns in the orders file. Only the first mistake is
   reported.
+- A number may have a plus sign or an exponent, as in `1E+2`, or extra zeros after its last place.
+- A control character in a name, such as a line break, is printed as U+FFFD.
 - A day with no orders costs 0.00.
 - A blend's scores and percentages are printed to three places, but are judged unrounded.
 - When plans tie for cheapest, any one of them may be printed. A search that finishes prints the
   same one each time for the same files.
 - An impossible day lists one conflict, and may have others. Narrowing it down gets a few seconds
-  within the time limit, however large the stock, so on a large day it may list more ranges than it
-  needs to.
+  however large the stock, or about 15 with thousands of orders, and stops at the time limit or at
+  Ctrl-C. So on a large day it may list more ranges than it needs to, or even all of them.

@@ -54,26 +54,58 @@ the day, and one that needs nearly all the stock may be cut short even if it's s
 | 100 | 12 | within 0.3% of the cheapest after a minute |
 | 300 | 40 | within 1.1% after a minute |
 | 1,000 | 100 | within 3.2% after a minute |
-| 5,000 | 20 | no plan after 20 s |
+| 5,000 | 20 | within 9% after 20 s |
 
 ## What's proved
-The claims on `solve` in src/solver.stet hold for every stock and set of orders, whenever it returns.
-src/rules.stet defines their terms.
-- Any plan that it returns uses whole chests, meets every range exactly and stays within the stock.
-  That's checked on every call, by a check that's proved to match those definitions.
+These hold for any two files that the command accepts, whenever it finishes and can write its
+output. The claim on `run` in src/main.stet ties the printed bytes and the exit code to the bytes
+that were read. src/rules.stet defines a valid plan and its cost, and calls none of the program's
+code.
+
+**The verdict** (src/answers.stet, src/solver.stet)
+- Any plan that's printed uses whole chests, meets every range exactly and stays within the stock.
+  That's checked on every call, by a check that's proved to match the definitions.
 - If it calls a plan the cheapest, no valid plan costs less.
-- If it calls the orders impossible, no plan is valid. The ranges that are then listed as
-  conflicting are impossible too.
-- It only gives up when it's told to stop, and then no valid plan costs less than the amount that
-  it quotes.
+- If it calls the orders impossible, no plan is valid. The ranges that it lists as conflicting are
+  impossible by themselves, and each is one that you gave for that order. That the list is short is
+  only tested.
+- A plan that it doesn't call the cheapest is said to be cut short. No valid plan costs less than
+  the amount that it then quotes, and the most that could be saved is the plan's cost less that.
+- It only says that it was cut short if a search was told to stop. That this happens at the time
+  limit or at Ctrl-C, and no sooner, is only tested.
+
+**The figures** (src/report.stet, src/tables.stet)
+- Every order gets a recipe, with a row for each lot that it uses. The weights and costs in those
+  rows, in their totals and in the day's total are those of the chests that are shown.
+- A blend's scores and percentages are its true averages to the nearest thousandth, beside the
+  order's own ranges. Rounding never makes one seem to miss its range.
+- These proofs stop at each table's cells. Lining them up, joining a conflict's rows into one table
+  and making names safe to print are only tested.
+
+**The numbers that are read** (src/sheet.stet, src/stock_file.stet, src/orders_file.stet)
+- There's one lot for each row of the stock that isn't empty, and each of its numbers is exactly the
+  one under that heading. All the spellings of an origin that differ by case count as one.
+- Every row of the orders becomes a range of the order that it names, with exactly its ends, and an
+  order has no other ranges.
+- A cell that isn't a number, or would have to be rounded, is never accepted as one. That the
+  message names the right line is only tested.
+- What CSV, a decimal number and "the same name" mean is taken from Stet's libraries.
 
 ## What's only tested
-- Reading the files, and printing the recipes, costs and verdict. The scripts in test/ check printed
-  plans against separate arithmetic in Python.
-- Looking up a lot's score or origin, which the definitions share with the code. Small random days
-  are compared with a separate solver that tries every plan.
-- That the search ends, doesn't crash, finds good plans quickly, and stops at the time limit and at
-  Ctrl-C.
+Besides the parts that are named above:
+- That good files are accepted, and that other mistakes, such as a lot or a range that's listed
+  twice, are refused with exit code 2. So are the command line and exit code 5.
+- That the search ends, doesn't crash and finds good plans quickly. Small random days are compared
+  with a separate solver that tries every plan, and the scripts in test/ check the plans for large
+  days by separate arithmetic in Python.
+- How soon it stops. It's proved that a search counts no more steps once it has been told to stop.
+  The scripts allow it 1 s past the limit or Ctrl-C, and 3 s on a day with 1,000 orders.
+- That the search for one recipe goes at most 400 levels deep, which keeps its memory down. The
+  limit on its count of levels is proved, and a test reaches it. Memory itself is only measured by
+  hand: 5,000 lots and 20 orders took about 200 MB in 20 s.
+
+Overflow and indexes that the compiler can't rule out are checked at run time, so they would stop
+the program, and not give a wrong answer.
 
 ## How it works
 The method is branch and price. Floating-point code proposes, and whole-number code decides, so a
@@ -81,8 +113,9 @@ rounding error can slow the search but can't change what it proves.
 
 | In src/ | Job |
 |-|-|
+| sheet, stock_file, orders_file | Read the two files |
 | recipes, blend, bounds | Search for one order's cheapest recipe, with exact lower bounds |
 | quotes, price_steps, bargain | Charge premiums on scarce lots, which gives a bound for whole plans |
 | solver, branches | Divide the plans until every branch is ruled out |
 | simplex, relaxation, market, scout, book | Give advice: multipliers, premiums and good plans |
-| conflicts, report | Explain and print the outcome |
+| answers, conflicts, report, tables | Explain and print the outcome |
