@@ -93,3 +93,17 @@ test "once the alarm has rung, the search takes no more steps" {
     expect meter.steps == 256
   }
 }
+
+// Half of the weight from each of two origins takes 473 chests of one and 501 of the other.
+test "an exact blend is found in a stock that's mostly of no use to it" {
+  assam = Lot { name: "", origin: "Assam", grams: 50_100, cents: 100, chests: 900, scores: [] }
+  ceylon = Lot { ..assam, origin: "Ceylon", grams: 47_300, cents: 190 }
+  others = List.filled(40, Lot { ..assam, origin: "Kenya", chests: 900 })
+  targets = ["Assam", "Ceylon"].map(origin => {
+    tea.Target { measure: :share(origin), low: 50_000, high: 50_000 }
+  })
+
+  order = Order { name: "Half and half", least: 20_000_000, most: 50_000_000, targets }
+  expect solved(samples.Day { lots: [assam, ceylon] + others, orders: [order] })
+    == :cheapest([[473, 501] + List.filled(40, 0)])
+}
