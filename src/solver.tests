@@ -1,3 +1,4 @@
+import random
 import ./meter { Alarm }
 import ./samples
 
@@ -106,4 +107,26 @@ test "an exact blend is found in a stock that's mostly of no use to it" {
   order = Order { name: "Half and half", least: 20_000_000, most: 50_000_000, targets }
   expect solved(samples.Day { lots: [assam, ceylon] + others, orders: [order] })
     == :cheapest([[473, 501] + List.filled(40, 0)])
+}
+
+// Hundreds of chests have to add up to an exact weight, which makes for the deepest hunts.
+test "lots that an order rules out don't change its cheapest recipe" (seed: u64) {
+  var rng = random.new(seed)
+  lot = Lot { name: "", origin: "Kenya", grams: 50_000, cents: 100, chests: 2_000, scores: [] }
+  light = Lot { ..lot, origin: "Assam", grams: rng.between(25_000, 35_000) }
+  heavy = Lot { ..light, grams: rng.between(55_000, 65_000), cents: rng.between(150, 250) }
+  grams = light.grams * rng.between(0, 900) + heavy.grams * rng.between(1, 900)
+  no_kenya = tea.Target { measure: :share("Kenya"), low: 0, high: 0 }
+  order = Order { name: "Exact", least: grams, most: grams, targets: [no_kenya] }
+
+  lowest = List
+    .filled_by(light.chests + 1, chests => [chests, (grams - chests * light.grams) / heavy.grams])
+    .filter(recipe => recipe[1] >= 0 and samples.suits([light, heavy], order, recipe))
+    .map(recipe => samples.price([light, heavy], recipe))
+    .min()
+
+  var lots = List.filled(rng.between(0, 60), lot) + [light, heavy]
+  rng.shuffle(edit lots)
+  day = samples.Day { lots, orders: [order] }
+  expect solved(day) is :cheapest(plan) and lowest == checked_cost(day, plan)
 }
