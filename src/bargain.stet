@@ -22,7 +22,7 @@ pub data Deal {
   premiums: Premiums,
   mix: Mix? = none,
   estimate: F64 = F64.infinity(),  // What the mix costs, in cents.
-  needs_more_effort: Bool = true,  // Whether longer hunts might raise the floor.
+  needs_more_effort: Bool,         // Whether longer hunts might raise the floor.
 }
 
 // Stops as soon as the floor reaches `goal`.
@@ -47,7 +47,12 @@ pub fn bargain(
     known[order].extend(hunt.found)
   }
 
-  if known.any(recipes => recipes.is_empty()) { return Deal { floor, premiums: start } }
+  // A hunt that stopped at its cap on depth, with steps to spare, would do no better with more.
+  lacking = List.filled_by(known.size, order => order).filter(order => known[order].is_empty())
+  if not lacking.is_empty() {
+    needs_more_effort = lacking.any(order => hunts[order].is_exhausted())
+    return Deal { floor, premiums: start, needs_more_effort }
+  }
 
   var market = Market(day.lots, known, start), was_thorough = false
   for _ in 0..effort.rounds {

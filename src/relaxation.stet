@@ -8,8 +8,7 @@ import ./tea { Recipe }
 
 const whole_tolerance = 1e-6
 
-// Below this depth the widest range is halved, so that a search can't creep along a chest at a
-// time.
+// Below this depth a lot's range is halved, so that a search can't creep along a chest at a time.
 const max_guided_depth = 200
 
 // Multipliers stay below the first, and their products with a rate below the second, which leaves
@@ -100,11 +99,25 @@ pub fn Relaxation.choose_split(
     }
   }
 
-  lot = try space.box.find_max_by(range => range.high - range.low)
+  lot = try (@widest_split_lot(space) else space.box.find_max_by(range => range.high - range.low))
   Range { low, high } = space.box[lot]
   if low >= high { return none }
   at = low + (high - low) / 2
   Split { axis: :lot(lot), at, is_up_first: @simplex.value(lot) > F64(at) + 0.5 }
+}
+
+// Of the lots that have a chest split, picks the one with the widest range. Halving any other lot
+// would leave the solution as it is, and use up a level.
+fn Relaxation.widest_split_lot(self, space: Space) -> Size? {
+  var widest: Size? = none, widest_width = 0
+  for lot, range in space.box {
+    width = range.high - range.low
+    if width > widest_width and not is_whole(@simplex.value(lot)) {
+      (widest, widest_width) = (lot, width)
+    }
+  }
+
+  widest
 }
 
 // Of the axes whose value isn't whole, picks the one that raises the cost most on both sides.

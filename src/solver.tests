@@ -130,3 +130,14 @@ test "lots that an order rules out don't change its cheapest recipe" (seed: u64)
   day = samples.Day { lots, orders: [order] }
   expect solved(day) is :cheapest(plan) and lowest == checked_cost(day, plan)
 }
+
+// Half a chest of the cheap tea would fit, but not a whole one. So each level rules out one lot,
+// and the hunt reaches its cap on depth with steps to spare.
+test "a recipe that's too deep for one hunt is still found" {
+  mild = Lot { name: "", origin: "Assam", grams: 50_000, cents: 900, chests: 1, scores: [5_000] }
+  harsh = List.filled(410, Lot { ..mild, cents: 100, scores: [9_000] })
+  strength = tea.Target { measure: :score(0), low: 0, high: 6_000 }
+  order = Order { name: "Two chests", least: 100_000, most: 100_000, targets: [strength] }
+  expect solved(samples.Day { lots: harsh + [mild, mild], orders: [order] })
+    == :cheapest([List.filled(410, 0) + [1, 1]])
+}
