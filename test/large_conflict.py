@@ -13,7 +13,9 @@ days.write(lots, orders)
 process = days.start(os.environ["PROGRAM"], "100s")
 output, _ = process.communicate()
 assert process.returncode == 1, process.returncode
-assert ["O39", "strength", "9.5", "to", "10"] in [line.split() for line in output.splitlines()]
+ranges = [line.split() for line in output.splitlines()[3:]]
+assert [row[:2] for row in ranges] == [["O39", "kg"], ["O39", "strength"]], f"{len(ranges)} ranges"
+assert ranges[1][2:] == ["9.5", "to", "10"], ranges
 
 # This takes about 5 s. With as many steps as a small stock gets, it took over three minutes. It's
 # the processor's time that's counted, since a busy machine doesn't add much to that.
