@@ -1,3 +1,4 @@
+import random
 import ./meter { Alarm }
 import ./samples
 import ./tea { Target }
@@ -72,4 +73,23 @@ test "once the alarm has rung, no more trials are set up" {
 test "too little tea is blamed on the weights alone" {
   samples.Day { lots, orders } = samples.contested_day()
   expect narrow_down(lots[..1], orders) == orders.map(order => Order { ..order, targets: [] })
+}
+
+// The alarm stands for a large day's small budget, which doesn't allow a search for every order.
+test "a range that no tea could meet is named alone, however many orders there are" (seed: u64)
+    with Alarm = samples.ring_after(10) {
+  var rng = random.new(seed)
+  day = samples.contested_day()
+  lots = day.lots.map(lot => Lot { ..lot, chests: 200 })
+  slip = Order { ..day.orders[0], name: "Slip" }
+  at_fault = match rng.below(4) {
+    0 => Order { ..slip, least: 40_000_000, most: 50_000_000 }
+    1 => Order { ..slip, targets: [Target { measure: :score(0), low: 8_001, high: 9_000 }] }
+    2 => Order { ..slip, targets: [Target { measure: :score(0), low: 0, high: 3_999 }] }
+    else => Order { ..slip, targets: [Target { measure: :share("Assam"), low: 0, high: 99_000 }] }
+  }
+
+  var orders = List.filled_by(rng.below(200), at => Order { ..day.orders[at % 2], name: "O{at}" })
+  orders.insert(rng.between(0, orders.size), at_fault)
+  expect narrow_down(lots, orders) == [at_fault]
 }
