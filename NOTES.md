@@ -34,4 +34,6 @@
   same one each time for the same files.
 - An impossible day lists one conflict, and may have others. Narrowing it down gets a few seconds
   however large the stock, or about 15 with thousands of orders, and stops at the time limit or at
-  Ctrl-C. So on a large day it may list more ranges than it needs to, or even all of them.
+  Ctrl-C. An order that the stock couldn't fill even with split chests is looked for first, and is
+  listed alone. Any other conflict on a large day may list more ranges than it needs to, or even
+  all of them.

@@ -1,6 +1,8 @@
 // Explains an impossible day, by leaving out the orders and ranges that aren't needed to make it
 // so.
 import ./meter { Meter }
+import ./quotes { Day, Tariff, quote }
+import ./recipes { Hunt }
 import ./rules { fills, is_on_target, is_valid, level_of }
 import ./solver
 import ./tea { Lot, Order, Plan }
@@ -40,8 +42,11 @@ pub fn narrow_down(lots: [Lot], orders: [Order]) -> List<Order> {
 
   var conflict = copy orders, steps_left = max_steps * usual_lots / max(lots.size, usual_lots)
 
+  // This comes first, since a single trial of a large day can use up all the steps.
+  if find_beyond_stock(lots, orders, edit steps_left) is some(at) { conflict = [orders[at]] }
+
   // There may simply be too little tea, and then one trial clears all the other ranges.
-  weights_only = orders.map(order => Order { ..order, targets: [] })
+  weights_only = conflict.map(order => Order { ..order, targets: [] })
   if is_proven_impossible(lots, weights_only, edit steps_left) { conflict = weights_only }
 
   // An order that can't be filled even alone takes far fewer steps to find than to whittle down to.
@@ -70,6 +75,28 @@ pub fn narrow_down(lots: [Lot], orders: [Order]) -> List<Order> {
   }
 
   conflict
+}
+
+// Finds an order that the whole stock couldn't fill even with split chests. That takes just one
+// step for each order, so it isn't charged to `steps_left`, but the alarm gives all of those up.
+fn find_beyond_stock(lots: [Lot], orders: [Order], edit steps_left: Int) -> Size? {
+  claim if result is some(at) { at < orders.size and is_impossible(lots, [orders[at]]) }
+
+  free = Tariff { weight: 0, premiums: List.filled(lots.size, 0) }
+  var meter = Meter()
+  for at, order in orders {
+    day = Day(copy lots, [order])
+    var hunts = [Hunt { steps_left: 1 }]
+    floor = quote(day, day.whole_region(), free, edit hunts, edit meter)
+    if meter.is_stopped {
+      steps_left = 0
+      return none
+    }
+
+    if floor is :unreachable { return at }
+  }
+
+  none
 }
 
 // If the alarm has already rung, this gives up all the steps that are left.

@@ -17,7 +17,7 @@ ranges = [line.split() for line in output.splitlines()[3:]]
 assert [row[:2] for row in ranges] == [["O39", "kg"], ["O39", "strength"]], f"{len(ranges)} ranges"
 assert ranges[1][2:] == ["9.5", "to", "10"], ranges
 
-# This takes about 5 s. With as many steps as a small stock gets, it took over three minutes. It's
+# This takes about 2 s. With as many steps as a small stock gets, it took over three minutes. It's
 # the processor's time that's counted, since a busy machine doesn't add much to that.
 seconds = os.times().children_user + os.times().children_system
 assert seconds < 25, seconds
