@@ -70,3 +70,7 @@ test "any ranges within the limits are accepted" (
 
   expect orders_in(rows) == [Order { name: "A", least, most, targets }]
 }
+
+test "a remark beside the table is skipped, though its column has no heading" {
+  expect read("order,item,min,max,\nA,kg,1,2,rush\n", stock) == orders_in("A,kg,1,2")
+}
