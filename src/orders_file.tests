@@ -74,3 +74,21 @@ test "any ranges within the limits are accepted" (
 test "a remark beside the table is skipped, though its column has no heading" {
   expect read("order,item,min,max,\nA,kg,1,2,rush\n", stock) == orders_in("A,kg,1,2")
 }
+
+test "extra columns change nothing, whatever they're called and wherever they are" (
+  extras: List<(u8, u8)>,
+) {
+  var columns: List<(Text, Text)> = [("order", "A"), ("item", "kg"), ("min", "1"), ("max", "2")]
+  for (position, name) in extras {
+    heading = ["", " ", "note", "NOTE", "kg"][Int(name) % 5]
+    columns.insert(Int(position) % (columns.size + 1), (heading, "{name}"))
+  }
+
+  text = "{columns.map(column => column.0).join(",")}\n{columns.map(column => column.1).join(",")}"
+  expect read(text, stock) == orders_in("A,kg,1,2")
+}
+
+test "a column that's needed can't be there twice" {
+  name = each("order", "ITEM", "min", "Max")
+  expect read("order,item,min,max,{name}\nA,kg,1,2,2\n", stock) fails Mistake { line: 1, .. }
+}
