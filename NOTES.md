@@ -24,8 +24,8 @@
 - An origin that an order doesn't mention may make up any share of it.
 - Every lot needs a score for every quality. A quality can't be called `kg` or end in `%`.
 - Two lots with one name, or two ranges for one item of an order, are refused.
-- Empty rows are skipped, and so are extra columns in the orders file. Only the first mistake is
-  reported.
+- Empty rows are skipped, and so are extra columns in the orders file, whatever their headings. In
+  the stock, every column needs a heading of its own. Only the first mistake is reported.
 - A number may have a plus sign or an exponent, as in `1E+2`, or extra zeros after its last place.
 - A control character in a name, such as a line break, is printed as U+FFFD.
 - A day with no orders costs 0.00.

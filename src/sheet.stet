@@ -8,7 +8,7 @@ pub data Mistake { line: Int, message: Text }
 
 pub data Row { line: Int, cells: List<Text> }
 
-// Every row has as many cells as the header, and the header's names are distinct.
+// Every row has as many cells as the header.
 pub data Sheet { header: Row, rows: List<Row> }
 
 pub spec fn same_name(a: Str, b: Str) -> Bool { unicode.name_key(a) == unicode.name_key(b) }
@@ -50,7 +50,6 @@ pub fn read(text: Str) -> Sheet {
     filled_rows(text) returns rows and [result.header] + result.rows == rows
   }
 
-  claim if succeeds { are_distinct(result.header.cells) }
   claim if succeeds {
     every row in result.rows { row.cells.size == result.header.cells.size }
   }
@@ -64,7 +63,6 @@ pub fn read(text: Str) -> Sheet {
   }
 
   header = rows.remove(0)
-  check_header(header)
   for row in rows {
     if row.cells.size != header.cells.size {
       fail row.mistake("expected {header.cells.size} cells, but found {row.cells.size}")
@@ -74,7 +72,8 @@ pub fn read(text: Str) -> Sheet {
   Sheet { header, rows }
 }
 
-fn check_header(header: Row) {
+// For a file in which every column counts, so that each needs a name of its own.
+pub fn check_header(header: Row) {
   claim if succeeds { are_distinct(header.cells) }
 
   var names = Set<Text>()
@@ -137,6 +136,10 @@ pub fn is_same_name(a: Str, b: Str) -> Bool {
 
 pub fn Sheet.column(self, name: Str) -> Size {
   claim if succeeds { result < @header.cells.size and @is_column(result, name) }
+
+  if @header.cells.count(cell => is_same_name(cell, name)) > 1 {
+    fail @header.mistake("there are two columns called \"{name}\"")
+  }
 
   @header.cells.find_where(cell => is_same_name(cell, name))
     else fail @header.mistake("there's no column called \"{name}\"")

@@ -33,6 +33,7 @@ pub fn read(text: Str) -> Stock {
   claim if succeeds { sheet.read(text) returns file and is_stock_in(file, result) }
 
   file = sheet.read(text)
+  sheet.check_header(file.header)
   name_column = file.column("lot")
   origin_column = file.column("origin")
   weight_column = file.column("chest_kg")
