@@ -5,6 +5,10 @@
   the price of one chest, and the column is called `chest_price` so that nobody has to guess.
 - **Should some orders be filled when not all of them can be?** The spec gives no priorities, so
   it's all or nothing: no recipes are printed for a day that's impossible.
+- **Should two origins in the stock that look alike be refused?** "Sri Lanka" with a no-break space,
+  with two spaces or with a typo is taken as another origin, with no warning. So an order for at
+  most 0% Sri Lanka can be given that lot. Odd spaces could be ignored, but only a list of the
+  allowed origins would catch a typo.
 
 ## Rules that must always hold
 1. Every recipe is made of whole chests, and meets every range of its order exactly, with no

@@ -45,7 +45,9 @@ arithmetic exact, a chest may weigh up to 10,000 kg and cost up to 1,000,000,000
 
 ## How long it takes
 These are made-up days with four qualities and about 25 chests in an order. Times vary a lot with
-the day, and one that needs nearly all the stock may be cut short even if it's small.
+the day. Even a small one may be cut short if it needs nearly all the stock, or if a range is so
+narrow that whole chests can hardly hit it, such as a score of exactly 6.5. With thousands of
+orders, even a plainly impossible day may be cut short.
 
 | Lots | Orders | Result |
 |-:|-:|-|
