@@ -1,5 +1,8 @@
 import decimal
+import random
+import ./samples
 import ./sheet { Mistake }
+import ./stock_file
 import ./tea { Lot }
 
 const stock = Stock {
@@ -91,4 +94,39 @@ test "extra columns change nothing, whatever they're called and wherever they ar
 test "a column that's needed can't be there twice" {
   name = each("order", "ITEM", "min", "Max")
   expect read("order,item,min,max,{name}\nA,kg,1,2,2\n", stock) fails Mistake { line: 1, .. }
+}
+
+test "the white space in names never changes which tea an order may have" (seed: u64) {
+  var rng = random.new(seed)
+  teas = stock_file.read(samples.respaced_file(edit rng, [
+    "lot,origin,chest_kg,chest_price,chests,leaf size,leafsize",
+    "A 11,Papua New Guinea,50,1,1,5,1",
+    "A1 1,PAPUA NEW GUINEA,50,1,1,6,1",
+    "A11,Papua NewGuinea,50,1,1,7,1",
+  ]))
+
+  orders = read(
+    samples.respaced_file(edit rng, [
+      "order,item,min,max",
+      "Earl Grey,kg,1,2",
+      "EarlGrey,kg,3,4",
+      "earl grey,Papua New Guinea %,,0",
+      "Earl Grey,leaf size,6,",
+    ]),
+    teas,
+  )
+
+  expect orders.map(order => (order.least, order.targets.size)) == [(1_000, 2), (3_000, 0)]
+  levels = orders[0].targets.map(target => teas.lots.map(lot => Int(lot.level(target.measure))))
+  expect levels == [[100_000, 100_000, 0], [5_000, 6_000, 7_000]]
+}
+
+test "a range can't be given twice by spacing its names differently" (seed: u64) {
+  var rng = random.new(seed)
+  teas = Stock { qualities: ["leaf size"], lots: [Lot { ..stock.lots[0], origin: "Sri Lanka" }] }
+  row = each("Earl Grey,kg,1,2", "Earl Grey,leaf size,1,2", "Earl Grey,Sri Lanka %,1,2")
+  expect read(
+    samples.respaced_file(edit rng, ["order,item,min,max", row, row]),
+    teas,
+  ) fails Mistake(e) and e.message.contains("already has a range")
 }

@@ -123,3 +123,36 @@ pub fn contested_day() -> Day {
     orders: [mild, Order { ..mild, name: "Strong", targets: [strength] }],
   }
 }
+
+// All of Unicode's white space.
+const white_space: List<Char> = List
+  .filled_by(0x3001, code => code)
+  .filter_map(code => Char.of(u32(code)))
+  .filter(char => char.is_space())
+
+// Puts a run of any white space in place of each space.
+pub fn respaced(edit rng: random.Rng, name: Str) -> Text {
+  var spelling = ""
+  for char in name.chars {
+    if char != ' ' {
+      spelling.push_char(char)
+      continue
+    }
+
+    for _ in 0..rng.between(1, 3) { spelling.push_char(white_space[rng.below(white_space.size)]) }
+  }
+
+  spelling
+}
+
+// A CSV file of these rows, in which each cell is spaced in a way of its own.
+pub fn respaced_file(edit rng: random.Rng, rows: [Str]) -> Text {
+  var file = ""
+  for row in rows {
+    var cells = List<Text>()
+    for cell in row.split(',') { cells.push("\"{respaced(edit rng, cell)}\"") }
+    file.add("{cells.join(",")}\n")
+  }
+
+  file
+}

@@ -1,4 +1,6 @@
 import decimal
+import random
+import ./samples
 import ./sheet { Mistake }
 
 const header = "lot,origin,chest_kg,chest_price,chests,strength\n"
@@ -70,4 +72,19 @@ test "a number that would be rounded is reported with its line, whatever comes b
   before = ["", "\"Two", "lines\",X,50,1,1,1", ",,,,,", ""].join(line_end)
   row = each("A,X,50.0001,1,1,1", "A,X,50,1.001,1,1", "A,X,50,1,1.1,1", "A,X,50,1,1,1.0001")
   expect mistake_in("{header}{before}{line_end}{row}").starts_with("7: ")
+}
+
+test "a lot or a column can't be there twice by spacing its name differently" (seed: u64) {
+  var rng = random.new(seed)
+  lots = samples.respaced_file(edit rng, ["A 1 b,X,50,1,1,1", "A 1 b,X,50,1,1,1"])
+  expect mistake_in("{header}{lots}").ends_with("is listed twice")
+
+  columns = samples.respaced_file(edit rng, ["leaf size,leaf size,{header.trim()}"])
+  expect mistake_in(columns).starts_with("1: there are two columns called")
+}
+
+test "nothing but white space is overlooked in an origin" {
+  other = each("SriLanka", "Sri Lnaka", "Sri\u{200b}Lanka", "Sri \u{feff}Lanka", "Sri-Lanka")
+  stock = read("{header}A,Sri Lanka,50,1,1,1\nB,{other},50,1,1,1\n")
+  expect stock.lots.map(lot => lot.origin) == ["Sri Lanka", other]
 }
