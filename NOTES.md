@@ -5,10 +5,6 @@
   the price of one chest, and the column is called `chest_price` so that nobody has to guess.
 - **Should some orders be filled when not all of them can be?** The spec gives no priorities, so
   it's all or nothing: no recipes are printed for a day that's impossible.
-- **Should two origins in the stock that look alike be refused?** "Sri Lanka" with a no-break space,
-  with two spaces or with a typo is taken as another origin, with no warning. So an order for at
-  most 0% Sri Lanka can be given that lot. Odd spaces could be ignored, but only a list of the
-  allowed origins would catch a typo.
 
 ## Rules that must always hold
 1. Every recipe is made of whole chests, and meets every range of its order exactly, with no
@@ -19,10 +15,13 @@
 5. When the search is cut short, the tool says so, and any lowest cost that it quotes is true.
 6. The costs that are printed are what the printed chests cost.
 7. A cell that can't be read exactly is reported with its line, and never rounded or guessed at.
+8. Changing the amount or kind of white space between the words of a name never changes which tea
+   an order may have.
 
 ## Other rules
-- Names of lots, origins, orders, qualities and columns match whatever their case or surrounding
-  spaces. An order's rows needn't be next to each other, and orders are printed as first listed.
+- An origin or a quality is printed as it's first spelled in the stock, and an order as it's first
+  spelled in the orders.
+- An order's rows needn't be next to each other, and orders are printed as first listed.
 - An order that names an origin which no lot has is refused, since it's likely a misspelling. To
   keep a range for an origin that has run out, list a lot from it with 0 chests.
 - An origin that an order doesn't mention may make up any share of it.

@@ -39,6 +39,14 @@ Ranges include their ends, and scores and percentages are by weight.
     Breakfast,brightness,6,
     Breakfast,Assam %,40,70
 
+**Names** of lots, origins, orders, qualities and columns match whatever their case and the white
+space at their ends. Any run of white space inside a name, such as two spaces, a tab or a no-break
+space, counts as one ordinary space. Nothing else is guessed at. In the stock, `SriLanka`, a typo or
+an invisible character that isn't white space makes another origin than `Sri Lanka`, with no warning.
+That lot then doesn't count toward `Sri Lanka %`, so a blend may have more Sri Lanka than is printed,
+even in an order for at most 0%. And an order that needs Sri Lanka may cost more, or be called
+impossible.
+
 Prices may have two decimal places, and weights, scores and percentages three. To keep the
 arithmetic exact, a chest may weigh up to 10,000 kg and cost up to 1,000,000,000, a lot may have
 1,000,000 chests, an order may weigh 1,000,000,000 kg, and scores run from 0 to 10,000.
@@ -86,12 +94,13 @@ code.
 
 **The numbers that are read** (src/sheet.stet, src/stock_file.stet, src/orders_file.stet)
 - There's one lot for each row of the stock that isn't empty, and each of its numbers is exactly the
-  one under that heading. All the spellings of an origin that differ by case count as one.
+  one under that heading. All the origins that are the same name count as one.
 - Every row of the orders becomes a range of the order that it names, with exactly its ends, and an
   order has no other ranges.
 - A cell that isn't a number, or would have to be rounded, is never accepted as one. That the
   message names the right line is only tested.
-- What CSV, a decimal number and "the same name" mean is taken from Stet's libraries.
+- What CSV and a decimal number mean is taken from Stet's libraries. The proofs share the code's
+  test for "the same name". That it overlooks case and white space as described above is only tested.
 
 ## What's only tested
 Besides the parts that are named above:

@@ -1,7 +1,6 @@
 // Reads the orders file, which has a row for each range: the order, an item, a min and a max. The
 // item is "kg", a quality such as "strength", or an origin's percentage such as "Assam %".
-import unicode
-import ./sheet { Row, Sheet, are_distinct, is_same_name, same_name }
+import ./sheet { Row, Sheet, are_distinct, is_same_name, name_key, same_name }
 import ./tea { Measure, Order, OrderGrams, Stock, Target }
 
 type Columns { order: Size, item: Size, min: Size, max: Size }
@@ -123,11 +122,11 @@ pub fn read(text: Str, stock: Stock) -> List<Order> {
 
   drafts = gather(file, columns, stock)
   orders = drafts.values().map(draft => draft.finish())
-  prove every at in 0..drafts.size { unicode.name_key(orders[at].name) == drafts.keys()[at] }
+  prove every at in 0..drafts.size { name_key(orders[at].name) == drafts.keys()[at] }
   prove every row in file.rows {
     any order in orders { is_kept(file, row, stock, order) }
   } by {
-    spec key = unicode.name_key(file.cell(row, "order"))
+    spec key = name_key(file.cell(row, "order"))
     prove drafts.keys().find(key) is some(at) and is_kept(file, row, stock, orders[at])
   }
 
@@ -138,9 +137,7 @@ pub fn read(text: Str, stock: Stock) -> List<Order> {
 fn gather(file: Sheet, columns: Columns, stock: Stock) -> Map<Text, Draft> {
   proved require columns.are_in(file)
   claim if succeeds {
-    every key, draft in result {
-      unicode.name_key(draft.name) == key and draft.is_given(file, stock)
-    }
+    every key, draft in result { name_key(draft.name) == key and draft.is_given(file, stock) }
   }
 
   claim if succeeds {
@@ -150,14 +147,14 @@ fn gather(file: Sheet, columns: Columns, stock: Stock) -> Map<Text, Draft> {
   var drafts = Map<Text, Draft>()
   for done, row in file.rows {
     invariant every key, draft in drafts {
-      unicode.name_key(draft.name) == key and draft.is_given(file, stock)
+      name_key(draft.name) == key and draft.is_given(file, stock)
     }
 
     invariant every earlier in file.rows[..done] { is_gathered(file, earlier, stock, drafts) }
 
     name = row.name(columns.order, "order")
     prove name == file.cell(row, "order")
-    edit draft = drafts.get_or_insert(unicode.name_key(name), Draft { name, first_row: row })
+    edit draft = drafts.get_or_insert(name_key(name), Draft { name, first_row: row })
     prove draft.is_given(file, stock)
     draft.add(proof_only(file), row, columns, stock)
   }
@@ -166,8 +163,7 @@ fn gather(file: Sheet, columns: Columns, stock: Stock) -> Map<Text, Draft> {
 }
 
 spec fn is_gathered(file: Sheet, row: Row, stock: Stock, drafts: Map<Text, Draft>) -> Bool {
-  drafts.get(unicode.name_key(file.cell(row, "order"))) is some(draft)
-    and draft.has_row(file, row, stock)
+  drafts.get(name_key(file.cell(row, "order"))) is some(draft) and draft.has_row(file, row, stock)
 }
 
 fn Draft.add(edit self, file: ProofOnly<Sheet>, row: Row, columns: Columns, stock: Stock) {

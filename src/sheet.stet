@@ -11,7 +11,11 @@ pub data Row { line: Int, cells: List<Text> }
 // Every row has as many cells as the header.
 pub data Sheet { header: Row, rows: List<Row> }
 
-pub spec fn same_name(a: Str, b: Str) -> Bool { unicode.name_key(a) == unicode.name_key(b) }
+// Names are only ever compared by this key. It ignores case and the white space at either end, and
+// takes any other run of white space as one space.
+pub fn name_key(name: Str) -> Text { unicode.name_key(unicode.words(name).join(" ")) }
+
+pub spec fn same_name(a: Str, b: Str) -> Bool { name_key(a) == name_key(b) }
 
 pub spec fn are_distinct(names: [Text]) -> Bool {
   every later in 0..names.size {
@@ -78,10 +82,10 @@ pub fn check_header(header: Row) {
 
   var names = Set<Text>()
   for at, name in header.cells {
-    invariant every earlier in 0..at { names.has(unicode.name_key(header.cells[earlier])) }
+    invariant every earlier in 0..at { names.has(name_key(header.cells[earlier])) }
 
     if name.is_empty() { fail header.mistake("a column has no name") }
-    if not names.add(unicode.name_key(name)) {
+    if not names.add(name_key(name)) {
       fail header.mistake("there are two columns called \"{name}\"")
     }
   }
@@ -131,7 +135,7 @@ fn Row.trimmed(self) -> Row {
 pub fn is_same_name(a: Str, b: Str) -> Bool {
   claim result == same_name(a, b)
 
-  unicode.name_key(a) == unicode.name_key(b)
+  name_key(a) == name_key(b)
 }
 
 pub fn Sheet.column(self, name: Str) -> Size {

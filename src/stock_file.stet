@@ -1,6 +1,5 @@
 // Reads the stock file, which has a row for each lot. Any column but the five below is a quality.
-import unicode
-import ./sheet { Row, Sheet, are_distinct, is_same_name, same_name }
+import ./sheet { Row, Sheet, are_distinct, is_same_name, name_key, same_name }
 import ./tea { Lot, Stock }
 
 // Each of the lot's values is the one that its row has under that heading.
@@ -52,17 +51,17 @@ pub fn read(text: Str) -> Stock {
   for done, row in file.rows {
     invariant lots.size == done
     invariant every at in 0..done { is_lot_in(file, file.rows[at], qualities, lots[at]) }
-    invariant every key, spelling in spellings { unicode.name_key(spelling) == key }
-    invariant every lot in lots { spellings.get(unicode.name_key(lot.origin)) == lot.origin }
+    invariant every key, spelling in spellings { name_key(spelling) == key }
+    invariant every lot in lots { spellings.get(name_key(lot.origin)) == lot.origin }
 
     name = row.name(name_column, "lot")
-    if not names.add(unicode.name_key(name)) { fail row.mistake("lot \"{name}\" is listed twice") }
+    if not names.add(name_key(name)) { fail row.mistake("lot \"{name}\" is listed twice") }
 
     // "ASSAM" and "Assam" are one origin, which keeps its first spelling.
     origin = row.name(origin_column, "origin")
     lots.push(Lot {
       name,
-      origin: spellings.get_or_insert(unicode.name_key(origin), origin),
+      origin: spellings.get_or_insert(name_key(origin), origin),
       grams: row.amount(weight_column, "chest_kg", 3, 1, tea.max_chest_grams),
       cents: row.amount(price_column, "chest_price", 2, 0, tea.max_chest_cents),
       chests: row.amount(count_column, "chests", 0, 0, tea.max_chests),
