@@ -1,6 +1,8 @@
 #!/usr/bin/env python3
 """When a few orders of a large day compete for a tea, only their ranges are listed."""
+import math
 import os
+import random
 import sys
 from fractions import Fraction
 
@@ -45,6 +47,45 @@ def regular_day(places, ranges):
     return lots, orders
 
 
+def most_kg(lots, item, level, sign):
+    """The most of a blend that split chests can make, if it's at least (1) or at most (-1) `level`."""
+    margins = {name: sign * (days.average(lots, {name: 1}, item) - level) for name in lots}
+    kg = credit = 0
+    for name in sorted(lots, key=margins.get, reverse=True):
+        used = lots[name]["kg"] * lots[name]["chests"]
+        if margins[name] < 0:
+            used = min(used, credit / -margins[name])
+        kg, credit = kg + used, credit + used * margins[name]
+    return kg
+
+
+def drawn_day(seed):
+    """A possible day, and some rare lots that it doesn't need. Then a few orders, anywhere in the
+    file, ask for more than those can give. Returns the ranges that take part too."""
+    rng = random.Random(seed)
+    rare_count = rng.choice([3, 10, 40])
+    lots, orders = days.make(seed, 400 - rare_count, 40, kg_slack=rng.choice([0, 0.03, 0.03]))
+    for at in range(rare_count):
+        scores = {"strength": Fraction(rng.randint(95, 100), 10), "body": Fraction(rng.randint(5, 20), 10)}
+        lots[f"R{at}"] = dict(lots[f"L{at}"], origin="Nepal", chests=rng.randint(5, 10), **scores)
+
+    item, level, sign = [
+        ("Nepal %", 100, 1),
+        ("Nepal %", 60, 1),
+        ("strength", Fraction(94, 10), 1),
+        ("body", Fraction(22, 10), -1),
+    ][seed % 4]
+
+    # They're short by anything from a gram to a twentieth, so each of them is needed.
+    rivals = [f"O{at}" for at in sorted(rng.sample(range(40), rng.randint(2, 5)))]
+    wanted = most_kg(lots, item, level, sign) * rng.choice([1, Fraction(21, 20)])
+    kg = Fraction(math.floor(1000 * wanted / len(rivals)) + 1, 1000)
+    for name in rivals:
+        orders[name] = {"kg": (kg, kg + 100), "aroma": (3.1, 8.9), "Java %": (0, 90)}
+        orders[name][item] = (level, 100) if sign > 0 else (0, level)
+    return lots, orders, [[name, first] for name in rivals for first in ["kg", item.split()[0]]]
+
+
 listed = conflict(*regular_day([1, 29], {"kg": (22_400, 22_500), "Assam %": (100, 100)}))
 assert listed == """\
   order  item     wanted
@@ -75,3 +116,8 @@ assert listed == """\
   B27    kg        11000 to 11100
   B27    strength  at least 8.5
 """, listed
+
+for seed in range(12):
+    lots, orders, expected = drawn_day(seed)
+    ranges = [line.split()[:2] for line in conflict(lots, orders).splitlines()[1:]]
+    assert ranges == expected, f"seed {seed}: {len(ranges)} ranges, and not {len(expected)}"
