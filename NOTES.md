@@ -17,6 +17,8 @@
 7. A cell that can't be read exactly is reported with its line, and never rounded or guessed at.
 8. Changing the amount or kind of white space between the words of a name never changes which tea
    an order may have.
+9. The ranges that are listed as conflicting are ones that were given, and really can't be met
+   together.
 
 ## Other rules
 - An origin or a quality is printed as it's first spelled in the stock, and an order as it's first
@@ -35,8 +37,10 @@
 - A blend's scores and percentages are printed to three places, but are judged unrounded.
 - When plans tie for cheapest, any one of them may be printed. A search that finishes prints the
   same one each time for the same files.
-- An impossible day lists one conflict, and may have others. Narrowing it down gets a few seconds
-  however large the stock, or about 15 with thousands of orders, and stops at the time limit or at
-  Ctrl-C. An order that the stock couldn't fill even with split chests is looked for first, and is
-  listed alone. Any other conflict on a large day may list more ranges than it needs to, or even
-  all of them.
+- An impossible day lists one conflict, and may have others. An order that the stock couldn't fill
+  even with split chests is looked for first, and is listed alone.
+- On a day of up to 400 lots and 40 orders, when a few orders together want more of some tea than
+  the stock could give even with split chests, only the ranges that take part are listed, within the
+  default time limit. That holds wherever those orders are in the file.
+- Narrowing down a conflict gets a fixed amount of work, and stops at the time limit or at Ctrl-C.
+  So any other conflict on a large day may list more ranges than it needs to, or even all of them.

@@ -66,6 +66,12 @@ orders, even a plainly impossible day may be cut short.
 | 1,000 | 100 | within 3.2% after a minute |
 | 5,000 | 20 | within 9% after 20 s |
 
+On a day of up to 400 lots and 40 orders, a few orders that want more of some tea than the stock
+could give, even with split chests, are listed with just the ranges that take part. That usually
+takes a second or a few, and took up to 20 s with ten qualities. The list may be longer than it needs
+to be if the day is larger, if the conflict takes many orders, or if it only arises because chests
+are whole. With 400 lots and 40 orders, those took up to 30 s.
+
 ## What's proved
 These hold for any two files that the command accepts, whenever it finishes and can write its
 output. The claim on `run` in src/main.stet ties the printed bytes and the exit code to the bytes
@@ -128,5 +134,5 @@ rounding error can slow the search but can't change what it proves.
 | recipes, blend, bounds | Search for one order's cheapest recipe, with exact lower bounds |
 | quotes, price_steps, bargain | Charge premiums on scarce lots, which gives a bound for whole plans |
 | solver, branches | Divide the plans until every branch is ruled out |
-| simplex, relaxation, market, scout, book | Give advice: multipliers, premiums and good plans |
+| simplex, relaxation, market, rationing, scout, book | Give advice: multipliers, premiums, shortages and good plans |
 | answers, conflicts, report, tables | Explain and print the outcome |

@@ -1,9 +1,9 @@
 // Solves a day and words the outcome. The claim here is about the text itself, so it holds the
 // solver, the explanation and the report to one another.
-import ./conflicts { is_drawn_from, is_impossible }
+import ./conflicts { is_impossible }
 import ./meter { Meter }
 import ./report
-import ./rules { is_valid, plan_cost }
+import ./rules { is_drawn_from, is_valid, plan_cost }
 import ./solver
 import ./tea { Lot, Order, Plan, Stock }
 

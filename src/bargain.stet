@@ -106,6 +106,15 @@ fn glance_for_shortage(day: Day, region: Region, premiums: Premiums, edit meter:
   quote(day, region, Tariff(day.lots, premiums, counts_prices: false), edit hunts, edit meter)
 }
 
+// Whether these premiums show that the orders want more of some tea than the stock could give.
+pub fn proves_shortage(day: Day, premiums: Premiums, edit meter: Meter) -> Bool {
+  claim if result {
+    every plan: Plan { not day.accepts(plan) }
+  }
+
+  glance_for_shortage(day, day.whole_region(), premiums, edit meter) is :unreachable
+}
+
 // The tolerances add up to a quarter of a cent, so a floor can still round up to the true cost.
 fn hunts_to_beat(day: Day, best: [Recipe], tariff: Tariff, steps: Int) -> List<Hunt> {
   costs = tariff.costs(day.lots)

@@ -1,6 +1,6 @@
-// What makes a plan valid, and what it costs. The spec functions are the rules in SPEC.md's terms,
-// and every claim about the search is stated with them. They call none of the program's code, so a
-// slip in that can't change them too.
+// What makes a plan valid, what it costs, and what a conflict may list. The spec functions are the
+// rules in SPEC.md's terms, and every claim about the search is stated with them. They call none of
+// the program's code, so a slip in that can't change them too.
 import ./tea { Lot, Measure, Order, Plan, Recipe, Target }
 import ./vectors { dot, item, total }
 
@@ -44,6 +44,24 @@ pub spec fn is_valid(lots: [Lot], orders: [Order], plan: [Recipe]) -> Bool {
 }
 
 pub spec fn plan_cost(lots: [Lot], plan: [Recipe]) -> Int { plan.sum(recipe => cost(lots, recipe)) }
+
+// An order as it was given, except that some of its targets may be left out.
+pub spec fn is_excerpt(excerpt: Order, order: Order) -> Bool {
+  excerpt.name == order.name
+    and excerpt.least == order.least
+    and excerpt.most == order.most
+    and every target in excerpt.targets { order.targets.has(target) }
+}
+
+// The conflict makes up no order or range, and doesn't count an order twice.
+pub spec fn is_drawn_from(conflict: [Order], orders: [Order]) -> Bool {
+  (every excerpt in conflict {
+    any order in orders { is_excerpt(excerpt, order) }
+  })
+    and every name: Text {
+      conflict.count(order => order.name == name) <= orders.count(order => order.name == name)
+    }
+}
 
 pub fn grams_of(lots: [Lot], recipe: [Int]) -> i128 {
   claim result == weight(lots, recipe)

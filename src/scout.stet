@@ -8,9 +8,13 @@ import ./floors { Floor }
 import ./market { Mix, Premiums }
 import ./meter { Meter }
 import ./quotes { Day, Region, Tariff }
+import ./rationing { Shortage, find_shortage }
 import ./recipes { Hunt }
 import ./rules { cents_of_plan }
 import ./tea { Plan, Recipe }
+
+// An ordinary day's first plan takes fewer steps than this.
+const usual_first_steps = 20_000
 
 // A plan in which some orders may have no recipe yet. It never overdraws the stock.
 type Draft = List<Recipe?>
@@ -20,6 +24,8 @@ pub type Scout {
   draft: Draft,
   failures: Int = 0,
   pub readonly idle_steps: Int = 0,
+  has_rationed: Bool = false,
+  shortage: Shortage? = none,
 }
 
 pub fn Scout.new(order_count: Size) -> Scout { Scout { draft: List.filled(order_count, none) } }
@@ -35,6 +41,9 @@ pub fn Scout.start_afresh(
   @draft = List.filled(day.orders.size, none)
   @fill_in_turn(day, premiums, edit book, edit meter)
 }
+
+// Hands over the shortage that made it give up on a first plan, if there was one.
+pub fn Scout.take_shortage(edit self) -> Shortage? { @shortage.take() }
 
 // Tries once for a plan that's cheaper than `best`. With no plan yet, it goes on from its last try.
 pub fn Scout.refill(
@@ -87,6 +96,14 @@ fn Scout.fill_in_turn(
         @draft[order] = recipe
         break
       }
+    }
+
+    // The market would take minutes to find a shortage on a large day. But rationing would hold up
+    // an easy one, so it waits for the first sign of trouble.
+    if not @has_rationed and (@draft[order] is none or meter.steps > usual_first_steps) {
+      @has_rationed = true
+      @shortage = find_shortage(day.lots, day.orders, edit meter)
+      if @shortage is not none { break }
     }
   }
 

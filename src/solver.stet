@@ -1,6 +1,6 @@
 // Finds the cheapest plan for all the orders together, by branch and price. Every plan that's
 // cheaper than the best one so far is in some open branch, and the search ends when none is left.
-import ./bargain { Effort, bargain, main_recipes }
+import ./bargain { Effort, bargain, main_recipes, proves_shortage }
 import ./book { Book }
 import ./branches { Cut, choose_cut, region_of, survives }
 import ./floors { Floor, higher }
@@ -100,6 +100,10 @@ pub fn solve(lots: [Lot], orders: [Order], edit meter: Meter) -> Outcome {
 
     // The scout works until it has gone for half as long as the proof has without a find.
     send_scout(day, branch, proof_steps / 2, edit scout, edit best, edit book, edit meter)
+    if scout.take_shortage() is some(shortage)
+        and proves_shortage(day, shortage.premiums, edit meter) {
+      return :impossible
+    }
 
     steps_before = meter.steps
     push_all(edit open, work_on(day, branch, edit best, edit book, edit meter))
