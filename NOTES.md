@@ -1,10 +1,7 @@
 # Notes
 
 ## Open questions about the spec
-- **Is a lot's price for a chest or for a kilogram?** The spec says only "a price". It's taken as
-  the price of one chest, and the column is called `chest_price` so that nobody has to guess.
-- **Should some orders be filled when not all of them can be?** The spec gives no priorities, so
-  it's all or nothing: no recipes are printed for a day that's impossible.
+None.
 
 ## Rules that must always hold
 1. Every recipe is made of whole chests, and meets every range of its order exactly, with no
@@ -33,7 +30,8 @@
   the stock, every column needs a heading of its own. Only the first mistake is reported.
 - A number may have a plus sign or an exponent, as in `1E+2`, or extra zeros after its last place.
 - A control character in a name, such as a line break, is printed as U+FFFD.
-- A day with no orders costs 0.00.
+- A day with no orders costs 0.00. An impossible day prints no recipes, even for the orders that
+  could be filled.
 - A blend's scores and percentages are printed to three places, but are judged unrounded.
 - When plans tie for cheapest, any one of them may be printed. A search that finishes prints the
   same one each time for the same files.

@@ -23,7 +23,7 @@ It exits with 2 for a mistake in a file or the command line, and with 5 if it ca
 Both are CSV in UTF-8 with a header row, as a spreadsheet saves them. Columns may be in any order.
 
 **The stock** has a row for each lot. Every column but the first five here is a quality, and you
-can have any number of those.
+can have any number of those. The price is for one chest.
 
     lot,origin,chest_kg,chest_price,chests,strength,brightness
     AS-101,Assam,52,182.00,14,8.6,5.2
