@@ -13,8 +13,9 @@ import ./recipes { Hunt }
 import ./rules { cents_of_plan }
 import ./tea { Plan, Recipe }
 
-// An ordinary day's first plan takes fewer steps than this.
-const usual_first_steps = 20_000
+// Even a hard day's first plan takes fewer steps than this. With 400 lots it's about a quarter of
+// the default time limit, which leaves time to find a shortage and explain it.
+const usual_first_steps = 400_000
 
 // A plan in which some orders may have no recipe yet. It never overdraws the stock.
 type Draft = List<Recipe?>
@@ -99,7 +100,7 @@ fn Scout.fill_in_turn(
     }
 
     // The market would take minutes to find a shortage on a large day. But rationing would hold up
-    // an easy one, so it waits for the first sign of trouble.
+    // a first plan, so it waits until an order can't be filled, or that plan is long overdue.
     if not @has_rationed and (@draft[order] is none or meter.steps > usual_first_steps) {
       @has_rationed = true
       @shortage = find_shortage(day.lots, day.orders, edit meter)

@@ -30,3 +30,14 @@ test "every plan that it finds is valid" (seed: u64) {
     best = scout.refill(day, best, premiums, edit book, edit meter) else best
   }
 }
+
+// The steps that are spent first stand for a large day whose orders are slow to fill.
+test "a slow first plan isn't held up by rationing, unless it's in danger of taking the minute" {
+  sample = samples.contested_day()
+  day = Day(copy sample.lots[1..], sample.orders)
+  steps = each(300_000, 500_000)
+  var scout = Scout(2), book = Book(2), meter = Meter()
+  meter.spend(steps)
+  expect scout.start_afresh(day, [0.0, 0.0], edit book, edit meter) is not none
+  expect scout.has_rationed == (steps == 500_000)
+}
