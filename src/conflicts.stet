@@ -164,7 +164,6 @@ fn has_no_plan(lots: [Lot], orders: [Order], edit meter: Meter) -> Bool {
   prove every plan: Plan {
     if is_valid(lots, orders, plan) { is_valid(free_lots, orders, plan) }
   } by {
-    prove free_lots.map(lot => lot.grams) == lots.map(lot => lot.grams)
     prove every measure: tea.Measure {
       free_lots.map(lot => lot.grams * level_of(lot, measure))
         == lots.map(lot => lot.grams * level_of(lot, measure))
