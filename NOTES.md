@@ -16,6 +16,9 @@ None.
    an order may have.
 9. The ranges that are listed as conflicting are ones that were given, and really can't be met
    together.
+10. No printed recipe breaks a picking rule, even when the search is cut short.
+11. "Cheapest", "impossible" and the lowest cost that's quoted all speak of the plans that keep every
+    picking rule.
 
 ## Other rules
 - An origin or a quality is printed as it's first spelled in the stock, and an order as it's first
@@ -26,6 +29,11 @@ None.
 - An origin that an order doesn't mention may make up any share of it.
 - Every lot needs a score for every quality. A quality can't be called `kg` or end in `%`.
 - Two lots with one name, or two ranges for one item of an order, are refused.
+- An item is only a picking rule if it isn't a quality or an origin's percentage. So a quality called
+  `lots`, `chests per lot` or `lot age` hides the rule of that name.
+- A blank max in a picking rule is the same as 1,000,000, and both are printed as "at least".
+- A `lot NAME` row has no exception for a smaller lot. One whose min is above the chests on hand
+  makes the day impossible.
 - Empty rows are skipped, and so are extra columns in the orders file, whatever their headings. In
   the stock, every column needs a heading of its own. Only the first mistake is reported.
 - A number may have a plus sign or an exponent, as in `1E+2`, or extra zeros after its last place.
@@ -39,6 +47,7 @@ None.
   even with split chests is looked for first, and is listed alone.
 - On a day of up to 400 lots and 40 orders, when a few orders together want more of some tea than
   the stock could give even with split chests, only the ranges that take part are listed, within the
-  default time limit. That holds wherever those orders are in the file.
+  default time limit. That holds wherever those orders are in the file, and when barred or required
+  lots cause the shortage.
 - Narrowing down a conflict gets a fixed amount of work, and stops at the time limit or at Ctrl-C.
   So any other conflict on a large day may list more ranges than it needs to, or even all of them.
