@@ -24,13 +24,14 @@ pub fn of_order(lots: [Lot], order: Order) -> Blend {
   var rows: List<Row> = [lots.map(lot => Int(lot.grams))]
   var spans: List<Span> = [Span { low: order.least, high: order.most }]
   for target in order.targets {
-    if lots.any(lot => lot.level(target.measure) < target.low) {
-      rows.push(excess_over(lots, target.measure, target.low))
+    :average(measure) = target.item
+    if lots.any(lot => lot.level(measure) < target.low) {
+      rows.push(excess_over(lots, measure, target.low))
       spans.push(Span { low: 0 })
     }
 
-    if lots.any(lot => lot.level(target.measure) > target.high) {
-      rows.push(excess_over(lots, target.measure, target.high))
+    if lots.any(lot => lot.level(measure) > target.high) {
+      rows.push(excess_over(lots, measure, target.high))
       spans.push(Span { high: 0 })
     }
   }
@@ -59,7 +60,7 @@ fn excess_over(lots: [Lot], measure: Measure, level: Level) -> Row {
 fn tallies(lots: [Lot], order: Order) -> List<Row> {
   var rows: List<Row> = [List.filled(lots.size, 1)]
   for target in order.targets {
-    if target.measure is :share(origin) {
+    if target.item is :average(:share(origin)) {
       rows.push_unique(lots.map(lot => Int(lot.origin == origin)))
     }
   }

@@ -1,7 +1,7 @@
 // Reads the orders file, which has a row for each range: the order, an item, a min and a max. The
 // item is "kg", a quality such as "strength", or an origin's percentage such as "Assam %".
 import ./sheet { Row, Sheet, are_distinct, is_same_name, name_key, same_name }
-import ./tea { Measure, Order, OrderGrams, Stock, Target }
+import ./tea { Item, Measure, Order, OrderGrams, Stock, Target }
 
 type Columns { order: Size, item: Size, min: Size, max: Size }
 
@@ -23,6 +23,12 @@ pub spec fn names_measure(item: Str, stock: Stock, measure: Measure) -> Bool {
   }
 }
 
+pub spec fn names_item(name: Str, stock: Stock, item: Item) -> Bool {
+  match item {
+    :average(measure) => names_measure(name, stock, measure)
+  }
+}
+
 pub spec fn gives_weight(file: Sheet, row: Row, least: Int, most: Int) -> Bool {
   same_name(file.cell(row, "item"), "kg")
     and file.number(row, "min", 3) == least
@@ -31,9 +37,9 @@ pub spec fn gives_weight(file: Sheet, row: Row, least: Int, most: Int) -> Bool {
 
 // A blank end lets through any score up to 10,000, or any percentage.
 pub spec fn gives_target(file: Sheet, row: Row, stock: Stock, target: Target) -> Bool {
-  top = if target.measure is :score(_) { 10_000 * 1_000 } else { 100 * 1_000 }
+  top = if target.item is :average(:score(_)) { 10_000 * 1_000 } else { 100 * 1_000 }
   not same_name(file.cell(row, "item"), "kg")
-    and names_measure(file.cell(row, "item"), stock, target.measure)
+    and names_item(file.cell(row, "item"), stock, target.item)
     and (if file.cell(row, "min") == "" {
       target.low == 0
     } else {
@@ -177,15 +183,15 @@ fn Draft.add(edit self, file: ProofOnly<Sheet>, row: Row, columns: Columns, stoc
     if (old self).has_row(file, other, stock) { @has_row(file, other, stock) }
   }
 
-  item = row.name(columns.item, "item")
-  repeated = row.mistake("order \"{@name}\" already has a range for \"{item}\"")
-  if is_same_name(item, "kg") {
+  name = row.name(columns.item, "item")
+  repeated = row.mistake("order \"{@name}\" already has a range for \"{name}\"")
+  if is_same_name(name, "kg") {
     if @grams is not none { fail repeated }
     @grams = read_weight(row, columns)
   } else {
-    measure = find_measure(row, item, stock)
-    if @targets.any(target => target.measure == measure) { fail repeated }
-    @targets.push(read_target(row, columns, measure))
+    item = Item.average(find_measure(row, name, stock))
+    if @targets.any(target => target.item == item) { fail repeated }
+    @targets.push(read_target(row, columns, item))
   }
 }
 
@@ -230,14 +236,14 @@ fn read_weight(row: Row, columns: Columns) -> (OrderGrams, OrderGrams) {
 }
 
 // A blank end is left open.
-fn read_target(row: Row, columns: Columns, take measure: Measure) -> Target {
+fn read_target(row: Row, columns: Columns, take item: Item) -> Target {
   has_min = not row.cells[columns.min].is_empty()
   has_max = not row.cells[columns.max].is_empty()
   if not has_min and not has_max { fail row.mistake("min and max are both blank") }
 
-  highest = measure.highest()
+  highest = item.highest()
   low = if has_min { row.amount(columns.min, "min", 3, 0, highest) } else { 0 }
   high = if has_max { row.amount(columns.max, "max", 3, 0, highest) } else { highest }
   if low > high { fail row.mistake("min is above max") }
-  Target { measure, low, high }
+  Target { item, low, high }
 }

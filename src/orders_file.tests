@@ -20,8 +20,8 @@ fn mistake_in(rows: Str) -> Text {
 test "an order's rows are gathered, wherever they are" {
   orders = orders_in("Gold,Brightness,6.5,\nRed,kg,1,2.5\ngold,KG,10,20\nGold,assam%,,40\n")
   targets = [
-    Target { measure: :score(1), low: 6_500, high: tea.max_level },
-    Target { measure: :share("Assam"), low: 0, high: 40_000 },
+    Target { item: :average(:score(1)), low: 6_500, high: tea.max_level },
+    Target { item: :average(:share("Assam")), low: 0, high: 40_000 },
   ]
 
   expect orders == [
@@ -58,9 +58,13 @@ test "any ranges within the limits are accepted" (
 ) {
   (least, most) = (min(kg[0], kg[1]), max(kg[0], kg[1]))
   targets = [
-    Target { measure: :score(1), low: min(score[0], score[1]), high: max(score[0], score[1]) },
     Target {
-      measure: :share("Assam"),
+      item: :average(:score(1)),
+      low: min(score[0], score[1]),
+      high: max(score[0], score[1]),
+    },
+    Target {
+      item: :average(:share("Assam")),
       low: min(share[0], share[1]),
       high: max(share[0], share[1]),
     },
@@ -117,7 +121,11 @@ test "the white space in names never changes which tea an order may have" (seed:
   )
 
   expect orders.map(order => (order.least, order.targets.size)) == [(1_000, 2), (3_000, 0)]
-  levels = orders[0].targets.map(target => teas.lots.map(lot => Int(lot.level(target.measure))))
+  levels = orders[0].targets.map(target => {
+    :average(measure) = target.item
+    teas.lots.map(lot => Int(lot.level(measure)))
+  })
+
   expect levels == [[100_000, 100_000, 0], [5_000, 6_000, 7_000]]
 }
 

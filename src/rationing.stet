@@ -90,7 +90,8 @@ fn Rationing.new(lots: [Lot], orders: [Order]) -> Rationing {
   var highs = List.filled(costs.size, 1.0), limits = List.filled(orders.size, List<Limit>())
   for at, order in orders {
     for target in order.targets {
-      levels = lots.map(lot => Int(lot.level(target.measure)))
+      :average(measure) = target.item
+      levels = lots.map(lot => Int(lot.level(measure)))
       for margins in [
         levels.map(level => level - target.low),
         levels.map(level => target.high - level),

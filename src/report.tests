@@ -24,7 +24,7 @@ test "a name can't put control characters on the terminal" {
 // The claims share `conflict_table` and `laid_out` with the code, so these are what check them.
 test "a conflict lists each range of each of its orders" {
   day = samples.contested_day()
-  assam = tea.Target { measure: :share("Assam"), low: 0, high: 12_500 }
+  assam = tea.Target { item: :average(:share("Assam")), low: 0, high: 12_500 }
   picky = Order { ..day.orders[1], name: "Picky", targets: day.orders[1].targets + [assam] }
   expected = """
     The orders are proven to be impossible with this stock.

@@ -25,7 +25,9 @@ pub spec fn points(lots: [Lot], measure: Measure, recipe: [Int]) -> Int {
 
 pub spec fn is_on_target(lots: [Lot], target: Target, recipe: [Int]) -> Bool {
   grams = weight(lots, recipe)
-  target.low * grams <= points(lots, target.measure, recipe) <= target.high * grams
+  match target.item {
+    :average(measure) => target.low * grams <= points(lots, measure, recipe) <= target.high * grams
+  }
 }
 
 pub spec fn fills(lots: [Lot], order: Order, recipe: [Int]) -> Bool {
@@ -107,11 +109,20 @@ fn check_recipe(lots: [Lot], order: Order, recipe: [Int]) -> Bool {
   if not (order.least <= grams <= order.most) { return false }
 
   for target in order.targets {
-    blend_points = points_of(lots, target.measure, recipe)
-    if not (grams * target.low <= blend_points <= grams * target.high) { return false }
+    if not check_target(lots, target, recipe, grams) { return false }
   }
 
   true
+}
+
+fn check_target(lots: [Lot], target: Target, recipe: [Int], grams: i128) -> Bool {
+  proved require recipe.size == lots.size, grams == weight(lots, recipe)
+  claim result == is_on_target(lots, target, recipe)
+
+  Target { low, high, .. } = target
+  match target.item {
+    :average(measure) => grams * low <= points_of(lots, measure, recipe) <= grams * high
+  }
 }
 
 pub fn check_plan(lots: [Lot], orders: [Order], plan: Plan) -> Bool {
@@ -141,17 +152,16 @@ pub proof fn costs_are_not_negative(lots: [Lot], orders: [Order], plan: [Recipe]
 pub proof fn an_excluded_origin_is_left_out(lots: [Lot], order: Order, recipe: [Int], lot: Int) {
   require fills(lots, order, recipe), 0 <= lot < lots.size
   require any target in order.targets {
-    target.measure is :share(origin) and origin == lots[lot].origin and target.high == 0
+    target.item is :average(:share(origin)) and origin == lots[lot].origin and target.high == 0
   }
 
   claim recipe[lot] == 0
 
-  prove every target in order.targets {
-    lots[lot].grams * level_of(lots[lot], target.measure) * recipe[lot]
-      <= points(lots, target.measure, recipe)
+  prove every measure: Measure {
+    lots[lot].grams * level_of(lots[lot], measure) * recipe[lot] <= points(lots, measure, recipe)
   } by {
     vectors.no_term_exceeds_the_sum(
-      lots.map(each => each.grams * level_of(each, target.measure)),
+      lots.map(each => each.grams * level_of(each, measure)),
       recipe,
       lots.size,
     )

@@ -18,15 +18,15 @@ test "a weight range includes both ends" {
 }
 
 test "a score is averaged by weight, and not by chest" {
-  expect accepts(Target { measure: :score(0), low: 7_000, high: 7_000 }, [1, 1])
-  expect not accepts(Target { measure: :score(0), low: 7_001, high: 9_000 }, [1, 1])
-  expect not accepts(Target { measure: :score(0), low: 0, high: 6_999 }, [1, 1])
+  expect accepts(Target { item: :average(:score(0)), low: 7_000, high: 7_000 }, [1, 1])
+  expect not accepts(Target { item: :average(:score(0)), low: 7_001, high: 9_000 }, [1, 1])
+  expect not accepts(Target { item: :average(:score(0)), low: 0, high: 6_999 }, [1, 1])
 }
 
 test "an origin's percentage is by weight" {
-  expect accepts(Target { measure: :share("Kenya"), low: 25_000, high: 25_000 }, [1, 1])
-  expect not accepts(Target { measure: :share("Kenya"), low: 25_001, high: 100_000 }, [1, 1])
-  expect not accepts(Target { measure: :share("Assam"), low: 0, high: 74_999 }, [1, 1])
+  expect accepts(Target { item: :average(:share("Kenya")), low: 25_000, high: 25_000 }, [1, 1])
+  expect not accepts(Target { item: :average(:share("Kenya")), low: 25_001, high: 100_000 }, [1, 1])
+  expect not accepts(Target { item: :average(:share("Assam")), low: 0, high: 74_999 }, [1, 1])
 }
 
 test "orders share the stock" {

@@ -25,12 +25,18 @@ fn small_order(edit rng: random.Rng, name: Str) -> Order {
   for quality in 0..2 {
     low = rng.between(2, 5) * 1_000
     high = low + rng.between(0, 6) * 1_000
-    if rng.chance(0.5) { targets.push(Target { measure: :score(quality), low, high }) }
+    if rng.chance(0.5) {
+      targets.push(Target { item: :average(:score(quality)), low, high })
+    }
   }
 
   if rng.chance(0.4) {
     low = rng.below(3) * 25_000
-    targets.push(Target { measure: :share("Assam"), low, high: low + rng.between(1, 2) * 25_000 })
+    targets.push(Target {
+      item: :average(:share("Assam")),
+      low,
+      high: low + rng.between(1, 2) * 25_000,
+    })
   }
 
   least = rng.between(2, 9) * 10_000
@@ -51,10 +57,9 @@ pub fn suits(lots: [Lot], order: Order, recipe: [Int]) -> Bool {
   var grams = 0
   for at, lot in lots { grams += lot.grams * recipe[at] }
   order.least <= grams <= order.most and order.targets.all(target => {
+    :average(measure) = target.item
     var points: i128 = 0
-    for at, lot in lots {
-      points += i128(lot.grams * recipe[at]) * level(lot, target.measure)
-    }
+    for at, lot in lots { points += i128(lot.grams * recipe[at]) * level(lot, measure) }
 
     i128(target.low) * grams <= points <= i128(target.high) * grams
   })
@@ -113,7 +118,7 @@ pub fn contested_day() -> Day {
   }
 
   mild = Order { name: "Mild", least: 50_000, most: 50_000, targets: [] }
-  strength = Target { measure: :score(0), low: 7_000, high: 9_000 }
+  strength = Target { item: :average(:score(0)), low: 7_000, high: 9_000 }
   Day {
     lots: [
       lot,

@@ -101,7 +101,7 @@ test "an exact blend is found in a stock that's mostly of no use to it" {
   ceylon = Lot { ..assam, origin: "Ceylon", grams: 47_300, cents: 190 }
   others = List.filled(40, Lot { ..assam, origin: "Kenya", chests: 900 })
   targets = ["Assam", "Ceylon"].map(origin => {
-    tea.Target { measure: :share(origin), low: 50_000, high: 50_000 }
+    tea.Target { item: :average(:share(origin)), low: 50_000, high: 50_000 }
   })
 
   order = Order { name: "Half and half", least: 20_000_000, most: 50_000_000, targets }
@@ -116,7 +116,7 @@ test "lots that an order rules out don't change its cheapest recipe" (seed: u64)
   light = Lot { ..lot, origin: "Assam", grams: rng.between(25_000, 35_000) }
   heavy = Lot { ..light, grams: rng.between(55_000, 65_000), cents: rng.between(150, 250) }
   grams = light.grams * rng.between(0, 900) + heavy.grams * rng.between(1, 900)
-  no_kenya = tea.Target { measure: :share("Kenya"), low: 0, high: 0 }
+  no_kenya = tea.Target { item: :average(:share("Kenya")), low: 0, high: 0 }
   order = Order { name: "Exact", least: grams, most: grams, targets: [no_kenya] }
 
   lowest = List
@@ -136,7 +136,7 @@ test "lots that an order rules out don't change its cheapest recipe" (seed: u64)
 test "a recipe that's too deep for one hunt is still found" {
   mild = Lot { name: "", origin: "Assam", grams: 50_000, cents: 900, chests: 1, scores: [5_000] }
   harsh = List.filled(410, Lot { ..mild, cents: 100, scores: [9_000] })
-  strength = tea.Target { measure: :score(0), low: 0, high: 6_000 }
+  strength = tea.Target { item: :average(:score(0)), low: 0, high: 6_000 }
   order = Order { name: "Two chests", least: 100_000, most: 100_000, targets: [strength] }
   expect solved(samples.Day { lots: harsh + [mild, mild], orders: [order] })
     == :cheapest([List.filled(410, 0) + [1, 1]])

@@ -50,10 +50,10 @@ pub spec fn shows_recipe(rows: Table, lots: [Lot], recipe: [Int]) -> Bool {
     )
 }
 
-spec fn label_text(stock: Stock, measure: Measure) -> [u8] {
-  match measure {
-    :score(quality) => (stock.qualities.get(quality) else "").bytes
-    :share(origin) => origin.bytes + " %"
+spec fn label_text(stock: Stock, target: Target) -> [u8] {
+  match target.item {
+    :average(:score(quality)) => (stock.qualities.get(quality) else "").bytes
+    :average(:share(origin)) => origin.bytes + " %"
   }
 }
 
@@ -63,7 +63,7 @@ spec fn between_text(low: Int, high: Int) -> [u8] {
 
 // An end is only left out if no tea could be beyond it.
 spec fn wanted_text(target: Target) -> [u8] {
-  top = if target.measure is :score(_) { 10_000 * 1_000 } else { 100 * 1_000 }
+  top = if target.item is :average(:score(_)) { 10_000 * 1_000 } else { 100 * 1_000 }
   if target.high == top { return "at least " + short_text(target.low, 3) }
   if target.low == 0 { return "at most " + short_text(target.high, 3) }
   between_text(target.low, target.high)
@@ -77,8 +77,9 @@ spec fn average(lots: [Lot], measure: Measure, recipe: [Int]) -> Int {
 
 spec fn shows_average(row: [Text], stock: Stock, target: Target, recipe: [Int]) -> Bool {
   opaque
-  blend = average(stock.lots, target.measure, recipe)
-  has_cells(row, [label_text(stock, target.measure), short_text(blend, 3), wanted_text(target)])
+  :average(measure) = target.item
+  blend = average(stock.lots, measure, recipe)
+  has_cells(row, [label_text(stock, target), short_text(blend, 3), wanted_text(target)])
     and target.low <= blend <= target.high  // Rounding never makes it seem to miss its range.
 }
 
@@ -96,7 +97,7 @@ pub spec fn shows_blend(rows: Table, stock: Stock, order: Order, recipe: [Int]) 
 
 spec fn shows_target(row: [Text], stock: Stock, name: [u8], target: Target) -> Bool {
   opaque
-  has_cells(row, [name, label_text(stock, target.measure), wanted_text(target)])
+  has_cells(row, [name, label_text(stock, target), wanted_text(target)])
 }
 
 pub spec fn shows_ranges(rows: Table, stock: Stock, order: Order) -> Bool {
@@ -158,9 +159,10 @@ fn average_row(stock: Stock, target: Target, recipe: Recipe, grams: i128) -> Lis
     is_on_target(stock.lots, target, recipe)
   claim shows_average(result, stock, target, recipe)
 
-  blend = points_of(stock.lots, target.measure, recipe).div_round(grams, :half_up)
+  :average(measure) = target.item
+  blend = points_of(stock.lots, measure, recipe).div_round(grams, :half_up)
     else panic("a valid recipe weighs something")
-  [stock.label(target.measure), short(blend), wanted(target)]
+  [stock.label(target.item), short(blend), wanted(target)]
 }
 
 // An order's rows in the table of ranges that conflict.
@@ -169,7 +171,7 @@ pub fn range_rows(stock: Stock, order: Order) -> Table {
 
   var rows: Table = [[order.name, "kg", between(order.least, order.most)]]
   for target in order.targets {
-    rows.push([order.name, stock.label(target.measure), wanted(target)])
+    rows.push([order.name, stock.label(target.item), wanted(target)])
   }
 
   rows
@@ -180,7 +182,7 @@ fn between(low: Int, high: Int) -> Text { "{short(low)} to {short(high)}" }
 fn wanted(target: Target) -> Text {
   claim result == wanted_text(target)
 
-  if target.high == target.measure.highest() { return "at least {short(target.low)}" }
+  if target.high == target.item.highest() { return "at least {short(target.low)}" }
   if target.low == 0 { return "at most {short(target.high)}" }
   between(target.low, target.high)
 }

@@ -32,8 +32,11 @@ pub data Stock { qualities: List<Text>, lots: List<Lot> }
 // percentage from an origin.
 pub type Measure = score(Size) | share(Text)
 
-// An order's range for one measure, which includes both ends.
-pub data Target { measure: Measure, low: Level, high: Level }
+// What a range limits.
+pub type Item = | average(Measure)
+
+// An order's range for one item, which includes both ends.
+pub data Target { item: Item, low: Level, high: Level }
 
 pub data Order { name: Text, least: OrderGrams, most: OrderGrams, targets: List<Target> }
 
@@ -52,17 +55,17 @@ pub fn Lot.level(self, measure: Measure) -> Level {
   }
 }
 
-pub fn Measure.highest(self) -> Level {
+pub fn Item.highest(self) -> Level {
   match self {
-    :score(_) => max_level
-    :share(_) => hundred_percent
+    :average(:score(_)) => max_level
+    :average(:share(_)) => hundred_percent
   }
 }
 
-// The measure's name, as the orders file spells it.
-pub fn Stock.label(self, measure: Measure) -> Text {
-  match measure {
-    :score(quality) => @qualities[quality]
-    :share(origin) => "{origin} %"
+// The item's name, as the orders file spells it.
+pub fn Stock.label(self, item: Item) -> Text {
+  match item {
+    :average(:score(quality)) => @qualities[quality]
+    :average(:share(origin)) => "{origin} %"
   }
 }
