@@ -24,7 +24,7 @@ pub fn of_order(lots: [Lot], order: Order) -> Blend {
   var rows: List<Row> = [lots.map(lot => Int(lot.grams))]
   var spans: List<Span> = [Span { low: order.least, high: order.most }]
   for target in order.targets {
-    :average(measure) = target.item
+    :average(measure) = target.item else continue
     if lots.any(lot => lot.level(measure) < target.low) {
       rows.push(excess_over(lots, measure, target.low))
       spans.push(Span { low: 0 })

@@ -26,6 +26,7 @@ pub spec fn names_measure(item: Str, stock: Stock, measure: Measure) -> Bool {
 pub spec fn names_item(name: Str, stock: Stock, item: Item) -> Bool {
   match item {
     :average(measure) => names_measure(name, stock, measure)
+    :lots | :chests_per_lot | :lot(_) => false
   }
 }
 

@@ -122,7 +122,7 @@ test "the white space in names never changes which tea an order may have" (seed:
 
   expect orders.map(order => (order.least, order.targets.size)) == [(1_000, 2), (3_000, 0)]
   levels = orders[0].targets.map(target => {
-    :average(measure) = target.item
+    :average(measure) = target.item else panic("these are averages")
     teas.lots.map(lot => Int(lot.level(measure)))
   })
 

@@ -90,7 +90,7 @@ fn Rationing.new(lots: [Lot], orders: [Order]) -> Rationing {
   var highs = List.filled(costs.size, 1.0), limits = List.filled(orders.size, List<Limit>())
   for at, order in orders {
     for target in order.targets {
-      :average(measure) = target.item
+      :average(measure) = target.item else continue
       levels = lots.map(lot => Int(lot.level(measure)))
       for margins in [
         levels.map(level => level - target.low),

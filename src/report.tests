@@ -56,3 +56,27 @@ test "a name with a line break can't add a line to the report" {
   out = cheapest(stock, day.orders, [[0, 1, 0], [1, 0, 0]])
   expect out.lines().filter(line => line.trim().starts_with("Total")) == ["Total cost: 2.50"]
 }
+
+test "a picking rule is worded like other ranges, in whole numbers" {
+  day = samples.contested_day()
+  targets = [
+    tea.Target { item: :lot(2), low: 0, high: 0 },
+    tea.Target { item: :lots, low: 1, high: 1_000_000 },
+    tea.Target { item: :chests_per_lot, low: 1, high: 10_000 },
+  ]
+
+  ending = """
+      item             blend  wanted
+      kg                 200  50 to 200
+      lot Dear             0  at most 0
+      lots                 2  at least 1
+      chests per lot  1 to 3  1 to 10000
+
+    Total cost: 5.50
+    This plan is proven to be the cheapest.
+
+    """
+  order = Order { ..day.orders[0], most: 200_000, targets }
+  stock = Stock { qualities: ["strength"], lots: day.lots }
+  expect cheapest(stock, [order], [[1, 3, 0]]).ends_with(ending)
+}

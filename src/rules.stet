@@ -23,10 +23,20 @@ pub spec fn points(lots: [Lot], measure: Measure, recipe: [Int]) -> Int {
   dot(lots.map(lot => lot.grams * level_of(lot, measure)), recipe)
 }
 
+pub spec fn lot_count(recipe: [Int]) -> Int { recipe.count(chests => chests > 0) }
+
+// A lot that's smaller than the min may be used if all of it is, so that remnants aren't stranded.
+pub spec fn is_fair_pick(lot: Lot, target: Target, chests: Int) -> Bool {
+  chests == 0 or (chests <= target.high and (chests >= target.low or chests == lot.chests))
+}
+
 pub spec fn is_on_target(lots: [Lot], target: Target, recipe: [Int]) -> Bool {
   grams = weight(lots, recipe)
   match target.item {
     :average(measure) => target.low * grams <= points(lots, measure, recipe) <= target.high * grams
+    :lots => target.low <= lot_count(recipe) <= target.high
+    :chests_per_lot => every at, lot in lots { is_fair_pick(lot, target, item(recipe, at)) }
+    :lot(at) => target.low <= item(recipe, at) <= target.high
   }
 }
 
@@ -122,6 +132,16 @@ fn check_target(lots: [Lot], target: Target, recipe: [Int], grams: i128) -> Bool
   Target { low, high, .. } = target
   match target.item {
     :average(measure) => grams * low <= points_of(lots, measure, recipe) <= grams * high
+    :lots => low <= recipe.count(chests => chests > 0) <= high
+    :chests_per_lot => {
+      for at, chests in recipe {
+        if chests == 0 { continue }
+        if chests > high or (chests < low and chests != lots[at].chests) { return false }
+      }
+
+      true
+    }
+    :lot(at) => low <= recipe[at] <= high
   }
 }
 

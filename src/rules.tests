@@ -1,3 +1,5 @@
+import ./samples
+
 const lots: List<Lot> = [
   Lot { name: "A", origin: "Assam", grams: 60_000, cents: 300, chests: 2, scores: [8_000] },
   Lot { name: "K", origin: "Kenya", grams: 20_000, cents: 50, chests: 3, scores: [4_000] },
@@ -41,4 +43,32 @@ test "a missing recipe, a short one and a negative count are refused" {
   expect not check_plan(lots, orders, [])
   expect not check_plan(lots, orders, [[1]])
   expect not check_plan(lots, orders, [[2, -1]])
+}
+
+test "lots are counted, however many chests each gives" {
+  two = Target { item: :lots, low: 2, high: 2 }
+  expect accepts(two, [1, 1]) and accepts(two, [1, 2])
+  expect not accepts(Target { item: :lots, low: 0, high: 1 }, [1, 1])
+  expect not accepts(Target { item: :lots, low: 3, high: 9 }, [1, 2])
+}
+
+test "a lot that's smaller than the min per lot is taken whole or not at all" {
+  pallets = Target { item: :chests_per_lot, low: 3, high: 3 }
+  orders = [Order { ..order_with([pallets]), least: 1, most: 200_000 }]
+  allowed = samples.all_recipes(lots).filter(recipe => check_plan(lots, orders, [recipe]))
+  expect allowed == [[0, 3], [2, 0], [2, 3]]
+}
+
+test "what another order leaves of a lot isn't a remnant" {
+  anything = Order { ..order_with([]), least: 1 }
+  pallets = Order { ..anything, targets: [Target { item: :chests_per_lot, low: 3, high: 9 }] }
+  expect not check_plan(lots, [anything, pallets], [[0, 1], [0, 2]])
+}
+
+test "a recipe is accepted exactly when it keeps the ticket's picking rules" (seed: u64) {
+  day = samples.picky_day(seed, 1)
+  for recipe in samples.all_recipes(day.lots) {
+    expect check_plan(day.lots, day.orders, [recipe])
+      == samples.suits(day.lots, day.orders[0], recipe)
+  }
 }

@@ -1,7 +1,7 @@
 // Small random days for tests, and a slow, obvious solver that's written from SPEC.md alone.
 import random
 import ./meter { Alarm }
-import ./tea { Lot, Measure, Order, Recipe, Target }
+import ./tea { Item, Lot, Measure, Order, Recipe, Target }
 
 pub data Day { lots: List<Lot>, orders: List<Order> }
 
@@ -43,6 +43,26 @@ fn small_order(edit rng: random.Rng, name: Str) -> Order {
   Order { name, least, most: least + rng.below(5) * 10_000, targets }
 }
 
+// A small day whose orders have picking rules, and enough room that they can often be met.
+pub fn picky_day(seed: u64, order_count: Int) -> Day {
+  var day = small_day(seed, order_count), rng = random.new(~seed)
+  for edit lot in day.lots { lot.chests += rng.below(2) }
+  for edit order in day.orders {
+    order.most += rng.below(4) * 40_000
+    order.targets.retain(_ => rng.chance(0.5))
+    for item in [Item.lots, Item.chests_per_lot]
+        + List.filled_by(day.lots.size, at => Item.lot(at)) {
+      if not rng.chance(if item is :lot(_) { 0.15 } else { 0.6 }) { continue }
+
+      low = [0, 0, 1, 2, 2, 3][rng.below(6)]
+      high = if rng.chance(0.3) { tea.max_chests } else { low + rng.below(3) }
+      order.targets.insert(rng.between(0, order.targets.size), Target { item, low, high })
+    }
+  }
+
+  day
+}
+
 // Every way to take chests from the stock.
 pub fn all_recipes(lots: [Lot]) -> List<Recipe> {
   var recipes: List<Recipe> = [[]]
@@ -54,14 +74,24 @@ pub fn all_recipes(lots: [Lot]) -> List<Recipe> {
 }
 
 pub fn suits(lots: [Lot], order: Order, recipe: [Int]) -> Bool {
-  var grams = 0
-  for at, lot in lots { grams += lot.grams * recipe[at] }
-  order.least <= grams <= order.most and order.targets.all(target => {
-    :average(measure) = target.item
-    var points: i128 = 0
-    for at, lot in lots { points += i128(lot.grams * recipe[at]) * level(lot, measure) }
+  var grams = 0, used = List<Size>()
+  for at, lot in lots {
+    grams += lot.grams * recipe[at]
+    if recipe[at] != 0 { used.push(at) }
+  }
 
-    i128(target.low) * grams <= points <= i128(target.high) * grams
+  order.least <= grams <= order.most and order.targets.all(target => match target.item {
+    :average(measure) => {
+      var points: i128 = 0
+      for at, lot in lots { points += i128(lot.grams * recipe[at]) * level(lot, measure) }
+      i128(target.low) * grams <= points <= i128(target.high) * grams
+    }
+    :lots => target.low <= used.size <= target.high
+    :chests_per_lot => used.all(at => {
+      if lots[at].chests < target.low { return recipe[at] == lots[at].chests }
+      target.low <= recipe[at] <= target.high
+    })
+    :lot(at) => target.low <= recipe[at] <= target.high
   })
 }
 
@@ -93,14 +123,17 @@ pub Countdown is Alarm {
 }
 
 // The cost of the cheapest plan, by trying every recipe for every order.
-pub fn lowest_cost(lots: [Lot], orders: [Order]) -> Int? {
+pub fn lowest_cost(lots: [Lot], orders: [Order]) -> Int? { lowest_cost_from(lots, lots, orders) }
+
+// `left` is what the earlier orders have left of the lots.
+fn lowest_cost_from(left: [Lot], lots: [Lot], orders: [Order]) -> Int? {
   order = orders.first() else return 0
-  all_recipes(lots)
+  all_recipes(left)
     .filter(recipe => suits(lots, order, recipe))
     .filter_map(recipe => {
-      left =
-        List.filled_by(lots.size, at => Lot { ..lots[at], chests: lots[at].chests - recipe[at] })
-      price(lots, recipe) + try lowest_cost(left, orders[1..])
+      rest =
+        List.filled_by(left.size, at => Lot { ..left[at], chests: left[at].chests - recipe[at] })
+      price(lots, recipe) + try lowest_cost_from(rest, lots, orders[1..])
     })
     .min()
 }

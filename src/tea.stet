@@ -32,10 +32,15 @@ pub data Stock { qualities: List<Text>, lots: List<Lot> }
 // percentage from an origin.
 pub type Measure = score(Size) | share(Text)
 
-// What a range limits.
-pub type Item = | average(Measure)
+// What a range limits. All but an average are picking rules.
+pub type Item =
+  | average(Measure)
+  | lots            // How many lots a recipe uses.
+  | chests_per_lot  // The chests from each lot that it uses. It may take all of a smaller lot.
+  | lot(Size)       // The chests from the lot at a position.
 
-// An order's range for one item, which includes both ends.
+// An order's range for one item, which includes both ends. A picking rule's ends are plain counts,
+// and not thousandths.
 pub data Target { item: Item, low: Level, high: Level }
 
 pub data Order { name: Text, least: OrderGrams, most: OrderGrams, targets: List<Target> }
@@ -59,7 +64,13 @@ pub fn Item.highest(self) -> Level {
   match self {
     :average(:score(_)) => max_level
     :average(:share(_)) => hundred_percent
+    :lots | :chests_per_lot | :lot(_) => max_chests
   }
+}
+
+// How many decimal places the ends of its range have.
+pub fn Item.places(self) -> Int {
+  if self is :average(_) { 3 } else { 0 }
 }
 
 // The item's name, as the orders file spells it.
@@ -67,5 +78,8 @@ pub fn Stock.label(self, item: Item) -> Text {
   match item {
     :average(:score(quality)) => @qualities[quality]
     :average(:share(origin)) => "{origin} %"
+    :lots => "lots"
+    :chests_per_lot => "chests per lot"
+    :lot(at) => "lot {@lots[at].name}"
   }
 }
