@@ -1,5 +1,6 @@
-// Restates an order's ranges as linear rows.
+// Restates an order's ranges as linear rows, and its picking rules beside them.
 import ./bounds { Row, Span, in_spans }
+import ./picking { Picking }
 import ./rules { fills, is_on_target, level_of, points, weight }
 import ./tea { Level, Lot, Measure, Order, Recipe }
 import ./vectors { dot }
@@ -10,16 +11,22 @@ const max_sizes_to_count = 8
 // The rows before `rule_count` are the order's rules. The rest are tallies, such as the number of
 // chests. They limit nothing, but they're whole numbers, and splitting the search on one settles
 // at once what would take many splits on single lots.
-pub data Blend { rows: List<Row>, spans: List<Span>, rule_count: Size }
+pub data Blend { rows: List<Row>, spans: List<Span>, rule_count: Size, picking: Picking? }
 
-pub spec fn admits_every_recipe(lots: [Lot], order: Order, rows: [Row], spans: [Span]) -> Bool {
-  rows.size == spans.size and every recipe: Recipe {
-    if fills(lots, order, recipe) { in_spans(rows, spans, recipe) }
+pub spec fn Blend.can_pick(self, recipe: [Int]) -> Bool {
+  if @picking is some(picking) { picking.admits(recipe) } else { true }
+}
+
+pub spec fn admits_every_recipe(lots: [Lot], order: Order, blend: Blend) -> Bool {
+  blend.rows.size == blend.spans.size and every recipe: Recipe {
+    if fills(lots, order, recipe) {
+      in_spans(blend.rows, blend.spans, recipe) and blend.can_pick(recipe)
+    }
   }
 }
 
 pub fn of_order(lots: [Lot], order: Order) -> Blend {
-  claim admits_every_recipe(lots, order, result.rows, result.spans)
+  claim admits_every_recipe(lots, order, result)
 
   var rows: List<Row> = [lots.map(lot => Int(lot.grams))]
   var spans: List<Span> = [Span { low: order.least, high: order.most }]
@@ -42,7 +49,7 @@ pub fn of_order(lots: [Lot], order: Order) -> Blend {
     spans.push(Span {})
   }
 
-  Blend { rows, spans, rule_count }
+  Blend { rows, spans, rule_count, picking: picking.of_order(lots, order) }
 }
 
 // A blend's average is above a level exactly when this row adds up to more than 0.

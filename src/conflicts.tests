@@ -15,7 +15,7 @@ test "keeps only the orders and ranges that compete" {
 }
 
 test "the conflict is impossible, and needs each of its orders" (seed: u64) {
-  samples.Day { lots, orders } = samples.small_day(seed, 3)
+  samples.Day { lots, orders } = each(samples.small_day(seed, 3), samples.picky_day(seed, 3))
   if samples.lowest_cost(lots, orders) is not none { return }
 
   conflict = narrow_down(lots, orders)
@@ -27,7 +27,7 @@ test "the conflict is impossible, and needs each of its orders" (seed: u64) {
 }
 
 test "the conflict needs each of its ranges, and they're all the user's own" (seed: u64) {
-  samples.Day { lots, orders } = samples.small_day(seed, 2)
+  samples.Day { lots, orders } = each(samples.small_day(seed, 2), samples.picky_day(seed, 2))
   if samples.lowest_cost(lots, orders) is not none { return }
 
   conflict = narrow_down(lots, orders)

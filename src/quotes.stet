@@ -25,9 +25,7 @@ pub type Day {
 }
   claim price_steps.divides_prices(@price_step, @lots)
   claim @blends.size == @orders.size
-  claim every at, order in @orders {
-    admits_every_recipe(@lots, order, @blends[at].rows, @blends[at].spans)
-  }
+  claim every at, order in @orders { admits_every_recipe(@lots, order, @blends[at]) }
 
 pub fn Day.new(take lots: List<Lot>, take orders: List<Order>) -> Day {
   claim result.lots == old lots and result.orders == old orders

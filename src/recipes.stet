@@ -35,7 +35,10 @@ pub fn search(
 ) -> Floor {
   proved require none_negative(costs)
   claim every recipe: Recipe {
-    if none_negative(recipe) and in_box(box, recipe) and in_spans(blend.rows, blend.spans, recipe) {
+    if none_negative(recipe)
+        and in_box(box, recipe)
+        and in_spans(blend.rows, blend.spans, recipe)
+        and blend.can_pick(recipe) {
       result.allows(dot(costs, recipe))
     }
   }
@@ -68,12 +71,16 @@ fn explore(
   proved require none_negative(costs), depth <= max_depth, not meter.is_stopped
   claim if meter.is_stopped { hunt.is_exhausted() }
   claim every recipe: Recipe {
-    if (old space).holds(blend.rows, recipe) { result.allows(dot(costs, recipe)) }
+    if (old space).holds(blend.rows, recipe) and blend.can_pick(recipe) {
+      result.allows(dot(costs, recipe))
+    }
   }
 
   meter.spend(1)
   hunt.deepest = max(hunt.deepest, depth)
   hunt.steps_left = if meter.is_stopped { 0 } else { hunt.steps_left - 1 }
+
+  if blend.picking is some(picking) and not picking.tighten(edit space.box) { return :unreachable }
 
   // The recipes that `narrow` cuts away cost at least this.
   goal = hunt.goal
@@ -109,9 +116,12 @@ fn explore(
 
 // Returns the floor for just this recipe, and keeps the recipe if it's the best so far.
 fn try_recipe(blend: Blend, costs: [Int], space: Space, recipe: Recipe, edit hunt: Hunt) -> Floor {
-  claim if space.holds(blend.rows, recipe) { result.allows(dot(costs, recipe)) }
+  claim if space.holds(blend.rows, recipe) and blend.can_pick(recipe) {
+    result.allows(dot(costs, recipe))
+  }
 
   if not space.has(blend.rows, recipe) { return :unreachable }
+  if blend.picking is some(picking) and not picking.has(recipe) { return :unreachable }
 
   cost = total(costs, recipe)
   if Floor.at_least(cost).is_below(hunt.goal) {

@@ -56,3 +56,14 @@ test "a hunt through a large stock goes no more than 400 levels deep" {
   order = Order { name: "Odd", least: 1_300_001, most: 1_300_001, targets: [] }
   expect hunt_for(lots, order, 600).1.deepest == 400
 }
+
+test "finds the cheapest recipe that keeps the picking rules" (seed: u64) {
+  samples.Day { lots, orders } = samples.picky_day(seed, 1)
+  lowest = true_floor(lots, orders[0])
+  (floor, hunt) = hunt_for(lots, orders[0], 10_000)
+  expect floor == lowest and hunt.found.all(recipe => samples.suits(lots, orders[0], recipe))
+  expect hunt.found.is_empty() == (lowest is :unreachable)
+  for steps in 1..6 {
+    expect not lowest.is_below(hunt_for(lots, orders[0], steps).0)
+  }
+}

@@ -3,6 +3,7 @@
 import ./blend { Blend }
 import ./bounds { Multipliers, Range, Space, Span }
 import ./floors { Floor }
+import ./pick_advice { Follower, lot_to_decide }
 import ./simplex { Simplex }
 import ./tea { Recipe }
 
@@ -16,7 +17,12 @@ const max_guided_depth = 200
 const max_multiplier = 1e18
 const max_product = 1e23
 
-pub type Relaxation { simplex: Simplex, largest_rates: Frozen<List<F64>>, largest_cost: F64 }
+pub type Relaxation {
+  simplex: Simplex,
+  largest_rates: Frozen<List<F64>>,
+  largest_cost: F64,
+  follower: Follower?,  // With picking rules, this copies the whole box before each solution.
+}
 
 pub type Axis = lot(Size) | row(Size)
 
@@ -36,7 +42,8 @@ pub fn Relaxation.new(blend: Blend, costs: [Int], box: [Range]) -> Relaxation {
   }
 
   largest_rates = Frozen.of(blend.rows.map(row => largest(row)))
-  Relaxation { simplex, largest_rates, largest_cost: largest(costs) }
+  follower = blend.picking.map(_ => Follower(box))
+  Relaxation { simplex, largest_rates, largest_cost: largest(costs), follower }
 }
 
 // Copies an axis's limits from the space.
@@ -52,6 +59,8 @@ pub fn Relaxation.follow(edit self, space: Space, axis: Axis) {
 
 // Copies the ranges that differ from those in `wide_box`.
 pub fn Relaxation.follow_narrowing(edit self, space: Space, wide_box: [Range]) {
+  if @follower is not none { return }
+
   for lot, range in space.box {
     if range != wide_box[lot] { @follow(space, :lot(lot)) }
   }
@@ -61,6 +70,8 @@ pub fn Relaxation.follow_narrowing(edit self, space: Space, wide_box: [Range]) {
 
 // Stops early once the cost has passed `goal`.
 pub fn Relaxation.solve(edit self, space: Space, goal: Floor) -> Multipliers {
+  if edit @follower is some(follower) { follower.follow(space.box, edit @simplex) }
+
   max_pivots = 50 + 2 * (space.box.size + space.spans.size)
   match @simplex.solve(max_pivots, goal.to_float() * (1.0 + 1e-9)) {
     :infeasible(multipliers) => @to_whole_numbers(0.0, multipliers)
@@ -87,6 +98,11 @@ pub fn Relaxation.choose_split(
 ) -> Split? {
   claim if result is none {
     every range in space.box { range.low >= range.high }
+  }
+
+  if blend.picking is some(picking)
+      and lot_to_decide(picking, space.box, @simplex) is some((lot, is_up_first)) {
+    return Split { axis: :lot(lot), at: 0, is_up_first }
   }
 
   if depth <= max_guided_depth and @costliest_split(blend, space) is some(split) {

@@ -20,7 +20,7 @@ test "takes a scarce tea back from an order that can do without it" {
 }
 
 test "every plan that it finds is valid" (seed: u64) {
-  sample = samples.small_day(seed, 2)
+  sample = each(samples.small_day(seed, 2), samples.picky_day(seed, 2))
   day = Day(sample.lots, sample.orders)
   premiums = List.filled(day.lots.size, 0.0)
   var scout = Scout(2), book = Book(2), meter = Meter()

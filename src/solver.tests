@@ -37,6 +37,10 @@ test "agrees with trying every plan" (seed: u64) {
   for order_count in 1..=3 { expect_right_answer(samples.small_day(seed, order_count)) }
 }
 
+test "agrees with trying every plan, when there are picking rules" (seed: u64) {
+  for order_count in 1..=3 { expect_right_answer(samples.picky_day(seed, order_count)) }
+}
+
 test "a day with no orders costs nothing, and one with no stock is impossible" {
   day = samples.contested_day()
   expect solved(samples.Day { ..day, orders: [] }) == :cheapest([])
@@ -52,7 +56,7 @@ test "orders that only fit in fractions are impossible" {
 }
 
 test "wherever the search is cut short, all that it says is true" (seed: u64) {
-  day = samples.small_day(seed, 2)
+  day = each(samples.small_day(seed, 2), samples.picky_day(seed, 2))
   lowest = samples.lowest_cost(day.lots, day.orders)
   for steps in [0, 1, 2, 3, 5, 8, 13, 21, 34, 55] {
     // This puts the meter's second check, which rings, that many steps into the search.
