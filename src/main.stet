@@ -15,7 +15,12 @@ import ./tea { Order, Stock }
 //
 // STOCK is a CSV file with the columns lot, origin, chest_kg, chest_price and chests, and one more
 // for each quality. ORDERS is a CSV file with the columns order, item, min and max, where an item
-// is kg, a quality, or an origin followed by %.
+// is kg, a quality, an origin followed by %, or a picking rule.
+//
+// The picking rules are "lots", for how many lots the recipe uses; "chests per lot", for the chests
+// from each lot that it uses; and "lot NAME", for the chests from that lot, so that a max of 0 bars
+// it and a min above 0 requires it. A lot with fewer chests on hand than the min of "chests per
+// lot" may still be used, if the order takes all of it.
 //
 // Ctrl-C stops the search, and prints the best plan so far.
 data Options {

@@ -183,6 +183,7 @@ test "a missing file or a bad command line exits with 2" with scenarios {
     expect run_command("a").exit_code == 2
     expect run_command("a b --time-limit 0s").stderr.contains("must be more than 0s")
     expect run_command("--help").stdout.contains("chest_price")
+    expect run_command("--help").stdout.contains("lot NAME")
   })
 }
 
@@ -209,4 +210,297 @@ test "a damaged file is solved or refused" (position: u16, new_byte: u8?, is_sto
   run_on(stock_text, orders_text, result => {
     expect result.exit_code <= 2 and (result.exit_code == 2) == result.stdout.is_empty()
   })
+}
+
+test "an order may limit its lots, or its chests per lot" with scenarios {
+  lots = """
+    lot,origin,chest_kg,chest_price,chests,strength,brightness
+    AS-101,Assam,52,182.00,14,8.6,5.2
+    AS-102,Assam,48.5,203.70,30,8.2,6.4
+    CE-201,Ceylon,45,220.50,25,5.8,8.7
+    CE-202,Ceylon,50,195.00,8,6.1,7.9
+    KE-301,Kenya,60,168.00,12,7.4,7.6
+    KE-302,Kenya,58,197.20,40,7.1,7.0
+    MW-401,Malawi,55,104.50,20,5.5,4.6
+    """
+  ranges = """
+    order,item,min,max
+    Breakfast,kg,1000,1040
+    Breakfast,strength,7.5,8.5
+    Breakfast,brightness,6,
+    Breakfast,Assam %,40,70
+    Breakfast,lots,,2
+    Afternoon,kg,600,630
+    Afternoon,chests per lot,3,
+    Afternoon,strength,6,7
+    Afternoon,brightness,7.5,
+    Afternoon,Malawi %,,10
+    """
+  stdout = """
+    Breakfast
+      lot     origin  chests    kg     cost
+      AS-101  Assam       10   520  1820.00
+      KE-301  Kenya        8   480  1344.00
+      total               18  1000  3164.00
+
+      item        blend  wanted
+      kg           1000  1000 to 1040
+      strength    8.024  7.5 to 8.5
+      brightness  6.352  at least 6
+      Assam %        52  40 to 70
+      lots            2  at most 2
+
+    Afternoon
+      lot     origin  chests   kg     cost
+      CE-202  Ceylon       4  200   780.00
+      KE-301  Kenya        4  240   672.00
+      KE-302  Kenya        3  174   591.60
+      total               11  614  2043.60
+
+      item             blend  wanted
+      kg                 614  600 to 630
+      chests per lot  3 to 4  at least 3, or all of a smaller lot
+      strength         6.892  6 to 7
+      brightness       7.528  at least 7.5
+      Malawi %             0  at most 10
+
+    Total cost: 5207.60
+    This plan is proven to be the cheapest.
+
+    """
+  run_on(lots, ranges, result => expect result == CommandResult { stdout })
+}
+
+test "an order that needs a single lot gets the only one that suits" with scenarios {
+  lots = """
+    lot,origin,chest_kg,chest_price,chests,strength
+    A1,Assam,50,200,10,8
+    K1,Kenya,50,120,4,6
+    M1,Malawi,50,80,10,4
+    """
+  ranges = """
+    order,item,min,max
+    House,kg,200,200
+    House,strength,6,
+    Hotel,kg,200,200
+    Hotel,strength,5.5,6.5
+    Hotel,lots,,1
+    """
+  stdout = """
+    House
+      lot    origin  chests   kg    cost
+      A1     Assam        2  100  400.00
+      M1     Malawi       2  100  160.00
+      total               4  200  560.00
+
+      item      blend  wanted
+      kg          200  200 to 200
+      strength      6  at least 6
+
+    Hotel
+      lot    origin  chests   kg    cost
+      K1     Kenya        4  200  480.00
+      total               4  200  480.00
+
+      item      blend  wanted
+      kg          200  200 to 200
+      strength      6  5.5 to 6.5
+      lots          1  at most 1
+
+    Total cost: 1040.00
+    This plan is proven to be the cheapest.
+
+    """
+  run_on(lots, ranges, result => expect result == CommandResult { stdout })
+}
+
+test "a remnant is used whole, though it's below the min per lot" with scenarios {
+  lots = """
+    lot,origin,chest_kg,chest_price,chests,strength
+    A1,Assam,50,100,2,8
+    K1,Kenya,50,110,5,7
+    M1,Malawi,50,150,20,5
+    """
+  ranges = """
+    order,item,min,max
+    Big,kg,300,300
+    Big,chests per lot,3,4
+    Small,kg,200,200
+    Small,chests per lot,3,
+    Small,strength,7,
+    """
+  stdout = """
+    Big
+      lot    origin  chests   kg    cost
+      A1     Assam        2  100  200.00
+      M1     Malawi       4  200  600.00
+      total               6  300  800.00
+
+      item             blend  wanted
+      kg                 300  300 to 300
+      chests per lot  2 to 4  3 to 4, or all of a smaller lot
+
+    Small
+      lot    origin  chests   kg    cost
+      K1     Kenya        4  200  440.00
+      total               4  200  440.00
+
+      item             blend  wanted
+      kg                 200  200 to 200
+      chests per lot  4 to 4  at least 3, or all of a smaller lot
+      strength             7  at least 7
+
+    Total cost: 1240.00
+    This plan is proven to be the cheapest.
+
+    """
+  run_on(lots, ranges, result => expect result == CommandResult { stdout })
+}
+
+test "lots are barred and required, and a required one counts toward lots" with scenarios {
+  lots = """
+    lot,origin,chest_kg,chest_price,chests,strength
+    AS 1,Assam,50,210,6,8
+    KE 1,Kenya,50,90,6,7
+    KE 2,Kenya,50,100,6,7
+    MW 1,Malawi,50,130,6,5
+    MW 2,Malawi,50,135,6,5
+    """
+  ranges = """
+    order,item,min,max
+    Export,Lot ke  1,,0
+    Export,kg,400,400
+    Export,LOT as 1,2,
+    Export,Lots,4,
+    Export,lot KE 2,1,3
+    """
+  stdout = """
+    Export
+      lot    origin  chests   kg     cost
+      AS 1   Assam        2  100   420.00
+      KE 2   Kenya        3  150   300.00
+      MW 1   Malawi       2  100   260.00
+      MW 2   Malawi       1   50   135.00
+      total               8  400  1115.00
+
+      item      blend  wanted
+      kg          400  400 to 400
+      lot KE 1      0  at most 0
+      lot AS 1      2  at least 2
+      lots          4  at least 4
+      lot KE 2      3  1 to 3
+
+    Total cost: 1115.00
+    This plan is proven to be the cheapest.
+
+    """
+  run_on(lots, ranges, result => expect result == CommandResult { stdout })
+}
+
+test "a picking rule is listed in a conflict only if it's needed" with scenarios {
+  lots = """
+    lot,origin,chest_kg,chest_price,chests,strength
+    A1,Assam,50,200,10,8
+    M1,Malawi,50,80,10,4
+    """
+  ranges = """
+    order,item,min,max
+    House,kg,100,100
+    House,lots,,1
+    Hotel,kg,200,200
+    Hotel,lots,,1
+    Hotel,chests per lot,2,
+    Hotel,strength,5.5,6.5
+    """
+  stdout = """
+    The orders are proven to be impossible with this stock.
+    Even by themselves, these ranges can't be met from it:
+      order  item      wanted
+      Hotel  kg        200 to 200
+      Hotel  lots      at most 1
+      Hotel  strength  5.5 to 6.5
+
+    """
+  run_on(lots, ranges, result => expect result == CommandResult { exit_code: 1, stdout })
+}
+
+test "orders that require the same lot conflict" with scenarios {
+  lots = """
+    lot,origin,chest_kg,chest_price,chests,strength
+    A1,Assam,50,200,10,8
+    K1,Kenya,50,120,4,6
+    M1,Malawi,50,80,10,4
+    """
+  ranges = """
+    order,item,min,max
+    House,kg,300,300
+    House,lot K1,3,
+    House,lots,,2
+    Cafe,kg,100,100
+    Hotel,kg,200,200
+    Hotel,strength,5,
+    Hotel,lot K1,2,4
+    """
+  stdout = """
+    The orders are proven to be impossible with this stock.
+    Even by themselves, these ranges can't be met from it:
+      order  item    wanted
+      House  kg      300 to 300
+      House  lot K1  at least 3
+      Hotel  kg      200 to 200
+      Hotel  lot K1  2 to 4
+
+    """
+  run_on(lots, ranges, result => expect result == CommandResult { exit_code: 1, stdout })
+}
+
+test "a quality called \"lot age\" is still that quality" with scenarios {
+  lots = """
+    lot,origin,chest_kg,chest_price,chests,strength,lot age
+    age,Assam,50,100,4,8,9
+    K1,Kenya,50,120,4,6,2
+    M1,Malawi,50,125,4,4,1
+    """
+  ranges = """
+    order,item,min,max
+    House,kg,200,200
+    House,lot age,,4
+    House,chests per lot,,2
+    """
+  stdout = """
+    House
+      lot    origin  chests   kg    cost
+      age    Assam        1   50  100.00
+      K1     Kenya        2  100  240.00
+      M1     Malawi       1   50  125.00
+      total               4  200  465.00
+
+      item             blend  wanted
+      kg                 200  200 to 200
+      lot age            3.5  at most 4
+      chests per lot  1 to 2  at most 2
+
+    Total cost: 465.00
+    This plan is proven to be the cheapest.
+
+    """
+  run_on(lots, ranges, result => expect result == CommandResult { stdout })
+}
+
+test "an unknown lot is refused with its line" with scenarios {
+  lots = """
+    lot,origin,chest_kg,chest_price,chests,strength
+    A1,Assam,50,200,10,8
+    K1,Kenya,50,120,4,6
+    M1,Malawi,50,80,10,4
+    """
+  ranges = """
+    order,item,min,max
+    House,kg,200,200
+    House,lot K1,,2
+    House,lots,,2
+    House,lot K9,,0
+    """
+  stderr = "blend: orders.csv: line 5: no lot is called \"K9\"\n"
+  run_on(lots, ranges, result => expect result == CommandResult { exit_code: 2, stderr })
 }

@@ -1,7 +1,9 @@
 // Reads the orders file, which has a row for each range: the order, an item, a min and a max. The
-// item is "kg", a quality such as "strength", or an origin's percentage such as "Assam %".
+// item is "kg", a quality such as "strength", an origin's percentage such as "Assam %", or a
+// picking rule: "lots", "chests per lot" or a lot such as "lot AS-101".
+import unicode
 import ./sheet { Row, Sheet, are_distinct, is_same_name, name_key, same_name }
-import ./tea { Item, Measure, Order, OrderGrams, Stock, Target }
+import ./tea { Item, Lot, Measure, Order, OrderGrams, Stock, Target }
 
 type Columns { order: Size, item: Size, min: Size, max: Size }
 
@@ -23,10 +25,20 @@ pub spec fn names_measure(item: Str, stock: Stock, measure: Measure) -> Bool {
   }
 }
 
+pub spec fn names_some_measure(item: Str, stock: Stock) -> Bool {
+  (any quality in stock.qualities { same_name(quality, item) })
+    or item.strip_suffix("%") is some(name)
+      and any lot in stock.lots { same_name(lot.origin, name) }
+}
+
+// A name is only a picking rule's if it's neither a quality nor an origin's percentage.
 pub spec fn names_item(name: Str, stock: Stock, item: Item) -> Bool {
+  is_free = not names_some_measure(name, stock)
   match item {
     :average(measure) => names_measure(name, stock, measure)
-    :lots | :chests_per_lot | :lot(_) => false
+    :lots => is_free and same_name(name, "lots")
+    :chests_per_lot => is_free and same_name(name, "chests per lot")
+    :lot(at) => is_free and at < stock.lots.size and lot_key(stock.lots[at]) == name_key(name)
   }
 }
 
@@ -36,20 +48,25 @@ pub spec fn gives_weight(file: Sheet, row: Row, least: Int, most: Int) -> Bool {
     and file.number(row, "max", 3) == most
 }
 
-// A blank end lets through any score up to 10,000, or any percentage.
+// A blank end lets through any score up to 10,000, any percentage, or any count up to 1,000,000.
 pub spec fn gives_target(file: Sheet, row: Row, stock: Stock, target: Target) -> Bool {
-  top = if target.item is :average(:score(_)) { 10_000 * 1_000 } else { 100 * 1_000 }
+  (top, places) = match target.item {
+    :average(:score(_)) => (10_000 * 1_000, 3)
+    :average(:share(_)) => (100 * 1_000, 3)
+    :lots | :chests_per_lot | :lot(_) => (1_000_000, 0)
+  }
+
   not same_name(file.cell(row, "item"), "kg")
     and names_item(file.cell(row, "item"), stock, target.item)
     and (if file.cell(row, "min") == "" {
       target.low == 0
     } else {
-      file.number(row, "min", 3) == target.low
+      file.number(row, "min", places) == target.low
     })
     and (if file.cell(row, "max") == "" {
       target.high == top
     } else {
-      file.number(row, "max", 3) == target.high
+      file.number(row, "max", places) == target.high
     })
 }
 
@@ -151,6 +168,7 @@ fn gather(file: Sheet, columns: Columns, stock: Stock) -> Map<Text, Draft> {
     every row in file.rows { is_gathered(file, row, stock, result) }
   }
 
+  lot_keys = stock.lots.map(lot => lot_key(lot))
   var drafts = Map<Text, Draft>()
   for done, row in file.rows {
     invariant every key, draft in drafts {
@@ -163,18 +181,30 @@ fn gather(file: Sheet, columns: Columns, stock: Stock) -> Map<Text, Draft> {
     prove name == file.cell(row, "order")
     edit draft = drafts.get_or_insert(name_key(name), Draft { name, first_row: row })
     prove draft.is_given(file, stock)
-    draft.add(proof_only(file), row, columns, stock)
+    draft.add(proof_only(file), row, columns, stock, lot_keys)
   }
 
   drafts
+}
+
+spec fn are_lot_keys(keys: [Text], stock: Stock) -> Bool {
+  keys.size == stock.lots.size and every at, lot in stock.lots { keys[at] == lot_key(lot) }
 }
 
 spec fn is_gathered(file: Sheet, row: Row, stock: Stock, drafts: Map<Text, Draft>) -> Bool {
   drafts.get(name_key(file.cell(row, "order"))) is some(draft) and draft.has_row(file, row, stock)
 }
 
-fn Draft.add(edit self, file: ProofOnly<Sheet>, row: Row, columns: Columns, stock: Stock) {
+fn Draft.add(
+  edit self,
+  file: ProofOnly<Sheet>,
+  row: Row,
+  columns: Columns,
+  stock: Stock,
+  lot_keys: [Text],
+) {
   proved require columns.are_in(file),
+    are_lot_keys(lot_keys, stock),
     file.rows.has(row),
     is_for(file, row, @name),
     @is_given(file, stock)
@@ -190,7 +220,7 @@ fn Draft.add(edit self, file: ProofOnly<Sheet>, row: Row, columns: Columns, stoc
     if @grams is not none { fail repeated }
     @grams = read_weight(row, columns)
   } else {
-    item = Item.average(find_measure(row, name, stock))
+    item = find_item(row, name, stock, lot_keys)
     if @targets.any(target => target.item == item) { fail repeated }
     @targets.push(read_target(row, columns, item))
   }
@@ -212,21 +242,50 @@ fn Draft.finish(self) -> Order {
   Order { name: @name, least, most, targets: @targets }
 }
 
-// An unknown origin is refused, and not taken as 0%, or a misspelled "at most" would be ignored.
-fn find_measure(row: Row, item: Str, stock: Stock) -> Measure {
-  claim if succeeds { names_measure(item, stock, result) }
+// The key of the item that names a lot.
+pub fn lot_key(lot: Lot) -> Text { name_key("lot {lot.name}") }
 
-  if item.strip_suffix("%") is some(origin) {
-    lot = stock.lots.first_where(lot => is_same_name(lot.origin, origin)) else fail row.mistake(
-      "no lot is from \"{origin.trim()}\" (if it has run out, list a lot with 0 chests)"
-    )
+// An unknown origin is refused, and not taken as 0%, or a misspelled "at most" would be ignored.
+// So is an unknown lot.
+fn find_item(row: Row, name: Str, stock: Stock, lot_keys: [Text]) -> Item {
+  proved require are_lot_keys(lot_keys, stock)
+  claim if succeeds { names_item(name, stock, result) }
+
+  if find_measure(name, stock) is some(measure) { return :average(measure) }
+  if is_same_name(name, "lots") { return :lots }
+  if is_same_name(name, "chests per lot") { return :chests_per_lot }
+
+  key = name_key(name)
+  :lot(lot_keys.find(key) else fail row.mistake(why_unknown(name)))
+}
+
+fn find_measure(name: Str, stock: Stock) -> Measure? {
+  claim if result is some(measure) {
+    names_measure(name, stock, measure)
+  } else {
+    not names_some_measure(name, stock)
+  }
+
+  if name.strip_suffix("%") is some(origin)
+      and stock.lots.first_where(lot => is_same_name(lot.origin, origin)) is some(lot) {
     return :share(lot.origin)
   }
 
-  quality = stock.qualities.find_where(name => is_same_name(name, item)) else fail row.mistake(
-    "\"{item}\" isn't kg, a quality in the stock file, or an origin followed by %"
-  )
-  :score(quality)
+  :score(try stock.qualities.find_where(quality => is_same_name(quality, name)))
+}
+
+fn why_unknown(name: Str) -> Text {
+  if name.strip_suffix("%") is some(origin) {
+    return "no lot is from \"{origin.trim()}\" (if it has run out, list a lot with 0 chests)"
+  }
+
+  words = unicode.words(name)
+  if words.size > 1 and is_same_name(words[0], "lot") {
+    return "no lot is called \"{words[1..].join(" ")}\""
+  }
+
+  "\"{name}\" isn't kg, a quality in the stock file, or an origin followed by %"
+    + ", and isn't lots, chests per lot or lot NAME"
 }
 
 fn read_weight(row: Row, columns: Columns) -> (OrderGrams, OrderGrams) {
@@ -242,9 +301,9 @@ fn read_target(row: Row, columns: Columns, take item: Item) -> Target {
   has_max = not row.cells[columns.max].is_empty()
   if not has_min and not has_max { fail row.mistake("min and max are both blank") }
 
-  highest = item.highest()
-  low = if has_min { row.amount(columns.min, "min", 3, 0, highest) } else { 0 }
-  high = if has_max { row.amount(columns.max, "max", 3, 0, highest) } else { highest }
+  (highest, places) = (item.highest(), item.places())
+  low = if has_min { row.amount(columns.min, "min", places, 0, highest) } else { 0 }
+  high = if has_max { row.amount(columns.max, "max", places, 0, highest) } else { highest }
   if low > high { fail row.mistake("min is above max") }
   Target { item, low, high }
 }

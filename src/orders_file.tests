@@ -33,6 +33,7 @@ test "an order's rows are gathered, wherever they are" {
 test "a name that the stock doesn't have is refused" {
   expect mistake_in("A,body,1,2")
     == "2: \"body\" isn't kg, a quality in the stock file, or an origin followed by %"
+      + ", and isn't lots, chests per lot or lot NAME"
   expect mistake_in("A,Asam %,,0")
     == "2: no lot is from \"Asam\" (if it has run out, list a lot with 0 chests)"
 }
@@ -137,4 +138,61 @@ test "a range can't be given twice by spacing its names differently" (seed: u64)
     samples.respaced_file(edit rng, ["order,item,min,max", row, row]),
     teas,
   ) fails Mistake(e) and e.message.contains("already has a range")
+}
+
+test "picking rules are read in whole numbers, whatever their case and white space" (seed: u64) {
+  var rng = random.new(seed)
+  teas = Stock { ..stock, lots: ["AS1", "As 1"].map(name => Lot { ..stock.lots[0], name }) }
+  file = samples.respaced_file(edit rng, [
+    "order,item,min,max",
+    "A,LOT as 1,,0",
+    "A,Chests Per Lot,3,1000000",
+    "A,kg,1,2",
+    "A, Lots ,2.0,",
+    "A,lot as1,0,7",
+  ])
+
+  expect read(file, teas)[0].targets == [
+    Target { item: :lot(1), low: 0, high: 0 },
+    Target { item: :chests_per_lot, low: 3, high: 1_000_000 },
+    Target { item: :lots, low: 2, high: 1_000_000 },
+    Target { item: :lot(0), low: 0, high: 7 },
+  ]
+}
+
+test "a picking rule that makes no sense is refused" {
+  item = each("lots", "chests per lot", "lot A")
+  expect mistake_in("A,{item},,") == "2: min and max are both blank"
+  expect mistake_in("A,{item},3,2") == "2: min is above max"
+  expect mistake_in("A,{item},1,\nB,{item},1,\na,{item.upper_ascii()},,2")
+    .starts_with("4: order \"A\" already has a range")
+
+  end = each("2.5", "-1", "1000001", "few")
+  wanted = "must be a whole number from 0 to 1000000, not \"{end}\""
+  expect mistake_in("A,{item},{end},") == "2: min {wanted}"
+  expect mistake_in("A,{item},,{end}") == "2: max {wanted}"
+}
+
+test "a lot that the stock doesn't have is refused" {
+  expect mistake_in("A,Lot  B 2,,0") == "2: no lot is called \"B 2\""
+  expect mistake_in("A,{each("lot", "lotA")},,0").contains("isn't kg")
+}
+
+test "a quality or an origin keeps its name, though a picking rule could have it" {
+  lot = Lot { ..stock.lots[0], name: "age", origin: "lot 7", scores: [1, 1, 1] }
+  teas = Stock {
+    qualities: ["Lots", "chests per lot", "lot age"],
+    lots: [lot, Lot { ..lot, name: "7 %" }, Lot { ..lot, name: "8 %" }],
+  }
+
+  rows =
+    ["kg", "lots", "chests per lot", "lot age", "lot 7 %", "lot 8 %"].map(item => "A,{item},1,2")
+  expect read("order,item,min,max\n{rows.join("\n")}", teas)[0].targets.map(target => target.item)
+    == [
+      :average(:score(0)),
+      :average(:score(1)),
+      :average(:score(2)),
+      :average(:share("lot 7")),
+      :lot(2),
+    ]
 }
