@@ -24,7 +24,7 @@ pub data Space { box: List<Range>, spans: List<Span> }
 pub data Multipliers { cost: Int, rows: List<Int> } where cost >= 0
 
 // Says that `weight * cost >= constant + dot(slopes, recipe)`.
-type Inequality { weight: Int, constant: i128, slopes: List<i128> }
+pub data Inequality { weight: Int, constant: i128, slopes: List<i128> }
 
 pub spec fn in_box(box: [Range], recipe: [Int]) -> Bool {
   recipe.size == box.size
@@ -41,7 +41,7 @@ pub spec fn Space.holds(self, rows: [Row], recipe: [Int]) -> Bool {
   none_negative(recipe) and in_box(@box, recipe) and in_spans(rows, @spans, recipe)
 }
 
-spec fn exact(slopes: [i128]) -> [Int] { slopes.map(slope => Int(slope)) }
+pub spec fn exact(slopes: [i128]) -> [Int] { slopes.map(slope => Int(slope)) }
 
 // The least that a lot can add to `dot(slopes, recipe)`.
 spec fn least_term(slope: Int, range: Range) -> Int {
@@ -112,7 +112,7 @@ pub fn Space.narrow(
   floor
 }
 
-fn combine(rows: [Row], spans: [Span], costs: [Int], multipliers: Multipliers) -> Inequality {
+pub fn combine(rows: [Row], spans: [Span], costs: [Int], multipliers: Multipliers) -> Inequality {
   claim result.weight == multipliers.cost
   claim every recipe: Recipe {
     if in_spans(rows, spans, recipe) {

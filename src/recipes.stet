@@ -5,6 +5,7 @@ import ./floors { Floor, higher, lower }
 import ./meter { Meter }
 import ./relaxation { Relaxation, Split }
 import ./tea { Recipe }
+import ./tolls
 import ./vectors { dot, none_negative, total }
 
 // Each level keeps a copy of the tableau, so this limits memory. A space that's left here keeps its
@@ -86,7 +87,11 @@ fn explore(
   goal = hunt.goal
   multipliers = relaxation.solve(space, goal)
   wide_box = copy space.box
-  floor = space.narrow(blend.rows, costs, multipliers, goal)
+  floor = match blend.picking {
+    some(picking) => tolls.narrow(picking, edit space, blend.rows, costs, multipliers, goal)
+    none => space.narrow(blend.rows, costs, multipliers, goal)
+  }
+
   if not floor.is_below(goal) { return floor }
 
   if relaxation.whole_recipe(costs.size) is some(recipe) {
