@@ -6,20 +6,69 @@ import ./simplex { Simplex }
 
 const tolerance = 1e-6
 
-// Keeps a simplex in step with the search's box.
-pub type Follower { box: List<Range> }
+// Keeps a simplex in step with the search's box, and gives it rows that count the lots.
+pub type Follower { box: List<Range>, counters: List<Counter> }
 
-pub fn Follower.new(box: [Range]) -> Follower { Follower { box: copy box } }
+// A row for one end of the range of lots. A lot that has to be used counts as 1. For an undecided
+// one, a chest counts as the least that it could toward the most lots, and the most that it could
+// toward the fewest. So the row gets tighter as the box shrinks.
+type Counter { id: Size, is_for_most: Bool }
 
-pub fn Follower.follow(edit self, box: [Range], edit simplex: Simplex) {
+// Adds its rows after the simplex's others.
+pub fn Follower.new(picking: Picking, box: [Range], edit simplex: Simplex) -> Follower {
+  var counters = List<Counter>()
+  for is_for_most in [true, false] {
+    can_bind = if is_for_most { picking.lots.high < box.size } else { picking.lots.low > 1 }
+    if not can_bind { continue }
+
+    counter = Counter { id: simplex.variable_count(), is_for_most }
+    (low, high) = counter.ends(picking, box)
+    simplex.add_row(
+      List.filled_by(box.size, lot => counter.rate(picking, lot, box[lot])),
+      low,
+      high,
+    )
+    counters.push(counter)
+  }
+
+  Follower { box: copy box, counters }
+}
+
+pub fn Follower.follow(edit self, picking: Picking, box: [Range], edit simplex: Simplex) {
   for lot, range in box {
     if range == @box[lot] { continue }
 
-    @box[lot] = range
     simplex.set_range(lot, F64(range.low), F64(range.high))
+    if range.high > 0 {
+      for counter in @counters {
+        change = counter.rate(picking, lot, range) - counter.rate(picking, lot, @box[lot])
+        if change != 0.0 { simplex.change_rate(counter.id, lot, change) }
+      }
+    }
+
+    @box[lot] = range
+  }
+
+  for counter in @counters {
+    (low, high) = counter.ends(picking, box)
+    simplex.set_range(counter.id, low, high)
   }
 
   simplex.retire_fixed_columns()
+}
+
+fn Counter.rate(self, picking: Picking, lot: Size, range: Range) -> F64 {
+  if not is_undecided(range) { return 0.0 }
+  1.0 / F64(if @is_for_most { range.high } else { picking.limits[lot].smallest })
+}
+
+fn Counter.ends(self, picking: Picking, box: [Range]) -> (F64, F64) {
+  used = box.count(range => range.low > 0)
+  if @is_for_most {
+    (-F64.infinity(), F64(picking.lots.high - used))
+  } else {
+    (F64(picking.lots.low - used), F64.infinity())
+  }
 }
 
 // If the solution breaks a picking rule, this picks a lot to be either used or left out, and says

@@ -85,7 +85,7 @@ fn explore(
 
   // The recipes that `narrow` cuts away cost at least this.
   goal = hunt.goal
-  multipliers = relaxation.solve(space, goal)
+  multipliers = relaxation.solve(blend, space, goal)
   wide_box = copy space.box
   floor = match blend.picking {
     some(picking) => tolls.narrow(picking, edit space, blend.rows, costs, multipliers, goal)

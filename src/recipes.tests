@@ -67,3 +67,23 @@ test "finds the cheapest recipe that keeps the picking rules" (seed: u64) {
     expect not lowest.is_below(hunt_for(lots, orders[0], steps).0)
   }
 }
+
+// Without rows that count the lots, each way of choosing them would be tried.
+test "a weight that the number of lots rules out is ruled out in one step" {
+  lot = Lot { name: "", origin: "Assam", grams: 50_000, cents: 1_000, chests: 6, scores: [] }
+  lots = List.filled_by(100, at => Lot { ..lot, cents: 1_000 + at })
+  too_few = [tea.Target { item: :lots, low: 0, high: 6 }]
+  too_many = [
+    tea.Target { item: :lots, low: 10, high: 99 },
+    tea.Target { item: :chests_per_lot, low: 4, high: 99 },
+  ]
+
+  order = Order {
+    name: "37 chests",
+    least: 1_850_000,
+    most: 1_850_000,
+    targets: each(too_few, too_many),
+  }
+
+  expect hunt_for(lots, order, 1).0 == :unreachable
+}

@@ -42,7 +42,7 @@ pub fn Relaxation.new(blend: Blend, costs: [Int], box: [Range]) -> Relaxation {
   }
 
   largest_rates = Frozen.of(blend.rows.map(row => largest(row)))
-  follower = blend.picking.map(_ => Follower(box))
+  follower = blend.picking.map(picking => Follower(picking, box, edit simplex))
   Relaxation { simplex, largest_rates, largest_cost: largest(costs), follower }
 }
 
@@ -69,13 +69,18 @@ pub fn Relaxation.follow_narrowing(edit self, space: Space, wide_box: [Range]) {
 }
 
 // Stops early once the cost has passed `goal`.
-pub fn Relaxation.solve(edit self, space: Space, goal: Floor) -> Multipliers {
-  if edit @follower is some(follower) { follower.follow(space.box, edit @simplex) }
+pub fn Relaxation.solve(edit self, blend: Blend, space: Space, goal: Floor) -> Multipliers {
+  if blend.picking is some(picking) and edit @follower is some(follower) {
+    follower.follow(picking, space.box, edit @simplex)
+  }
 
   max_pivots = 50 + 2 * (space.box.size + space.spans.size)
+
+  // The follower's rows are left out, since the exact bound has a toll in their place.
+  row_count = blend.rows.size
   match @simplex.solve(max_pivots, goal.to_float() * (1.0 + 1e-9)) {
-    :infeasible(multipliers) => @to_whole_numbers(0.0, multipliers)
-    :optimal | :unfinished => @to_whole_numbers(1.0, @simplex.multipliers())
+    :infeasible(multipliers) => @to_whole_numbers(0.0, multipliers[..row_count])
+    :optimal | :unfinished => @to_whole_numbers(1.0, @simplex.multipliers()[..row_count])
   }
 }
 

@@ -85,6 +85,48 @@ pub fn Simplex.set_range(edit self, id: Size, low: F64, high: F64) {
   @move(at, if is_at_top { variable.high } else { variable.low })
 }
 
+// Adds to a column's rate in the row that's numbered `id`. The column mustn't be retired.
+pub fn Simplex.change_rate(edit self, id: Size, column: Size, change: F64) {
+  factor = change / @variables[id].scale
+  if @variables[id].place is :resting(_) and @variables[column].place is :basic(row) { @rest(row) }
+
+  Variable { low, high, value, place, .. } = @variables[column]
+  limit = @variables[id].value
+  @variables[id].value += factor * value
+  width = @resting.size
+  match (@variables[id].place, place) {
+    (:basic(row), :resting(at)) => @tableau[row * width + at] += factor
+    (:basic(row), :basic(other)) => {
+      entries = copy @entries(other)
+      add_multiple(edit @tableau[row * width..(row + 1) * width], factor, entries)
+    }
+    (:resting(other), :resting(at)) => {
+      for row in 0..@basic.size {
+        @tableau[row * width + at] -= factor * @tableau[row * width + other]
+      }
+
+      // The row goes back to its limit, and the column to whichever end is now the cheaper.
+      @slopes[at] -= factor * @slopes[other]
+      @move(other, limit)
+      @headings[at] = heading(low, high, @slopes[at] < 0.0)
+      @move(at, if @slopes[at] < 0.0 { high } else { low })
+    }
+    else => panic("a retired column's rates can't change")
+  }
+}
+
+// Takes a row's basic column to an end of its range.
+fn Simplex.rest(edit self, row: Size) {
+  for direction in [-1.0, 1.0] {
+    at = @cheapest_lever(row, direction) else continue
+    return @pivot(row, at, direction)
+  }
+
+  // It only depends on variables that can't move, and so no slope that matters will change.
+  at = @entries(row).find_max_by(entry => entry.abs()) else panic("a row is resting")
+  @pivot(row, at, 1.0)
+}
+
 // Drops the resting columns that have no room to move, once there are enough to be worth it. Their
 // ranges mustn't be changed afterward.
 pub fn Simplex.retire_fixed_columns(edit self) {
@@ -127,6 +169,8 @@ pub fn Simplex.solve(edit self, max_pivots: Int, enough_cost: F64 = F64.infinity
 
   :unfinished
 }
+
+pub fn Simplex.variable_count(self) -> Size { @variables.size }
 
 pub fn Simplex.value(self, id: Size) -> F64 { @variables[id].value * @variables[id].scale }
 

@@ -1,3 +1,5 @@
+import random
+
 fn is_near(a: F64, b: F64) -> Bool { (a - b).abs() < 1e-7 }
 
 // Minimizes 2x + 3y, where x + y >= 4 and x - y <= 1.
@@ -44,4 +46,29 @@ test "a retired column still counts toward the rows and the cost" {
   simplex.retire_fixed_columns()
   expect simplex.resting == [0] and simplex.solve(10) is :optimal
   expect is_near(simplex.cost(), 14.0) and is_near(simplex.multipliers()[0], 1.0)
+}
+
+test "a changed rate gives the optimum that it would have from the start" (seed: u64) {
+  var rng = random.new(seed)
+  costs = List.filled_by(4, _ => F64(rng.between(0, 9)))
+  var rows = List.filled_by(3, _ => List.filled_by(4, _ => F64(rng.between(0, 4))))
+  var changed = solved_with(costs, rows)
+  for _ in 0..10 {
+    (row, column, rate) = (rng.below(3), rng.below(4), F64(rng.between(0, 4)))
+    changed.change_rate(4 + row, column, rate - rows[row][column])
+    rows[row][column] = rate
+    var fresh = solved_with(costs, rows)
+    is_possible = fresh.solve(50) is :optimal
+    expect (changed.solve(50) is :optimal) == is_possible
+    if is_possible { expect is_near(changed.cost(), fresh.cost()) }
+  }
+}
+
+fn solved_with(costs: [F64], rows: [List<F64>]) -> Simplex {
+  var simplex = Simplex(costs, [0.0; 4], [3.0; 4])
+  simplex.add_row(rows[0], 7.0, 7.0)
+  simplex.add_row(rows[1], 5.0, F64.infinity())
+  simplex.add_row(rows[2], -F64.infinity(), 6.0)
+  _ = simplex.solve(50)
+  simplex
 }
