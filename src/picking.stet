@@ -98,6 +98,11 @@ pub fn Picking.tighten(self, edit box: [Range]) -> Bool {
 // Whether some recipes in the range use the lot, and some don't.
 pub fn is_undecided(range: Range) -> Bool { range.low <= 0 < range.high }
 
+// The chests that every recipe has to take.
+pub fn Limit.required(self) -> Int {
+  if @low > 0 { max(@low, @smallest) } else { 0 }
+}
+
 fn Limit.fit(self, range: Range) -> Range {
   (low, high) = (max(range.low, @low), min(range.high, @high))
   Range {

@@ -91,7 +91,8 @@ fn Scout.fill_in_turn(
     if meter.is_stopped { break }
     for steps in [200, 2_000, 20_000] {
       var hunt = Hunt { steps_left: steps }
-      _ = recipes.search(day.blends[order], costs, box_left(day, @draft), edit hunt, edit meter)
+      box = box_for(day, @draft, order)
+      _ = recipes.search(day.blends[order], costs, box, edit hunt, edit meter)
       if hunt.found.last() is some(recipe) {
         book.note(order, recipe)
         @draft[order] = recipe
@@ -142,7 +143,7 @@ fn Scout.commit(edit self, day: Day, mix: Mix) -> Bool {
     portions = mix[order]
     chosen =
       @rng.weighted(portions.map(portion => portion.share.powi(2))) else panic("shares are above 0")
-    if not bounds.is_in_box(box_left(day, @draft), portions[chosen].recipe) { continue }
+    if not bounds.is_in_box(box_for(day, @draft, order), portions[chosen].recipe) { continue }
 
     @draft[order] = portions[chosen].recipe
     committed += 1
@@ -176,6 +177,19 @@ fn box_left(day: Day, draft: Draft) -> List<Range> {
   for entry in draft {
     recipe = entry else continue
     for lot, chests in recipe { box[lot].high -= chests }
+  }
+
+  box
+}
+
+// What's left for one order, once the lots that other unfilled orders require are set aside.
+fn box_for(day: Day, draft: Draft, order: Size) -> List<Range> {
+  var box = box_left(day, draft)
+  for other, blend in day.blends {
+    if other == order or draft[other] is not none { continue }
+
+    picking = blend.picking else continue
+    for lot, limit in picking.limits { box[lot].high = max(box[lot].high - limit.required(), 0) }
   }
 
   box

@@ -41,3 +41,18 @@ test "a slow first plan isn't held up by rationing, unless it's in danger of tak
   expect scout.start_afresh(day, [0.0, 0.0], edit book, edit meter) is not none
   expect scout.has_rationed == (steps == 500_000)
 }
+
+test "a first plan leaves a cheap lot to the order that requires it" {
+  sample = samples.contested_day()
+  lots = sample.lots.map(lot => tea.Lot { ..lot, chests: 3 * lot.chests })
+  approved = [
+    tea.Target { item: :lot(0), low: 1, high: 9 },
+    tea.Target { item: :chests_per_lot, low: 2, high: 9 },
+  ]
+
+  var orders = List.filled(9, sample.orders[0])
+  orders[each(0..9)] = tea.Order { ..orders[0], most: 100_000, targets: approved }
+  var scout = Scout(9), book = Book(9), meter = Meter()
+  expect scout.start_afresh(Day(lots, orders), [0.0, 0.0, 0.0], edit book, edit meter) is some(plan)
+    and check_plan(lots, orders, plan)
+}
