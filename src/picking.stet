@@ -103,7 +103,7 @@ pub fn Limit.required(self) -> Int {
   if @low > 0 { max(@low, @smallest) } else { 0 }
 }
 
-fn Limit.fit(self, range: Range) -> Range {
+pub fn Limit.fit(self, range: Range) -> Range {
   (low, high) = (max(range.low, @low), min(range.high, @high))
   Range {
     low: if low > 0 { max(low, @smallest) } else { low },

@@ -3,7 +3,9 @@
 // stock.
 //
 // Everything here is in floating point, and is only advice.
+import ./bounds { Range }
 import ./meter { Meter }
+import ./picking
 import ./rules { is_drawn_from }
 import ./simplex { Simplex }
 import ./tea { Lot, Order, Target }
@@ -12,6 +14,9 @@ import ./tea { Lot, Order, Target }
 // plan.
 const max_lots = 400
 const max_orders = 40
+
+// For the same reason, a cap on a lot is overlooked once there are this many columns.
+const max_columns_for_caps = 1_500
 
 // Ties can make the simplex method cycle, so there's a limit on the passes.
 const max_passes = 1_000
@@ -31,17 +36,25 @@ pub data Shortage {
   suspects: List<Order>,  // The orders and targets that seem to be enough to cause it.
 }
 
-// One end of a target, and how far each lot is on the right side of it, from -1 to 1.
-type Limit { target: Target, column: Size, margins: List<F64> }
+// One end of a target, and how far each lot is on the right side of it, from -1 to 1. With no
+// target, it's the top of the order's weight.
+type Limit { target: Target?, column: Size, margins: List<F64> }
+
+// What an order may take of a lot that it names. A cap that leaves it a choice has a multiplier.
+type Quota { required_grams: F64, is_fixed: Bool, cap_column: Size? }
 
 // The simplex's columns are a premium on a gram of each lot, a worth for a gram of each order, and
 // a multiplier for each limit. Each row says that an order is worth no more than one lot's premium,
 // less what that lot does for its limits. Its cost is the stock's premiums less the orders' worth.
+//
+// Required chests are handed out first, so that all this is about the rest of the stock and of each
+// order. An order has no row for a lot that it can't take any more of.
 type Rationing {
   simplex: Simplex,
-  column_count: Size,
+  costs: List<F64>,
   lot_count: Size,
   limits: List<List<Limit>>,
+  quotas: List<Map<Size, Quota>>,
   rows: Set<(Size, Size)> = Set(),  // The order and the lot of each row.
 }
 
@@ -69,7 +82,7 @@ fn ration(lots: [Lot], orders: [Order], edit meter: Meter) -> Shortage? {
   var rationing = Rationing(lots, orders)
   for _ in 0..max_passes {
     if meter.is_stopped { break }
-    meter.spend(1 + rationing.rows.size * rationing.column_count / 500)
+    meter.spend(1 + rationing.rows.size * rationing.costs.size / 500)
     outcome = rationing.simplex.solve(pivots_per_pass, -smallest_shortfall)
     if rationing.simplex.cost() > -smallest_shortfall or outcome is :infeasible(_) { break }
     if outcome is :optimal and not rationing.add_broken_rows() {
@@ -84,10 +97,11 @@ fn ration(lots: [Lot], orders: [Order], edit meter: Meter) -> Shortage? {
   none
 }
 
-// An order's targets are averages, so if it can be filled at all, it can be at its least weight.
 fn Rationing.new(lots: [Lot], orders: [Order]) -> Rationing {
   var costs = lots.map(lot => F64(lot.grams * lot.chests)) + orders.map(order => -F64(order.least))
-  var highs = List.filled(costs.size, 1.0), limits = List.filled(orders.size, List<Limit>())
+  var limits = List.filled(orders.size, List<Limit>()), quotas = List<Map<Size, Quota>>()
+  for order in orders { quotas.push(quotas_of(lots, order, edit costs)) }
+
   for at, order in orders {
     for target in order.targets {
       :average(measure) = target.item else continue
@@ -106,13 +120,54 @@ fn Rationing.new(lots: [Lot], orders: [Order]) -> Rationing {
         })
 
         costs.push(0.0)
-        highs.push(max_multiplier)
+      }
+    }
+
+    // Averages alone can always be met at the least weight, but a required lot may need diluting.
+    if quotas[at].any((_, quota) => quota.required_grams > 0.0) {
+      margins = List.filled(lots.size, -1.0)
+      limits[at].push(Limit { target: none, column: costs.size, margins })
+      costs.push(F64(order.most))
+    }
+
+    for lot, quota in quotas[at] {
+      costs[lot] -= quota.required_grams
+      costs[lots.size + at] += quota.required_grams
+      for limit in limits[at] {
+        costs[limit.column] += quota.required_grams * limit.margins[lot]
       }
     }
   }
 
+  highs = List.filled_by(costs.size, at => if at < lots.size + orders.size {
+    1.0
+  } else {
+    max_multiplier
+  })
+
   simplex = Simplex(costs, List.filled(costs.size, 0.0), highs)
-  Rationing { simplex, column_count: costs.size, lot_count: lots.size, limits }
+  Rationing { simplex, costs, lot_count: lots.size, limits, quotas }
+}
+
+// Adds a column to `costs` for each cap that needs one.
+fn quotas_of(lots: [Lot], order: Order, edit costs: List<F64>) -> Map<Size, Quota> {
+  var quotas = Map<Size, Quota>()
+  picking = picking.of_order(lots, order) else return quotas
+  for target in order.targets {
+    :lot(at) = target.item else continue
+    Lot { grams, chests, .. } = lots[at]
+    Range { low, high } = picking.limits[at].fit(Range { low: 0, high: chests })
+    is_capped = low != high and high < chests and costs.size < max_columns_for_caps
+    quotas[at] = Quota {
+      required_grams: F64(low * grams),
+      is_fixed: low == high,
+      cap_column: if is_capped { costs.size } else { none },
+    }
+
+    if is_capped { costs.push(F64((high - low) * grams)) }
+  }
+
+  quotas
 }
 
 // An order has no use for most lots, so one only gets a row when the solution contradicts it.
@@ -125,6 +180,7 @@ fn Rationing.add_broken_rows(edit self) -> Bool {
     broken = List
       .filled_by(@lot_count, lot => Size(lot))
       .filter(lot => excesses[lot] > tolerance and not @rows.has((order, lot)))
+      .filter(lot => not (@quotas[order].get(lot) is some(quota) and quota.is_fixed))
       .sorted_by(lot => (-excesses[lot], (start + lot) % @lot_count))
     for lot in broken.first_items(rows_per_order) { @add_row(order, lot) }
   }
@@ -139,20 +195,51 @@ fn Rationing.excess(self, order: Size, lot: Size) -> F64 {
 }
 
 fn Rationing.add_row(edit self, order: Size, lot: Size) {
-  var rates = List.filled(@column_count, 0.0)
+  var rates = List.filled(@costs.size, 0.0)
   (rates[@lot_count + order], rates[lot]) = (1.0, -1.0)
   for limit in @limits[order] { rates[limit.column] = limit.margins[lot] }
+  if @quotas[order].get(lot)?.cap_column is some(column) { rates[column] = -1.0 }
   @simplex.add_row(rates, -F64.infinity(), 0.0)
   _ = @rows.add((order, lot))
 }
 
+// What the order adds to the shortfall.
+fn Rationing.worth(self, order: Size) -> F64 {
+  var columns = [@lot_count + order] + @limits[order].map(limit => limit.column), worth = 0.0
+  for lot, quota in @quotas[order] {
+    worth += quota.required_grams * @simplex.value(lot)
+    if quota.cap_column is some(column) { columns.push(column) }
+  }
+
+  for column in columns { worth -= @costs[column] * @simplex.value(column) }
+
+  worth
+}
+
+// Whether it makes the order take tea that it would rather not, or keeps it from tea that it wants.
+fn Rationing.is_binding(self, order: Size, target: Target) -> Bool {
+  match target.item {
+    :average(_) =>
+      @limits[order].any(limit => limit.target == target and @simplex.value(limit.column) > 0.0)
+    :lots => false
+    :chests_per_lot => @quotas[order].any((lot, quota) => @is_felt(order, lot, quota))
+    :lot(lot) => @quotas[order].get(lot) is some(quota) and @is_felt(order, lot, quota)
+  }
+}
+
+fn Rationing.is_felt(self, order: Size, lot: Size, quota: Quota) -> Bool {
+  excess = @excess(order, lot)
+  excess > tolerance
+    or (excess < -tolerance and quota.required_grams > 0.0)
+    or (quota.cap_column is some(column) and @simplex.value(column) > 0.0)
+}
+
 // Spares the orders that are worth least, for as long as the rest are worth more than the stock,
-// and every target that has no multiplier.
+// and every target that isn't binding.
 fn Rationing.suspects(self, orders: [Order]) -> List<Order> {
   claim is_drawn_from(result, orders)
 
-  worths =
-    List.filled_by(orders.size, at => @simplex.value(@lot_count + at) * F64(orders[at].least))
+  worths = List.filled_by(orders.size, at => @worth(at))
   var shortfall = -@simplex.cost(), is_spared = List.filled(orders.size, false)
   for at in List.filled_by(orders.size, at => at).sorted_by(at => (worths[at], -at)) {
     shortfall -= worths[at]
@@ -164,9 +251,8 @@ fn Rationing.suspects(self, orders: [Order]) -> List<Order> {
     invariant is_drawn_from(suspects, orders[..at])
 
     if is_spared[at] { continue }
-    binding =
-      @limits[at].filter(limit => @simplex.value(limit.column) > 0.0).map(limit => limit.target)
-    suspects.push(Order { ..order, targets: order.targets.filter(target => binding.has(target)) })
+    targets = order.targets.filter(target => @is_binding(at, target))
+    suspects.push(Order { ..order, targets })
   }
 
   suspects

@@ -30,7 +30,7 @@ test "one gram too many is a shortage, whether or not its orders are the heavies
 }
 
 test "the suspects can't be filled together" (seed: u64) {
-  samples.Day { lots, orders } = samples.small_day(seed, 3)
+  samples.Day { lots, orders } = each(samples.small_day(seed, 3), samples.picky_day(seed, 3))
   suspects = suspects_in(lots, orders) else return
   expect samples.lowest_cost(lots, suspects) is none
 }
@@ -45,4 +45,39 @@ test "once the alarm has rung, it gives up" with Alarm = samples.ring_after(0) {
   samples.Day { lots, orders } = crowded_day(200_001, 50_000)
   var meter = Meter()
   expect find_shortage(lots, orders, edit meter) is none and meter.steps == 1
+}
+
+// The first and second order have these ranges. Every other one bars the dear lot, to no effect.
+fn suspects_with(first: [Target], second: [Target]) -> List<List<Target>>? {
+  var day = crowded_day(200_000, 50_000)
+  for edit order in day.orders { order.targets = [Target { item: :lot(2), low: 0, high: 0 }] }
+  (day.orders[3].targets, day.orders[38].targets) = (copy first, copy second)
+  suspects_in(day.lots, day.orders).map(suspects => suspects.map(order => order.targets))
+}
+
+fn of_lot(lot: Size, low: tea.Level, high: tea.Level) -> Target {
+  Target { item: :lot(lot), low, high }
+}
+
+test "required lots cause a shortage, and count the min per lot" {
+  pallets = Target { item: :chests_per_lot, low: 3, high: 9 }
+  few = Target { item: :lots, low: 0, high: 3 }
+  expect suspects_with([of_lot(2, 3, 9)], [of_lot(2, 2, 9)]) is none
+  expect suspects_with([of_lot(2, 3, 9), few], [of_lot(2, 2, 9), pallets])
+    == [[of_lot(2, 3, 9)], [of_lot(2, 2, 9), pallets]]
+}
+
+test "barred and capped lots cause a shortage" {
+  barred = [of_lot(1, 0, 0)]
+  expect suspects_with(barred, [of_lot(1, 0, 2)]) is none
+  expect suspects_with(barred, barred) == [barred, barred]
+  expect suspects_with(barred, [of_lot(1, 0, 1)]) == [barred, [of_lot(1, 0, 1)]]
+}
+
+// A chest of weak tea takes three strong ones to make up for it, and an order has room for six
+// chests.
+test "a required lot may need more diluting than the order has room for" {
+  strong = Target { item: :average(:score(0)), low: 7_000, high: 9_000 }
+  expect suspects_with([strong, of_lot(1, 1, 9)], [strong, of_lot(1, 1, 9)]) is none
+  expect suspects_with([], [strong, of_lot(1, 2, 9)]) == [[strong, of_lot(1, 2, 9)]]
 }

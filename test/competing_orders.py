@@ -86,6 +86,41 @@ def drawn_day(seed):
     return lots, orders, [[name, first] for name in rivals for first in ["kg", item.split()[0]]]
 
 
+def picky_day(seed):
+    """Like that, but it's barred or required lots that make the tea run short, by so little that each
+    of them is needed. Every order has picking rules that play no part."""
+    rng = random.Random(seed)
+    rare = [f"R{at}" for at in range(rng.choice([4, 12, 60]))]
+    lots, orders = days.make_picky(seed, 400 - len(rare), 40)
+    for ranges in orders.values():
+        ranges.update({f"lot {name}": (0, 0) for name in rng.sample(sorted(lots), 5)})
+    for at, name in enumerate(rare):
+        lots[name] = dict(lots[f"L{at}"], origin="Nepal", chests=rng.randint(10, 20))
+
+    rivals = [f"O{at}" for at in sorted(rng.sample(range(40), rng.randint(2, 5)))]
+    some, rest = rare[:len(rare) // 2], rare[len(rare) // 2:]
+
+    def nepal(names, order_count):
+        kg = sum(lots[name]["kg"] * lots[name]["chests"] for name in names)
+        kg = Fraction(math.floor(1000 * kg / order_count) + 1, 1000)
+        return {"kg": (kg, kg + 100), "Nepal %": (100, 100)}
+
+    if seed % 3 == 0:
+        chests = lots["R0"]["chests"] // len(rivals) + 1
+        lots["R0"]["chests"] = chests * len(rivals) - 1
+        at_fault = [{"kg": orders[name]["kg"], "lot R0": (chests, 99)} for name in rivals]
+    elif seed % 3 == 1:
+        at_fault = [{**nepal(rest, len(rivals)), **{f"lot {name}": (0, 0) for name in some}}] * len(rivals)
+    else:
+        taker = {"kg": (60_000, 60_100), **{f"lot {name}": (lots[name]["chests"], 99) for name in some}}
+        lots["L0"]["chests"] += 2_000
+        at_fault = [taker] + [nepal(rest, len(rivals) - 1)] * (len(rivals) - 1)
+
+    for name, ranges in zip(rivals, at_fault):
+        orders[name] = {**ranges, "aroma": (3.1, 8.9), "lot L1": (0, 0), "lots": (0, 200)}
+    return lots, orders, [[name, *item.split()] for name, ranges in zip(rivals, at_fault) for item in ranges]
+
+
 listed = conflict(*regular_day([1, 29], {"kg": (22_400, 22_500), "Assam %": (100, 100)}))
 assert listed == """\
   order  item     wanted
@@ -121,3 +156,9 @@ for seed in range(12):
     lots, orders, expected = drawn_day(seed)
     ranges = [line.split()[:2] for line in conflict(lots, orders).splitlines()[1:]]
     assert ranges == expected, f"seed {seed}: {len(ranges)} ranges, and not {len(expected)}"
+
+for seed in range(9):
+    lots, orders, expected = picky_day(seed)
+    ranges = [line.split() for line in conflict(lots, orders).splitlines()[1:]]
+    assert len(ranges) == len(expected), f"seed {seed}: {len(ranges)} ranges, and not {len(expected)}"
+    assert all(row[:len(start)] == start for row, start in zip(ranges, expected)), f"seed {seed}: {ranges}"

@@ -7,6 +7,17 @@ ORIGINS = ["Assam", "Ceylon", "Kenya", "Malawi", "Java", "Nilgiri"]
 QUALITIES = ["strength", "brightness", "body", "aroma"]
 
 
+def figures(lots, recipe, item, low):
+    """What the item's range has to hold."""
+    if item == "lots":
+        return [len(recipe)]
+    if item == "chests per lot":
+        return [chests for name, chests in recipe.items() if not chests == lots[name]["chests"] < low]
+    if item.startswith("lot "):
+        return [recipe.get(item[4:], 0)]
+    return [average(lots, recipe, item)]
+
+
 def average(lots, recipe, item):
     kg = sum(lots[name]["kg"] * chests for name, chests in recipe.items())
     if item == "kg":
@@ -53,6 +64,32 @@ def make(seed, lot_count, order_count, spare=3.0, chests=25, sizes=None, kg_slac
     return lots, orders
 
 
+def make_picky(seed, lot_count=150, order_count=15, spare=2.0, kg_slack=0.03, fewest_lots=0, reach=0):
+    """Orders of about 40 chests with four taste ranges a point wide, held to 6 lots of at least 3
+    chests. They're built around a hidden plan too. With more `reach`, they want rarer teas."""
+    rng = random.Random(seed)
+    lots, _ = make(seed, lot_count, order_count, spare, chests=40)
+    for lot in lots.values():
+        lot["chests"] = round(rng.uniform(0, 2) * spare * order_count * 40 / lot_count)
+
+    orders = {}
+    for at in range(order_count):
+        taste = {quality: rng.uniform(-1, 1) for quality in QUALITIES}
+        appeal = {name: reach * sum(lot[q] * taste[q] for q in QUALITIES) + rng.gauss(0, 1) for name, lot in lots.items()}
+        recipe = {name: rng.randint(3, 10) for name in sorted(lots, key=appeal.get)[:6]}
+        for name in recipe:
+            lots[name]["chests"] += recipe[name]
+
+        kg = average(lots, recipe, "kg")
+        ranges = {"kg": (kg - int(kg * kg_slack / 2), kg + int(kg * kg_slack / 2))}
+        for quality in QUALITIES:
+            low = Fraction(int(average(lots, recipe, quality) * 10) - rng.randint(0, 9), 10)
+            ranges[quality] = (low, low + 1)
+        orders[f"O{at}"] = {**ranges, "lots": (fewest_lots, 6), "chests per lot": (3, 10**6)}
+
+    return lots, orders
+
+
 def write(lots, orders, folder="."):
     with open(f"{folder}/stock.csv", "w") as file:
         print("lot,origin,chest_kg,chest_price,chests", *QUALITIES, sep=",", file=file)
@@ -92,7 +129,7 @@ def check(lots, orders, output):
     assert plan.keys() == orders.keys(), output
     for name, ranges in orders.items():
         for item, (low, high) in ranges.items():
-            assert low <= average(lots, plan[name], item) <= high, (name, item)
+            assert all(low <= figure <= high for figure in figures(lots, plan[name], item, low)), (name, item)
 
     used = {name: sum(recipe.get(name, 0) for recipe in plan.values()) for name in lots}
     assert all(used[name] <= lot["chests"] for name, lot in lots.items())
