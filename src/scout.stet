@@ -3,22 +3,20 @@
 import random
 import ./bargain { Effort, bargain }
 import ./book { Book }
-import ./bounds { Range }
+import ./bounds
+import ./drafts { Draft, box_for, completed, region_left, unfilled }
 import ./floors { Floor }
 import ./market { Mix, Premiums }
 import ./meter { Meter }
-import ./quotes { Day, Region, Tariff }
+import ./quotes { Day, Tariff }
 import ./rationing { Shortage, find_shortage }
 import ./recipes { Hunt }
 import ./rules { cents_of_plan }
-import ./tea { Plan, Recipe }
+import ./tea { Plan }
 
 // Even a hard day's first plan takes fewer steps than this. With 400 lots it's about a quarter of
 // the default time limit, which leaves time to find a shortage and explain it.
 const usual_first_steps = 400_000
-
-// A plan in which some orders may have no recipe yet. It never overdraws the stock.
-type Draft = List<Recipe?>
 
 pub type Scout {
   rng: random.Rng = random.new(1),
@@ -162,43 +160,4 @@ fn Scout.effort(self) -> Effort {
 fn Scout.shuffled(edit self, take orders: List<Size>) -> List<Size> {
   @rng.shuffle(edit orders)
   orders
-}
-
-fn unfilled(draft: Draft) -> List<Size> {
-  List.filled_by(draft.size, order => Size(order)).filter(order => draft[order] is none)
-}
-
-fn completed(draft: Draft) -> Plan? {
-  if draft.has(none) { none } else { draft.filter_map(recipe => recipe) }
-}
-
-fn box_left(day: Day, draft: Draft) -> List<Range> {
-  var box = day.lots.map(lot => Range { low: 0, high: lot.chests })
-  for entry in draft {
-    recipe = entry else continue
-    for lot, chests in recipe { box[lot].high -= chests }
-  }
-
-  box
-}
-
-// What's left for one order, once the lots that other unfilled orders require are set aside.
-fn box_for(day: Day, draft: Draft, order: Size) -> List<Range> {
-  var box = box_left(day, draft)
-  for other, blend in day.blends {
-    if other == order or draft[other] is not none { continue }
-
-    picking = blend.picking else continue
-    for lot, limit in picking.limits { box[lot].high = max(box[lot].high - limit.required(), 0) }
-  }
-
-  box
-}
-
-fn region_left(day: Day, draft: Draft) -> Region {
-  left = box_left(day, draft)
-  draft.map(entry => match entry {
-    some(recipe) => recipe.map(chests => Range { low: chests, high: chests })
-    none => left
-  })
 }
