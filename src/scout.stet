@@ -6,6 +6,7 @@ import ./book { Book }
 import ./bounds
 import ./drafts { Draft, box_for, completed, region_left, unfilled }
 import ./floors { Floor }
+import ./jostle { Jostle }
 import ./market { Mix, Premiums }
 import ./meter { Meter }
 import ./quotes { Day, Tariff }
@@ -25,6 +26,7 @@ pub type Scout {
   pub readonly idle_steps: Int = 0,
   has_rationed: Bool = false,
   shortage: Shortage? = none,
+  jostle: Jostle? = none,  // Only for a day with picking rules, once a first plan has failed.
 }
 
 pub fn Scout.new(order_count: Size) -> Scout { Scout { draft: List.filled(order_count, none) } }
@@ -38,7 +40,12 @@ pub fn Scout.start_afresh(
   edit meter: Meter,
 ) -> Plan? {
   @draft = List.filled(day.orders.size, none)
-  @fill_in_turn(day, premiums, edit book, edit meter)
+  plan = @fill_in_turn(day, premiums, edit book, edit meter)
+  if plan is none and @jostle is none and day.blends.any(blend => blend.picking is not none) {
+    @jostle = Jostle(@draft)
+  }
+
+  plan
 }
 
 // Hands over the shortage that made it give up on a first plan, if there was one.
@@ -53,6 +60,11 @@ pub fn Scout.refill(
   edit book: Book,
   edit meter: Meter,
 ) -> Plan? {
+  // Jostling gets as long without progress as the dives have had.
+  if best is none and edit @jostle is some(jostle) and jostle.idle_steps <= @idle_steps {
+    return jostle.advance(day, edit meter)
+  }
+
   var goal = Floor.unreachable
   if best is some(plan) {
     @draft = plan.map(recipe => some(recipe))

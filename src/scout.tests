@@ -56,3 +56,17 @@ test "a first plan leaves a cheap lot to the order that requires it" {
   expect scout.start_afresh(Day(lots, orders), [0.0, 0.0, 0.0], edit book, edit meter) is some(plan)
     and check_plan(lots, orders, plan)
 }
+
+test "only a day with picking rules is jostled, and only once a first plan has failed" {
+  var sample = samples.contested_day()
+  (lot_count, has_rules) = (each(1, 3), each(false, true))
+  sample.lots.truncate(lot_count)
+  if has_rules {
+    sample.orders[0].targets.push(tea.Target { item: :lots, low: 0, high: 1 })
+  }
+
+  var scout = Scout(2), book = Book(2), meter = Meter()
+  premiums = List.filled(lot_count, 0.0)
+  _ = scout.start_afresh(Day(sample.lots, sample.orders), premiums, edit book, edit meter)
+  expect (scout.jostle is not none) == (has_rules and lot_count == 1)
+}
