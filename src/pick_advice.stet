@@ -86,7 +86,14 @@ pub fn lot_to_decide(picking: Picking, box: [Range], simplex: Simplex) -> (Size,
     return (try open.max_by(lot => simplex.value(lot)), true)
   }
 
-  fullness = open.map(lot => simplex.value(lot) / F64(picking.limits[lot].smallest))
-  at = try fullness.find_min_by(share => (share >= 1.0 - tolerance, (share - 0.5).abs()))
-  if fullness[at] < 1.0 - tolerance { (open[at], fullness[at] > 0.5) } else { none }
+  // A split chest is left to the usual choice, which weighs it against the tallies.
+  scant =
+    open.filter(lot => picking.limits[lot].smallest > 1 and fullness(picking, simplex, lot) < 1.0)
+  lot = try scant.min_by(lot => (fullness(picking, simplex, lot) - 0.5).abs())
+  (lot, fullness(picking, simplex, lot) > 0.5)
+}
+
+// How much of its smallest pick the solution takes from a lot.
+fn fullness(picking: Picking, simplex: Simplex, lot: Size) -> F64 {
+  (simplex.value(lot) + tolerance) / F64(picking.limits[lot].smallest)
 }

@@ -87,3 +87,17 @@ test "a weight that the number of lots rules out is ruled out in one step" {
 
   expect hunt_for(lots, order, 1).0 == :unreachable
 }
+
+// Leaving out a lot with a split chest only brings in another, which once went on for 400 levels.
+test "a picking rule doesn't hold up the first recipe from a large stock" {
+  mild = Lot { name: "", origin: "Assam", grams: 50_000, cents: 100, chests: 40, scores: [5_000] }
+  strong = List.filled_by(300, at => Lot { ..mild, cents: 900 + at, scores: [9_000] })
+  strength = tea.Target { item: :average(:score(0)), low: 5_050, high: 9_000 }
+  rule = each(
+    tea.Target { item: :lot(0), low: 0, high: 0 },
+    tea.Target { item: :chests_per_lot, low: 3, high: 99 },
+  )
+
+  order = Order { name: "", least: 1_000_000, most: 1_000_000, targets: [strength, rule] }
+  expect not hunt_for(strong + [mild], order, 10).1.found.is_empty()
+}

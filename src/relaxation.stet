@@ -107,7 +107,7 @@ pub fn Relaxation.choose_split(
 
   if blend.picking is some(picking)
       and lot_to_decide(picking, space.box, @simplex) is some((lot, is_up_first)) {
-    return Split { axis: :lot(lot), at: 0, is_up_first }
+    return Split { axis: :lot(lot), at: 0, is_up_first: is_up_first or goal is :unreachable }
   }
 
   if depth <= max_guided_depth and @costliest_split(blend, space) is some(split) {
