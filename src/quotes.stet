@@ -35,6 +35,8 @@ pub fn Day.new(take lots: List<Lot>, take orders: List<Order>) -> Day {
   Day { lots, orders, blends, price_step }
 }
 
+pub fn Day.has_picking_rules(self) -> Bool { @blends.any(blend => blend.picking is not none) }
+
 // A set of plans: for each order, the range of chests that it may take from each lot.
 pub type Region = List<List<Range>>
 

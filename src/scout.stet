@@ -40,12 +40,19 @@ pub fn Scout.start_afresh(
   edit meter: Meter,
 ) -> Plan? {
   @draft = List.filled(day.orders.size, none)
-  plan = @fill_in_turn(day, premiums, edit book, edit meter)
-  if plan is none and @jostle is none and day.blends.any(blend => blend.picking is not none) {
-    @jostle = Jostle(@draft)
+  steps_before = meter.steps
+  if @fill_in_turn(day, premiums, edit book, edit meter) is some(plan) { return plan }
+  if @jostle is not none or @shortage is not none or not day.has_picking_rules() { return none }
+
+  // The market is slow on a large day, so jostling gets a turn first, as long as that attempt took.
+  var jostle = Jostle(@draft)
+  patience = meter.steps - steps_before
+  while jostle.idle_steps <= patience and not meter.is_stopped {
+    if jostle.advance(day, edit meter) is some(plan) { return plan }
   }
 
-  plan
+  @jostle = jostle
+  none
 }
 
 // Hands over the shortage that made it give up on a first plan, if there was one.

@@ -57,16 +57,17 @@ test "a first plan leaves a cheap lot to the order that requires it" {
     and check_plan(lots, orders, plan)
 }
 
-test "only a day with picking rules is jostled, and only once a first plan has failed" {
-  var sample = samples.contested_day()
-  (lot_count, has_rules) = (each(1, 3), each(false, true))
-  sample.lots.truncate(lot_count)
+// The mild orders take the scarce tea before the strong one gets its turn.
+test "a first plan that fails is mended by jostling, but only on a day with picking rules" {
+  sample = samples.contested_day()
+  lots = [sample.lots[0], tea.Lot { ..sample.lots[1], chests: 50 }]
+  var orders = List.filled(20, sample.orders[0]) + [sample.orders[1]]
+  has_rules = each(false, true)
   if has_rules {
-    sample.orders[0].targets.push(tea.Target { item: :lots, low: 0, high: 1 })
+    orders[0].targets.push(tea.Target { item: :lots, low: 0, high: 1 })
   }
 
-  var scout = Scout(2), book = Book(2), meter = Meter()
-  premiums = List.filled(lot_count, 0.0)
-  _ = scout.start_afresh(Day(sample.lots, sample.orders), premiums, edit book, edit meter)
-  expect (scout.jostle is not none) == (has_rules and lot_count == 1)
+  var scout = Scout(21), book = Book(21), meter = Meter()
+  plan = scout.start_afresh(Day(lots, orders), [0.0, 0.0], edit book, edit meter)
+  expect (plan is some(found) and check_plan(lots, orders, found)) == has_rules
 }
