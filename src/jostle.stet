@@ -74,6 +74,8 @@ fn Jostle.find_recipe(edit self, day: Day, order: Size, edit meter: Meter) -> Re
 
 // Tries briefly for a cheap recipe, and then for longer for any.
 fn Jostle.hunt(self, blend: Blend, costs: [Int], box: [Range], edit meter: Meter) -> Recipe? {
+  require costs.all(cost => cost >= 0)
+
   var hunt = Hunt { steps_left: quick_steps }
   _ = recipes.search(blend, costs, box, edit hunt, edit meter)
   if hunt.found.is_empty() and hunt.is_exhausted() {

@@ -1,8 +1,9 @@
 // Restates an order's picking rules for the search. Linear rows can't say how many lots a recipe
 // uses, or that it takes either none of a lot or several chests.
 import ./bounds { Range, in_box }
-import ./rules { fills, lot_count }
+import ./rules { fills, is_on_target, lot_count }
 import ./tea { Lot, Order, Recipe, Target }
+import ./vectors
 
 pub data Picking {
   lots: Range,  // How many lots a recipe may use.
@@ -37,12 +38,34 @@ pub fn of_order(lots: [Lot], order: Order) -> Picking? {
     limits: lots.map(lot => Limit { low: 0, high: order.most / lot.grams, smallest: 1 }),
   }
 
-  for target in order.targets { picking.add(lots, target) }
+  prove every recipe: Recipe {
+    if fills(lots, order, recipe) { picking.admits(recipe) }
+  } by {
+    prove every at, lot in lots { recipe[at] <= order.most / lot.grams } by {
+      vectors.no_term_exceeds_the_sum(lots.map(each => each.grams), recipe, lots.size)
+    }
+  }
+
+  for target in order.targets {
+    invariant every recipe: Recipe {
+      if fills(lots, order, recipe) { picking.admits(recipe) }
+    }
+
+    picking.add(lots, target)
+  }
 
   picking
 }
 
 fn Picking.add(edit self, lots: [Lot], target: Target) {
+  claim every recipe: Recipe {
+    if recipe.size == lots.size
+        and (old self).admits(recipe)
+        and is_on_target(lots, target, recipe) {
+      @admits(recipe)
+    }
+  }
+
   Target { low, high, .. } = target
   match target.item {
     :average(_) => {}

@@ -2,7 +2,7 @@
 // rules in SPEC.md's terms, and every claim about the search is stated with them. They call none of
 // the program's code, so a slip in that can't change them too.
 import ./tea { Lot, Measure, Order, Plan, Recipe, Target }
-import ./vectors { dot, item, total }
+import ./vectors { dot, item, none_negative, total }
 
 pub spec fn weight(lots: [Lot], recipe: [Int]) -> Int { dot(lots.map(lot => lot.grams), recipe) }
 
@@ -165,6 +165,37 @@ pub proof fn costs_are_not_negative(lots: [Lot], orders: [Order], plan: [Recipe]
   claim plan_cost(lots, plan) >= 0
 
   prove every order in 0..plan.size { cost(lots, plan[order]) >= 0 }
+}
+
+// These check the picking rules from the picker's side. A barred lot is left out, and a required
+// one is there.
+pub proof fn named_lots_are_honored(lots: [Lot], order: Order, recipe: [Int], target: Target) {
+  require fills(lots, order, recipe), order.targets.has(target)
+  claim if target.item is :lot(at) and target.high == 0 { item(recipe, at) == 0 }
+  claim if target.item is :lot(at) and target.low > 0 { at < lots.size and recipe[at] > 0 }
+}
+
+// An order that takes less than its min from a lot leaves none of it, for the shelf or for others.
+pub proof fn a_small_pick_strands_nothing(
+  lots: [Lot],
+  orders: [Order],
+  plan: [Recipe],
+  order: Int,
+  lot: Int,
+) {
+  require is_valid(lots, orders, plan), 0 <= order < orders.size, 0 <= lot < lots.size
+  require any target in orders[order].targets {
+    target.item is :chests_per_lot and 0 < plan[order][lot] < target.low
+  }
+
+  claim plan[order][lot] == lots[lot].chests and chests_used(plan, lot) == plan[order][lot]
+
+  one_uses_no_more_than_all(plan, order, lot)
+}
+
+pub proof fn one_uses_no_more_than_all(plan: [Recipe], order: Int, lot: Int) {
+  require 0 <= order < plan.size, every recipe in plan { none_negative(recipe) }
+  claim item(plan[order], lot) <= chests_used(plan, lot)
 }
 
 // This checks the definitions from the customer's side: one who rules out an origin gets none of

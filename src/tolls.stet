@@ -4,14 +4,48 @@
 // recipe that keeps the rules gets dearer by that. Each lot can then be judged by itself: it's left
 // out, or it pays the toll and gives at least its smallest pick. A toll below 0 is a reward, for an
 // order that has to use more lots than it would like.
-import ./bounds { Multipliers, Range, Row, Space, combine, in_box }
+import ./bounds { Inequality, Multipliers, Range, Row, Space, combine, exact, in_box }
 import ./floors { Floor }
 import ./picking { Picking, is_undecided }
+import ./rules { lot_count }
 import ./tea { Recipe }
-import ./vectors { dot, none_negative }
+import ./vectors { dot, dot_up_to, item, none_negative }
 
 // What one lot is charged, and the chests that it may give.
 type Offer { slope: i128, toll: i128, range: Range, smallest: Int }
+
+spec fn Offer.admits(self, chests: Int) -> Bool {
+  @range.low <= chests <= @range.high and (chests == 0 or chests >= max(@smallest, 1))
+}
+
+spec fn Offer.charge(self, chests: Int) -> Int {
+  @slope * chests + if chests > 0 { @toll } else { 0 }
+}
+
+spec fn Offer.lowest_if_used(self) -> Int {
+  @toll + @slope * if @slope >= 0 { max(@range.low, max(@smallest, 1)) } else { @range.high }
+}
+
+spec fn Offer.lowest(self) -> Int {
+  if @range.high <= 0 { return 0 }
+  if @range.low > 0 { @lowest_if_used() } else { min(@lowest_if_used(), 0) }
+}
+
+spec fn are_admitted(offers: [Offer], recipe: [Int]) -> Bool {
+  recipe.size == offers.size and every lot, offer in offers { offer.admits(recipe[lot]) }
+}
+
+spec fn lowest_up_to(offers: [Offer], size: Int) -> Int {
+  if size <= 0 or size > offers.size { return 0 }
+  lowest_up_to(offers, size - 1) + offers[size - 1].lowest()
+}
+
+// How much more than the lowest the first `size` lots are charged.
+spec fn excess_up_to(offers: [Offer], recipe: [Int], size: Int) -> Int {
+  if size <= 0 or size > offers.size { return 0 }
+  offer = offers[size - 1]
+  excess_up_to(offers, recipe, size - 1) + offer.charge(item(recipe, size - 1)) - offer.lowest()
+}
 
 // Returns a floor for the recipes in the space that keep the picking rules, and shrinks its box to
 // those that might cost less than `goal`.
@@ -33,25 +67,103 @@ pub fn narrow(
   }
 
   inequality = combine(rows, space.spans, costs, multipliers)
-  toll = best_toll(picking, inequality.slopes, space.box)
-  offers = List.filled_by(space.box.size, lot => Offer {
+  (offers, least) = offers_at_toll(picking, space.box, inequality)
+  floor = floors.from_scaled(least, inequality.weight)
+  prove every recipe: Recipe {
+    if space.holds(rows, recipe) and picking.admits(recipe) {
+      floor.allows(dot(costs, recipe))
+        and least + excess_up_to(offers, recipe, offers.size)
+          <= inequality.weight * dot(costs, recipe)
+    }
+  } by {
+    no_lot_exceeds_the_sum(offers, recipe, offers.size)
+    vectors.no_term_exceeds_the_sum(costs, recipe, costs.size)
+  }
+
+  if goal is :at_least(too_dear) and floor.is_below(goal) {
+    slack = (too_dear - 1) * inequality.weight - least
+    if slack >= 0 { space.box = box_within(offers, slack) }
+  }
+
+  floor
+}
+
+// Returns an offer for each lot, and the least that the inequality's right side can come to.
+fn offers_at_toll(picking: Picking, box: [Range], inequality: Inequality) -> (List<Offer>, i128) {
+  require inequality.slopes.size == box.size, picking.limits.size == box.size
+  claim every recipe: Recipe {
+    if in_box(box, recipe) and picking.admits(recipe) {
+      are_admitted(result.0, recipe)
+        and result.1 + excess_up_to(result.0, recipe, box.size)
+          <= inequality.constant + dot(exact(inequality.slopes), recipe)
+    }
+  }
+
+  toll = best_toll(picking, inequality.slopes, box)
+  offers = List.filled_by(box.size, lot => Offer {
     slope: inequality.slopes[lot],
     toll,
-    range: space.box[lot],
+    range: box[lot],
     smallest: picking.limits[lot].smallest,
   })
 
   refund = toll * if toll > 0 { picking.lots.high } else { picking.lots.low }
-  var least = inequality.constant - refund
-  for offer in offers { least += offer.least() }
-
-  floor = floors.from_scaled(least, inequality.weight)
-  if goal is :at_least(too_dear) and floor.is_below(goal) {
-    slack = (too_dear - 1) * inequality.weight - least
-    if slack >= 0 { space.box = offers.map(offer => offer.within(slack)) }
+  least = inequality.constant - refund + least_charge(offers)
+  prove every recipe: Recipe {
+    if in_box(box, recipe) and picking.admits(recipe) {
+      least + excess_up_to(offers, recipe, box.size)
+        <= inequality.constant + dot(exact(inequality.slopes), recipe)
+    }
+  } by {
+    prove toll * lot_count(recipe) <= refund
+    charges_add_up(offers, exact(inequality.slopes), toll, recipe, box.size)
   }
 
-  floor
+  (offers, least)
+}
+
+fn least_charge(offers: [Offer]) -> i128 {
+  claim result == lowest_up_to(offers, offers.size)
+
+  var least: i128 = 0
+  for offer in offers { least += offer.least() }
+
+  least
+}
+
+fn box_within(offers: [Offer], slack: i128) -> List<Range> {
+  claim every recipe: Recipe {
+    if are_admitted(offers, recipe) and excess_up_to(offers, recipe, offers.size) <= slack {
+      in_box(result, recipe)
+    }
+  } by {
+    no_lot_exceeds_the_sum(offers, recipe, offers.size)
+  }
+
+  offers.map(offer => offer.within(slack))
+}
+
+proof fn charges_add_up(offers: [Offer], slopes: [Int], toll: Int, recipe: [Int], size: Int) {
+  require slopes.size == offers.size, recipe.size == offers.size, 0 <= size <= offers.size
+  require every lot, offer in offers { offer.slope == slopes[lot] and offer.toll == toll }
+  claim lowest_up_to(offers, size) + excess_up_to(offers, recipe, size)
+    == dot_up_to(slopes, recipe, size) + toll * lot_count(recipe[..size])
+  decreases size
+
+  if size > 0 { charges_add_up(offers, slopes, toll, recipe, size - 1) }
+}
+
+// No lot is charged less than its lowest, so none is further above that than all of them are.
+proof fn no_lot_exceeds_the_sum(offers: [Offer], recipe: [Int], size: Int) {
+  require are_admitted(offers, recipe), 0 <= size <= offers.size
+  claim excess_up_to(offers, recipe, size) >= 0
+  claim every lot in 0..size {
+    offers[lot].charge(recipe[lot]) - offers[lot].lowest() <= excess_up_to(offers, recipe, size)
+  }
+
+  decreases size
+
+  if size > 0 { no_lot_exceeds_the_sum(offers, recipe, size - 1) }
 }
 
 fn Offer.least_if_used(self) -> i128 {
@@ -59,12 +171,20 @@ fn Offer.least_if_used(self) -> i128 {
 }
 
 fn Offer.least(self) -> i128 {
+  claim result == @lowest()
+
   if @range.high <= 0 { return 0 }
   if @range.low > 0 { @least_if_used() } else { min(@least_if_used(), 0) }
 }
 
 // The chests whose charge is no more than `slack` above the least.
 fn Offer.within(self, slack: i128) -> Range {
+  claim every chests: Int {
+    if @admits(chests) and @charge(chests) <= @lowest() + slack {
+      result.low <= chests <= result.high
+    }
+  }
+
   var Range { low, high } = @range
   if low >= high { return @range }
 
