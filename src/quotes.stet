@@ -133,7 +133,7 @@ pub fn Day.whole_region(self) -> Region {
     prove every order in 0..plan.size {
       every lot in 0..@lots.size { plan[order][lot] <= @lots[lot].chests }
     } by {
-      rules.one_uses_no_more_than_all(plan, order, lot)
+      one_uses_no_more_than_all(plan, order, lot)
     }
   }
 
@@ -175,4 +175,9 @@ proof fn one_more_lot(rates: [Int], plan: [Recipe], lot: Int) {
   decreases plan.size
 
   if plan.size > 0 { one_more_lot(rates, plan[..plan.size - 1], lot) }
+}
+
+proof fn one_uses_no_more_than_all(plan: [Recipe], order: Int, lot: Int) {
+  require 0 <= order < plan.size, every recipe in plan { none_negative(recipe) }
+  claim item(plan[order], lot) <= chests_used(plan, lot)
 }

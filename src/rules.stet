@@ -2,7 +2,7 @@
 // rules in SPEC.md's terms, and every claim about the search is stated with them. They call none of
 // the program's code, so a slip in that can't change them too.
 import ./tea { Lot, Measure, Order, Plan, Recipe, Target }
-import ./vectors { dot, item, none_negative, total }
+import ./vectors { dot, item, total }
 
 pub spec fn weight(lots: [Lot], recipe: [Int]) -> Int { dot(lots.map(lot => lot.grams), recipe) }
 
@@ -189,13 +189,6 @@ pub proof fn a_small_pick_strands_nothing(
   }
 
   claim plan[order][lot] == lots[lot].chests and chests_used(plan, lot) == plan[order][lot]
-
-  one_uses_no_more_than_all(plan, order, lot)
-}
-
-pub proof fn one_uses_no_more_than_all(plan: [Recipe], order: Int, lot: Int) {
-  require 0 <= order < plan.size, every recipe in plan { none_negative(recipe) }
-  claim item(plan[order], lot) <= chests_used(plan, lot)
 }
 
 // This checks the definitions from the customer's side: one who rules out an origin gets none of

@@ -77,7 +77,6 @@ pub fn narrow(
     }
   } by {
     no_lot_exceeds_the_sum(offers, recipe, offers.size)
-    vectors.no_term_exceeds_the_sum(costs, recipe, costs.size)
   }
 
   if goal is :at_least(too_dear) and floor.is_below(goal) {
