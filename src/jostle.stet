@@ -9,6 +9,7 @@ import ./meter { Meter }
 import ./quotes { Day }
 import ./recipes { Hunt }
 import ./tea { Plan, Recipe }
+import ./vectors { none_negative }
 
 // A chest's cost is made up. It's some noise, a share for each quarrel over its lot, and a share
 // for how much of the lot other orders hold.
@@ -22,7 +23,7 @@ const steps_per_miss = 2_000
 pub type Jostle {
   rng: random.Rng = random.new(1),
   draft: Draft,
-  quarrels: Map<Size, Int> = Map(),
+  quarrels: Map<Size, Size> = Map(),
   misses: Int = 0,  // The more hunts have found nothing, the longer each one gets.
   fewest_unfilled: Size,
   pub readonly idle_steps: Int = 0,  // Since the draft was nearer to a plan than ever before.
@@ -64,9 +65,8 @@ fn Jostle.find_recipe(edit self, day: Day, order: Size, edit meter: Meter) -> Re
 
   whole = box_for(day, List.filled(@draft.size, none), order)
   for lot, range in whole {
-    if range.high > 0 {
-      costs[lot] += cost_if_all_held * (range.high - left[lot].high) / range.high
-    }
+    held = range.high - left[lot].high
+    if 0 < held <= range.high { costs[lot] += cost_if_all_held * held / range.high }
   }
 
   @hunt(day.blends[order], costs, whole, edit meter)
@@ -74,7 +74,7 @@ fn Jostle.find_recipe(edit self, day: Day, order: Size, edit meter: Meter) -> Re
 
 // Tries briefly for a cheap recipe, and then for longer for any.
 fn Jostle.hunt(self, blend: Blend, costs: [Int], box: [Range], edit meter: Meter) -> Recipe? {
-  require costs.all(cost => cost >= 0)
+  proved require none_negative(costs)
 
   var hunt = Hunt { steps_left: quick_steps }
   _ = recipes.search(blend, costs, box, edit hunt, edit meter)
@@ -95,7 +95,7 @@ fn Jostle.make_room(edit self, day: Day, order: Size, recipe: Recipe) {
         .filter(other => @draft[other] is some(held) and held[lot] > 0)
       loser = @rng.choice(holders) else panic("the recipe fits in the whole stock")
       @draft[loser] = none
-      @quarrels.increment(lot)
+      @quarrels.get_or_insert(lot, 0) += 1
     }
   }
 }
