@@ -48,6 +48,7 @@ None.
 - On a day of up to 400 lots and 40 orders, when a few orders together want more of some tea than
   the stock could give even with split chests, only the ranges that take part are listed, within the
   default time limit. That holds wherever those orders are in the file, and when barred or required
-  lots cause the shortage.
+  lots cause the shortage. It needn't hold when `lots` causes it, or `chests per lot` does on lots
+  that the order doesn't name.
 - Narrowing down a conflict gets a fixed amount of work, and stops at the time limit or at Ctrl-C.
   So any other conflict on a large day may list more ranges than it needs to, or even all of them.

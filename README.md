@@ -1,7 +1,8 @@
 # Least Cost Tea Blender
 
 Finds the cheapest way to fill a day's blend orders from whole chests, meeting every order's ranges
-for weight, taste and origin. The orders are solved together, since they share one stock.
+for weight, taste and origin, and its rules for picking lots. The orders are solved together, since
+they share one stock.
 
     stet build -o blend
     ./blend examples/stock.csv examples/orders.csv
@@ -29,9 +30,9 @@ can have any number of those. The price is for one chest.
     AS-101,Assam,52,182.00,14,8.6,5.2
     KE-301,Kenya,60,168.00,12,7.4,7.6
 
-**The orders** have a row for each range. An item is `kg`, a quality, or an origin followed by `%`.
-Each order needs a `kg` row with both ends. In other rows, leave `min` or `max` blank for no limit.
-Ranges include their ends, and scores and percentages are by weight.
+**The orders** have a row for each range. An item is `kg`, a quality, an origin followed by `%`, or
+a picking rule. Each order needs a `kg` row with both ends. In other rows, leave `min` or `max` blank
+for no limit. Ranges include their ends, and scores and percentages are by weight.
 
     order,item,min,max
     Breakfast,kg,1000,1040
@@ -39,7 +40,26 @@ Ranges include their ends, and scores and percentages are by weight.
     Breakfast,brightness,6,
     Breakfast,Assam %,40,70
 
-**Names** of lots, origins, orders, qualities and columns match whatever their case and the white
+**Picking rules** are ranges too, with whole numbers from 0 to 1,000,000 for their ends.
+
+| Item | What its min and max limit | What's printed under "blend" |
+|-|-|-|
+| `lots` | How many different lots the recipe uses. | That number |
+| `chests per lot` | The chests taken from each lot that's used. | The fewest and the most, as in "2 to 4" |
+| `lot NAME` | The chests taken from that lot. A max of 0 bars it, and a min above 0 requires it. | Those chests, even if 0 |
+
+    Breakfast,lots,,6
+    Breakfast,chests per lot,3,
+    Breakfast,lot AS-101,1,
+    Breakfast,lot KE-301,,0
+
+All of an order's rows hold at once, so AS-101 here is one of the six lots, and gives at least three
+chests. So that remnants aren't stranded, a lot with fewer chests than the min of `chests per lot`
+may still be used, if that order takes all of it. That goes by the stock file's count, and not by
+what other orders leave. A rule that can't be met makes the day impossible, and is listed like any
+other range. If a quality has the same name as a picking rule, the row means the quality.
+
+**Names** of lots, origins, orders, items and columns match whatever their case and the white
 space at their ends. Any run of white space inside a name, such as two spaces, a tab or a no-break
 space, counts as one ordinary space. Nothing else is guessed at. In the stock, `SriLanka`, a typo or
 an invisible character that isn't white space makes another origin than `Sri Lanka`, with no warning.
@@ -66,21 +86,41 @@ orders, even a plainly impossible day may be cut short.
 | 1,000 | 100 | within 3.2% after a minute |
 | 5,000 | 20 | within 9% after 20 s |
 
+These are made-up days with picking rules. Each order has about 40 chests and four taste ranges a
+point wide, and is held to 6 lots of at least 3 chests. All of them got a plan, and were then cut
+short at a minute. The figures say how far the plan's cost was above the lowest cost that was quoted,
+so the cheapest plan is at least that near. slow/picking_gaps.py measures them, on eight days each.
+
+| Lots | Orders | Stock, against what's ordered | Weight range | Median | Worst |
+|-:|-:|-|-|-:|-:|
+| 60 | 10 | 3 times | 3% wide | 0.3% | 0.5% |
+| 150 | 15 | 3 times | 3% wide | 1.1% | 1.3% |
+| 150 | 15 | 1.5 times | 3% wide | 1.4% | 2.5% |
+| 150 | 15 | 3 times | exact, with chests in half kilos | 1.4% | 1.8% |
+
+Another 152 days of 150 lots and 15 orders, with rarer tastes, smaller lots or weights exact to the
+gram, each had a plan within 10 s. Exact weights from chests that are weighed more finely leave wider
+gaps, of up to 23% at that point. A far larger day may get no plan in a minute, as one with 5,000
+small lots did, and so may an order that has to use more than about 400 lots.
+
 On a day of up to 400 lots and 40 orders, a few orders that want more of some tea than the stock
-could give, even with split chests, are listed with just the ranges that take part. That usually
-takes a second or a few, and took up to 20 s with ten qualities. The list may be longer than it needs
-to be if the day is larger, if the conflict takes many orders, or if it only arises because chests
-are whole. With 400 lots and 40 orders, those took up to 30 s.
+could give, even with split chests, are listed with just the ranges that take part. That covers
+shortages that barred or required lots cause. It usually takes a second or a few, and took up to 20 s
+with ten qualities. The list may be longer than it needs to be if the day is larger, if the conflict
+takes many orders, or if it only arises because chests are whole, from `lots`, or from `chests per
+lot` on lots that the order doesn't name. With 400 lots and 40 orders, those took up to 30 s.
 
 ## What's proved
 These hold for any two files that the command accepts, whenever it finishes and can write its
 output. The claim on `run` in src/main.stet ties the printed bytes and the exit code to the bytes
 that were read. src/rules.stet defines a valid plan and its cost, and calls none of the program's
-code.
+code. A picking rule counts as a range in all that follows, so a valid plan keeps every one.
 
 **The verdict** (src/answers.stet, src/solver.stet)
 - Any plan that's printed uses whole chests, meets every range exactly and stays within the stock.
   That's checked on every call, by a check that's proved to match the definitions.
+- In a valid plan, a barred lot is left out and a required one is there. An order that takes fewer
+  chests than its min per lot takes the whole of that lot.
 - If it calls a plan the cheapest, no valid plan costs less.
 - If it calls the orders impossible, no plan is valid. The ranges that it lists as conflicting are
   impossible by themselves, and each is one that you gave for that order. That the list is short is
@@ -95,6 +135,7 @@ code.
   rows, in their totals and in the day's total are those of the chests that are shown.
 - A blend's scores and percentages are its true averages to the nearest thousandth, beside the
   order's own ranges. Rounding never makes one seem to miss its range.
+- The counts beside a picking rule are those of the recipe that's shown.
 - These proofs stop at each table's cells. Lining them up, joining a conflict's rows into one table
   and making names safe to print are only tested.
 
@@ -102,11 +143,12 @@ code.
 - There's one lot for each row of the stock that isn't empty, and each of its numbers is exactly the
   one under that heading. All the origins that are the same name count as one.
 - Every row of the orders becomes a range of the order that it names, with exactly its ends, and an
-  order has no other ranges.
+  order has no other ranges. A row that names a quality or an origin is never read as a picking rule.
 - A cell that isn't a number, or would have to be rounded, is never accepted as one. That the
   message names the right line is only tested.
 - What CSV and a decimal number mean is taken from Stet's libraries. The proofs share the code's
   test for "the same name". That it overlooks case and white space as described above is only tested.
+  So is putting "lot" before a lot's name to match its rows, which they share too.
 
 ## What's only tested
 Besides the parts that are named above:
@@ -132,7 +174,8 @@ rounding error can slow the search but can't change what it proves.
 |-|-|
 | sheet, stock_file, orders_file | Read the two files |
 | recipes, blend, bounds | Search for one order's cheapest recipe, with exact lower bounds |
+| picking, tolls | Keep that search to the picking rules, and count them in its bounds |
 | quotes, price_steps, bargain | Charge premiums on scarce lots, which gives a bound for whole plans |
 | solver, branches | Divide the plans until every branch is ruled out |
-| simplex, relaxation, market, rationing, scout, book | Give advice: multipliers, premiums, shortages and good plans |
+| simplex, relaxation, pick_advice, market, rationing, scout, jostle, drafts, book | Give advice: multipliers, premiums, shortages and good plans |
 | answers, conflicts, report, tables | Explain and print the outcome |
