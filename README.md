@@ -107,8 +107,9 @@ On a day of up to 400 lots and 40 orders, a few orders that want more of some te
 could give, even with split chests, are listed with just the ranges that take part. That covers
 shortages that barred or required lots cause. It usually takes a second or a few, and took up to 20 s
 with ten qualities. The list may be longer than it needs to be if the day is larger, if the conflict
-takes many orders, or if it only arises because chests are whole, from `lots`, or from `chests per
-lot` on lots that the order doesn't name. With 400 lots and 40 orders, those took up to 30 s.
+takes many orders, or if it only arises because chests are whole. With 400 lots and 40 orders, those
+took up to 30 s. It may also be longer if the cause is `lots`, or `chests per lot` on lots that the
+order doesn't name.
 
 ## What's proved
 These hold for any two files that the command accepts, whenever it finishes and can write its
@@ -148,7 +149,7 @@ code. A picking rule counts as a range in all that follows, so a valid plan keep
   message names the right line is only tested.
 - What CSV and a decimal number mean is taken from Stet's libraries. The proofs share the code's
   test for "the same name". That it overlooks case and white space as described above is only tested.
-  So is putting "lot" before a lot's name to match its rows, which they share too.
+  They also share the code that makes a lot's name into its item, `lot NAME`, which is only tested.
 
 ## What's only tested
 Besides the parts that are named above:
