@@ -9,7 +9,8 @@ None.
 2. The recipes together never take more chests of a lot than are on hand.
 3. When a plan is called the cheapest, no plan for all the orders together costs a cent less.
 4. When orders are called impossible, there really is no way to fill them.
-5. When the search is cut short, the tool says so, and any lowest cost that it quotes is true.
+5. When the search is cut short, or stops early at a plan that's near enough, the tool says so, and
+   any lowest cost that it quotes is true.
 6. The costs that are printed are what the printed chests cost.
 7. A cell that can't be read exactly is reported with its line, and never rounded or guessed at.
 8. Changing the amount or kind of white space between the words of a name never changes which tea
@@ -19,6 +20,9 @@ None.
 10. No printed recipe breaks a picking rule, even when the search is cut short.
 11. "Cheapest", "impossible" and the lowest cost that's quoted all speak of the plans that keep every
     picking rule.
+12. A plan that's accepted as near enough never costs more than the `--within` percentage above the
+    cheapest plan.
+13. That plan meets every range and picking rule, within the stock.
 
 ## Other rules
 - An origin or a quality is printed as it's first spelled in the stock, and an order as it's first
@@ -36,13 +40,17 @@ None.
   makes the day impossible.
 - Empty rows are skipped, and so are extra columns in the orders file, whatever their headings. In
   the stock, every column needs a heading of its own. Only the first mistake is reported.
-- A number may have a plus sign or an exponent, as in `1E+2`, or extra zeros after its last place.
+- A number may have a plus sign or an exponent, as in `1E+2`, or extra zeros after its last place. That
+  goes for the percentage of `--within` too, which may have no spaces.
 - A control character in a name, such as a line break, is printed as U+FFFD.
 - A day with no orders costs 0.00. An impossible day prints no recipes, even for the orders that
   could be filled.
 - A blend's scores and percentages are printed to three places, but are judged unrounded.
 - When plans tie for cheapest, any one of them may be printed. A search that finishes prints the
-  same one each time for the same files.
+  same one each time for the same files and the same `--within`.
+- A plan that's near enough may happen to be the cheapest. It's only called so if that's already
+  proven when the search stops.
+- If the time limit or Ctrl-C comes when the plan is already near enough, the run exits with 0.
 - An impossible day lists one conflict, and may have others. An order that the stock couldn't fill
   even with split chests is looked for first, and is listed alone.
 - On a day of up to 400 lots and 40 orders, when a few orders together want more of some tea than
