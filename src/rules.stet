@@ -57,6 +57,11 @@ pub spec fn is_valid(lots: [Lot], orders: [Order], plan: [Recipe]) -> Bool {
 
 pub spec fn plan_cost(lots: [Lot], plan: [Recipe]) -> Int { plan.sum(recipe => cost(lots, recipe)) }
 
+// The cost is at most a percentage of `lowest` above it. The percentage is in thousandths.
+pub spec fn is_near(cents: Int, lowest: Int, thousandths: Int) -> Bool {
+  100 * 1_000 * (cents - lowest) <= thousandths * lowest
+}
+
 // An order as it was given, except that some of its targets may be left out.
 pub spec fn is_excerpt(excerpt: Order, order: Order) -> Bool {
   excerpt.name == order.name
