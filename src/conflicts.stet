@@ -1,6 +1,7 @@
 // Explains an impossible day, by leaving out the orders and ranges that aren't needed to make it
 // so.
 import ./bargain { proves_shortage }
+import ./margins { Margin }
 import ./meter { Meter }
 import ./quotes { Day, Tariff, quote }
 import ./rationing { find_shortage }
@@ -170,5 +171,5 @@ fn has_no_plan(lots: [Lot], orders: [Order], edit meter: Meter) -> Bool {
     }
   }
 
-  solver.solve(free_lots, orders, edit meter) is :impossible
+  solver.solve(free_lots, orders, Margin {}, edit meter) is :impossible
 }

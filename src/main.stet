@@ -5,6 +5,7 @@ import sockets
 import system
 import tasks
 import ./answers { answer }
+import ./margins { Margin }
 import ./meter { Alarm }
 import ./orders_file
 import ./sheet { Mistake }
@@ -63,7 +64,7 @@ spec fn answers_files(options: Options, code: u8, output: [u8]) -> Bool {
       stock_path == options.stock
         and orders_path == options.orders
         and given == stock
-        and answers.is_true(code, output, stock, orders)
+        and answers.is_true(code, output, stock, orders, Margin {})
     }
   }
 }
@@ -104,7 +105,7 @@ fn run(options: Options) -> u8 {
 
   timer = Timer { started: Clock.monotonic(), limit: options.time_limit }
   ((code, output), _) =
-    sockets.until_signal([:int], 1m, () => with Alarm = timer { answer(stock, orders) })
+    sockets.until_signal([:int], 1m, () => with Alarm = timer { answer(stock, orders, Margin {}) })
   io.write_stdout(output) catch e {
     return io.report(lost_output_code, "blend: the output is incomplete: {e}")
   }

@@ -1,6 +1,8 @@
 // Writes an outcome for the blender to read.
 import printf
 import unicode
+import ./amounts { short_text }
+import ./margins { Margin }
 import ./rules { cents_of_plan, fills, is_valid, plan_cost }
 import ./tables {
   Table, blend_rows, money, money_text, range_rows, recipe_rows, shows_blend, shows_ranges,
@@ -52,6 +54,29 @@ pub spec fn says_cheapest(out: [u8], stock: Stock, orders: [Order], plan: [Recip
   shows_plan(out, stock, orders, plan, "This plan is proven to be the cheapest.\n")
 }
 
+spec fn saving_text(cents: Int, floor: Int) -> [u8] {
+  "No plan costs less than ".bytes
+    + money_text(floor)
+    + ", so at most "
+    + money_text(cents - floor)
+    + " could be saved.\n"
+}
+
+pub spec fn says_near_enough(
+  out: [u8],
+  stock: Stock,
+  orders: [Order],
+  plan: [Recipe],
+  floor: Int,
+  margin: Margin,
+) -> Bool {
+  verdict = "The search stopped early. This plan may not be the cheapest, but is within ".bytes
+    + short_text(margin.thousandths, 3)
+    + "% of it.\n"
+    + saving_text(plan_cost(stock.lots, plan), floor)
+  shows_plan(out, stock, orders, plan, verdict)
+}
+
 pub spec fn says_cut_short(
   out: [u8],
   stock: Stock,
@@ -61,11 +86,7 @@ pub spec fn says_cut_short(
 ) -> Bool {
   verdict =
     "The search was cut short. This plan meets every range, but may not be the cheapest.\n".bytes
-      + "No plan costs less than "
-      + money_text(floor)
-      + ", so at most "
-      + money_text(plan_cost(stock.lots, plan) - floor)
-      + " could be saved.\n"
+      + saving_text(plan_cost(stock.lots, plan), floor)
   shows_plan(out, stock, orders, plan, verdict)
 }
 
@@ -92,13 +113,22 @@ pub fn cheapest(stock: Stock, orders: [Order], plan: Plan) -> Text {
   plan_text(stock, orders, plan, "This plan is proven to be the cheapest.\n")
 }
 
+pub fn near_enough(stock: Stock, orders: [Order], plan: Plan, floor: i128, margin: Margin) -> Text {
+  proved require is_valid(stock.lots, orders, plan)
+  claim says_near_enough(result, stock, orders, plan, floor, margin)
+
+  verdict =
+    "The search stopped early. This plan may not be the cheapest, but is within {margin} of it.\n"
+      + saving_line(cents_of_plan(stock.lots, plan), floor)
+  plan_text(stock, orders, plan, verdict)
+}
+
 pub fn cut_short(stock: Stock, orders: [Order], plan: Plan, floor: i128) -> Text {
   proved require is_valid(stock.lots, orders, plan)
   claim says_cut_short(result, stock, orders, plan, floor)
 
-  saving = cents_of_plan(stock.lots, plan) - floor
   verdict = "The search was cut short. This plan meets every range, but may not be the cheapest.\n"
-    + "No plan costs less than {money(floor)}, so at most {money(saving)} could be saved.\n"
+    + saving_line(cents_of_plan(stock.lots, plan), floor)
   plan_text(stock, orders, plan, verdict)
 }
 
@@ -115,6 +145,12 @@ pub fn impossible(stock: Stock, conflict: [Order]) -> Text {
   "The orders are proven to be impossible with this stock.\n"
     + "Even by themselves, these ranges can't be met from it:\n"
     + conflict_table(groups)
+}
+
+fn saving_line(cents: i128, floor: i128) -> Text {
+  claim result == saving_text(cents, floor)
+
+  "No plan costs less than {money(floor)}, so at most {money(cents - floor)} could be saved.\n"
 }
 
 fn plan_text(stock: Stock, orders: [Order], plan: Plan, verdict: Str) -> Text {

@@ -12,6 +12,19 @@ test "a plan that isn't proven is never called the cheapest" {
   expect cut_short(stock, day.orders, [[1, 0, 0], [0, 0, 1]], 205).ends_with(ending)
 }
 
+test "a plan that's near enough says how near" {
+  day = samples.contested_day()
+  stock = Stock { qualities: ["strength"], lots: day.lots }
+  ending = """
+    Total cost: 2.50
+    The search stopped early. This plan may not be the cheapest, but is within 2.5% of it.
+    No plan costs less than 2.45, so at most 0.05 could be saved.
+
+    """
+  margin = Margin { thousandths: 2_500 }
+  expect near_enough(stock, day.orders, [[0, 1, 0], [1, 0, 0]], 245, margin).ends_with(ending)
+}
+
 test "a name can't put control characters on the terminal" {
   var day = samples.contested_day()
   day.orders[0].name = "a\u{1b}b"

@@ -1,22 +1,26 @@
 // Finds the cheapest plan for all the orders together, by branch and price. Every plan that's
-// cheaper than the best one so far is in some open branch, and the search ends when none is left.
+// cheaper than the best one so far is in some open branch, and the search ends when none is left,
+// or when none could save more than the margin.
 import ./bargain { Effort, bargain, main_recipes, proves_shortage }
 import ./book { Book }
 import ./branches { Cut, choose_cut, region_of, survives }
 import ./floors { Floor, higher }
+import ./margins { Margin }
 import ./market { Premiums }
 import ./meter { Meter }
 import ./quotes { Day, in_region }
-import ./rules { cents_of_plan, check_plan, is_valid, plan_cost }
+import ./rules { cents_of_plan, check_plan, is_near, is_valid, plan_cost }
 import ./scout { Scout }
 import ./tea { Lot, Order, Plan, Recipe }
 
 const first_effort = Effort { rounds: 60, quick: 100, thorough: 1_000 }
 
+// No plan costs less than `floor` cents.
 pub type Outcome =
   | cheapest(Plan)
+  | near_enough(plan: Plan, floor: i128)
   | impossible
-  | cut_short(best: Plan?, floor: i128)  // No plan costs less than `floor` cents.
+  | cut_short(best: Plan?, floor: i128)
 
 type Branch { cuts: List<Cut>, floor: Floor, premiums: Premiums, effort: Effort }
 
@@ -43,9 +47,10 @@ spec fn Best.is_beaten_by(self, day: Day, plan: [Recipe]) -> Bool {
   day.accepts(plan) and not @goal.allows(plan_cost(day.lots, plan))
 }
 
-pub fn solve(lots: [Lot], orders: [Order], edit meter: Meter) -> Outcome {
+pub fn solve(lots: [Lot], orders: [Order], margin: Margin, edit meter: Meter) -> Outcome {
   // Any plan that's returned meets every range, within the stock.
   claim if result is :cheapest(plan) { is_valid(lots, orders, plan) }
+  claim if result is :near_enough(plan, _) { is_valid(lots, orders, plan) }
   claim if result is :cut_short(some(plan), _) { is_valid(lots, orders, plan) }
 
   // A plan is called the cheapest only if no valid plan costs less.
@@ -53,6 +58,15 @@ pub fn solve(lots: [Lot], orders: [Order], edit meter: Meter) -> Outcome {
     every other: Plan {
       if is_valid(lots, orders, other) { plan_cost(lots, plan) <= plan_cost(lots, other) }
     }
+  }
+
+  // A plan is near enough only if it's within the margin of a true floor, with something to save.
+  claim if result is :near_enough(plan, floor) {
+    floor < plan_cost(lots, plan)
+      and is_near(plan_cost(lots, plan), floor, margin.thousandths)
+      and every other: Plan {
+        if is_valid(lots, orders, other) { floor <= plan_cost(lots, other) }
+      }
   }
 
   // Orders are called impossible only if no plan is valid.
@@ -65,6 +79,11 @@ pub fn solve(lots: [Lot], orders: [Order], edit meter: Meter) -> Outcome {
     meter.is_stopped and every plan: Plan {
       if is_valid(lots, orders, plan) { floor <= plan_cost(lots, plan) }
     }
+  }
+
+  // Being told to stop doesn't spoil a plan that's already near enough.
+  claim if result is :cut_short(some(plan), floor) {
+    not is_near(plan_cost(lots, plan), floor, margin.thousandths)
   }
 
   day = Day(copy lots, copy orders)
@@ -95,18 +114,19 @@ pub fn solve(lots: [Lot], orders: [Order], edit meter: Meter) -> Outcome {
     }
 
     :at_least(floor) = branch.floor else break
-    if not branch.floor.is_below(best.goal) { break }
+    if best.settle(floor, margin) is some(outcome) { return outcome }
     if meter.is_stopped { return :cut_short(best.plan, floor) }
 
     // The scout works until it has gone for half as long as the proof has without a find.
-    send_scout(day, branch, proof_steps / 2, edit scout, edit best, edit book, edit meter)
+    send_scout(day, branch, margin, proof_steps / 2, edit scout, edit best, edit book, edit meter)
+    if best.settle(floor, margin) is some(outcome) { return outcome }
     if scout.take_shortage() is some(shortage)
         and proves_shortage(day, shortage.premiums, edit meter) {
       return :impossible
     }
 
     steps_before = meter.steps
-    push_all(edit open, work_on(day, branch, edit best, edit book, edit meter))
+    push_all(edit open, work_on(day, branch, margin, edit best, edit book, edit meter))
     proof_steps += meter.steps - steps_before
   }
 
@@ -124,6 +144,7 @@ fn push_all(edit open: Heap<Branch>, branches: [Branch]) {
 fn send_scout(
   day: Day,
   branch: Branch,
+  margin: Margin,
   patience: Int,
   edit scout: Scout,
   edit best: Best,
@@ -138,7 +159,9 @@ fn send_scout(
     best.offer(day, plan)
   }
 
-  while scout.idle_steps < patience and branch.floor.is_below(best.goal) and not meter.is_stopped {
+  while scout.idle_steps < patience
+      and branch.floor.is_below(margin.floor_needed(best.goal))
+      and not meter.is_stopped {
     if scout.refill(day, best.plan, branch.premiums, edit book, edit meter) is some(plan) {
       best.offer(day, plan)
     }
@@ -151,6 +174,7 @@ fn is_lower(a: Branch, b: Branch) -> Bool { a.floor.is_below(b.floor) }
 fn work_on(
   day: Day,
   branch: Branch,
+  margin: Margin,
   edit best: Best,
   edit book: Book,
   edit meter: Meter,
@@ -162,9 +186,11 @@ fn work_on(
   }
 
   region = region_of(day, branch.cuts)
-  deal = bargain(day, region, branch.premiums, best.goal, branch.effort, edit book, edit meter)
+  enough = margin.floor_needed(best.goal)
+  deal = bargain(day, region, branch.premiums, enough, branch.effort, edit book, edit meter)
   if deal.mix is some(mix) { best.offer(day, main_recipes(mix)) }
 
+  // A branch that's only within the margin is kept, since it still limits the floor that's quoted.
   floor = higher(branch.floor, deal.floor)
   if not floor.is_below(best.goal) { return [] }
 
@@ -187,6 +213,13 @@ fn work_on(
 
   best.offer(day, only_plan)
   []
+}
+
+// How the search ends, if it can, given that no plan which beats this one costs less than `floor`.
+fn Best.settle(self, floor: i128, margin: Margin) -> Outcome? {
+  plan = try @plan
+  if Floor.at_least(floor).is_below(margin.floor_needed(@goal)) { return none }
+  if Floor.at_least(floor).is_below(@goal) { :near_enough(plan, floor) } else { :cheapest(plan) }
 }
 
 // Keeps the plan if it's valid and cheaper.

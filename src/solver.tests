@@ -4,9 +4,9 @@ import ./samples
 
 with Alarm = samples.never_ring()
 
-fn solved(day: samples.Day) -> Outcome {
+fn solved(day: samples.Day, margin: Margin = Margin {}) -> Outcome {
   var meter = Meter()
-  solve(day.lots, day.orders, edit meter)
+  solve(day.lots, day.orders, margin, edit meter)
 }
 
 // Checks the plan without the program's own rules, and returns its cost.
@@ -20,10 +20,21 @@ fn checked_cost(day: samples.Day, plan: Plan) -> Int {
   plan.sum(recipe => samples.price(day.lots, recipe))
 }
 
-fn expect_right_answer(day: samples.Day) {
+fn is_within(cents: Int, lowest: i128, margin: Margin) -> Bool {
+  cents <= lowest + lowest * margin.thousandths / 100_000
+}
+
+fn expect_near_enough(day: samples.Day, margin: Margin, plan: Plan, floor: i128, lowest: Int?) {
+  cents = checked_cost(day, plan)
+  expect floor < cents and is_within(cents, floor, margin)
+  expect lowest is some(cheapest) and floor <= cheapest and is_within(cents, cheapest, margin)
+}
+
+fn expect_right_answer(day: samples.Day, margin: Margin = Margin {}) {
   lowest = samples.lowest_cost(day.lots, day.orders)
-  match solved(day) {
+  match solved(day, margin) {
     :cheapest(plan) => expect lowest == checked_cost(day, plan)
+    :near_enough(plan, floor) => expect_near_enough(day, margin, plan, floor, lowest)
     :impossible => expect lowest is none
     :cut_short(_, _) => panic("the alarm never rang")
   }
@@ -39,6 +50,13 @@ test "agrees with trying every plan" (seed: u64) {
 
 test "agrees with trying every plan, when there are picking rules" (seed: u64) {
   for order_count in 1..=3 { expect_right_answer(samples.picky_day(seed, order_count)) }
+}
+
+test "stays within the margin of trying every plan" (seed: u64, margin: Margin) {
+  for order_count in 1..=3 {
+    expect_right_answer(samples.small_day(seed, order_count), margin)
+    expect_right_answer(samples.picky_day(seed, order_count), margin)
+  }
 }
 
 test "a day with no orders costs nothing, and one with no stock is impossible" {
@@ -57,6 +75,7 @@ test "orders that only fit in fractions are impossible" {
 
 test "wherever the search is cut short, all that it says is true" (seed: u64) {
   day = each(samples.small_day(seed, 2), samples.picky_day(seed, 2))
+  margin = Margin { thousandths: each(0, 25_000) }
   lowest = samples.lowest_cost(day.lots, day.orders)
   for steps in [0, 1, 2, 3, 5, 8, 13, 21, 34, 55] {
     // This puts the meter's second check, which rings, that many steps into the search.
@@ -64,15 +83,16 @@ test "wherever the search is cut short, all that it says is true" (seed: u64) {
       var meter = Meter()
       meter.spend(0)
       meter.spend(255 - steps)
-      solve(day.lots, day.orders, edit meter)
+      solve(day.lots, day.orders, margin, edit meter)
     }
 
     match outcome {
       :cheapest(plan) => expect lowest == checked_cost(day, plan)
+      :near_enough(plan, floor) => expect_near_enough(day, margin, plan, floor, lowest)
       :impossible => expect lowest is none
       :cut_short(best, floor) => {
         if lowest is some(cents) { expect floor <= cents }
-        if best is some(plan) { expect floor < checked_cost(day, plan) }
+        if best is some(plan) { expect not is_within(checked_cost(day, plan), floor, margin) }
       }
     }
   }
@@ -94,7 +114,7 @@ test "once the alarm has rung, the search takes no more steps" {
     var meter = Meter()
     meter.spend(0)
     meter.spend(256 - ring_step)
-    expect solve(lots, orders, edit meter) is :cut_short(_, _)
+    expect solve(lots, orders, Margin {}, edit meter) is :cut_short(_, _)
     expect meter.steps == 256
   }
 }
@@ -144,4 +164,17 @@ test "a recipe that's too deep for one hunt is still found" {
   order = Order { name: "Two chests", least: 100_000, most: 100_000, targets: [strength] }
   expect solved(samples.Day { lots: harsh + [mild, mild], orders: [order] })
     == :cheapest([List.filled(410, 0) + [1, 1]])
+}
+
+test "1010.00 is within 1% of a floor of 1000.00, and 1010.01 isn't" {
+  one_percent = Margin { thousandths: 1_000 }
+  at_edge = Best { plan: [[1]], goal: :at_least(101_000) }
+  expect at_edge.settle(100_000, one_percent) == :near_enough([[1]], 100_000)
+  expect Best { ..at_edge, goal: :at_least(101_001) }.settle(100_000, one_percent) is none
+}
+
+test "a plan with nothing left to save is the cheapest, whatever the margin" (margin: Margin) {
+  best = Best { plan: [[1]], goal: :at_least(500) }
+  expect best.settle(each(500, 501), margin) == :cheapest([[1]])
+  expect solved(samples.Day { ..samples.contested_day(), orders: [] }, margin) == :cheapest([])
 }
