@@ -1,4 +1,4 @@
-// blend STOCK ORDERS [--time-limit 1m]
+// blend STOCK ORDERS [--time-limit 1m] [--within 0]
 import cli
 import io
 import sockets
@@ -23,17 +23,25 @@ import ./tea { Order, Stock }
 // it and a min above 0 requires it. A lot with fewer chests on hand than the min of "chests per
 // lot" may still be used, if the order takes all of it.
 //
+// With --within 1, the search ends as soon as it has a plan that's known to cost at most 1% more
+// than the cheapest, for the whole day, and exits with 0. PERCENT is from 0 to 100, with up to
+// three decimal places, and may end in %.
+//
 // Ctrl-C stops the search, and prints the best plan so far.
 data Options {
   stock: cli.File,
   orders: cli.File,
   time_limit: TimeLimit = 1m,  // stop searching after this long, such as 90s or 10m
+  margin: Margin = Margin {},  // stop at a plan that's this near the cheapest
 }
 
 type TimeLimit = Duration where it > 0s, "must be more than 0s"
 
 Options is cli.Cli {
-  stock as "STOCK", orders as "ORDERS", time_limit as "-t --time-limit"
+  stock as "STOCK",
+  orders as "ORDERS",
+  time_limit as "-t --time-limit",
+  margin as "--within PERCENT"
 }
 
 type BadInput { message: Text }
@@ -64,7 +72,7 @@ spec fn answers_files(options: Options, code: u8, output: [u8]) -> Bool {
       stock_path == options.stock
         and orders_path == options.orders
         and given == stock
-        and answers.is_true(code, output, stock, orders, Margin {})
+        and answers.is_true(code, output, stock, orders, options.margin)
     }
   }
 }
@@ -104,8 +112,10 @@ fn run(options: Options) -> u8 {
   orders = read_orders(options.orders, stock)
 
   timer = Timer { started: Clock.monotonic(), limit: options.time_limit }
-  ((code, output), _) =
-    sockets.until_signal([:int], 1m, () => with Alarm = timer { answer(stock, orders, Margin {}) })
+  ((code, output), _) = sockets.until_signal([:int], 1m, () => with Alarm = timer {
+    answer(stock, orders, options.margin)
+  })
+
   io.write_stdout(output) catch e {
     return io.report(lost_output_code, "blend: the output is incomplete: {e}")
   }
