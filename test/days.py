@@ -104,8 +104,10 @@ def write(lots, orders, folder="."):
                 print(name, item, float(low), float(high), sep=",", file=file)
 
 
-def start(program, time_limit, folder="."):
+def start(program, time_limit, folder=".", within=None):
     command = [program, "stock.csv", "orders.csv", "--time-limit", time_limit]
+    if within is not None:
+        command += ["--within", within]
     return subprocess.Popen(command, cwd=folder, stdout=subprocess.PIPE, text=True)
 
 

@@ -1,0 +1,32 @@
+#!/usr/bin/env python3
+"""Measures how long `--within 1` takes on ordinary days of 60 lots and 10 orders, for README.md.
+
+The days run one at a time. Run it as `slow/within_times.py ./blend`.
+"""
+import os
+import statistics
+import sys
+import tempfile
+import time
+
+sys.dont_write_bytecode = True
+sys.path.insert(0, os.path.join(os.path.dirname(__file__), "..", "test"))
+import days
+
+
+def seconds(day):
+    with tempfile.TemporaryDirectory() as folder:
+        days.write(*day, folder)
+        started = time.monotonic()
+        process = days.start(os.path.abspath(sys.argv[1]), "1m", folder, within="1")
+        output, _ = process.communicate()
+        taken = time.monotonic() - started
+    assert process.returncode == 0, (process.returncode, output)
+    cost, floor = days.check(*day, output)
+    assert 100 * cost <= 101 * floor
+    return taken
+
+
+for label, make in [("no picking rules", days.make), ("picking rules", days.make_picky)]:
+    times = [seconds(make(seed, lot_count=60, order_count=10)) for seed in range(20)]
+    print(f"{label}: median {statistics.median(times):.1f} s, worst {max(times):.1f} s", flush=True)
