@@ -7,18 +7,40 @@ they share one stock.
     stet build -o blend
     ./blend examples/stock.csv examples/orders.csv
     ./blend examples/stock.csv examples/orders.csv --time-limit 10m
+    ./blend examples/stock.csv examples/orders.csv --within 1
 
 For each order it prints the recipe, its cost, and how the blend compares with each range. The
 search stops after a minute unless you give another limit, or when you press Ctrl-C.
 
 | Exit code | The output ends by saying |
 |-|-|
-| 0 | The plan is proven to be the cheapest. |
+| 0 | The plan is proven to be the cheapest, or is as near to that as `--within` asked. |
 | 1 | The orders are proven to be impossible, and which ranges conflict. |
 | 3 | The search was cut short. The plan is valid, and at most so much could still be saved. |
 | 4 | The search was cut short before it found a plan. |
 
 It exits with 2 for a mistake in a file or the command line, and with 5 if it can't write its output.
+
+## Stopping when the plan is near enough
+With `--within PERCENT`, the search ends as soon as it has a plan that's known to cost at most that
+percentage more than the cheapest. PERCENT is from 0 to 100, with up to three decimal places, and may
+end in `%`. The default is 0, which asks for the cheapest plan.
+
+It goes by the whole day's cost, so one order's recipe may be further from its cheapest. The edge
+counts: with `--within 1`, a plan of 1010.00 is near enough once nothing can cost less than 1000.00,
+and one of 1010.01 isn't. The recipes are printed as usual, the exit code is 0, and the output ends:
+
+    Total cost: 1010.00
+    The search stopped early. This plan may not be the cheapest, but is within 1% of it.
+    No plan costs less than 1000.00, so at most 10.00 could be saved.
+
+A search with nothing left to save still calls its plan the cheapest, and an impossible day is still
+reported as that. If the time limit or Ctrl-C comes before a plan is near enough, the search is cut
+short as usual.
+
+On an ordinary day of 60 lots and 10 orders, `--within 1` takes about a second. On 20 made-up days,
+the median was 0.9 s and the worst 2.4 s. On 20 with picking rules, they were 0.7 s and 4.8 s.
+slow/within_times.py measures those. A large day may still need more than the time limit.
 
 ## The files
 Both are CSV in UTF-8 with a header row, as a spreadsheet saves them. Columns may be in any order.
@@ -126,8 +148,12 @@ code. A picking rule counts as a range in all that follows, so a valid plan keep
 - If it calls the orders impossible, no plan is valid. The ranges that it lists as conflicting are
   impossible by themselves, and each is one that you gave for that order. That the list is short is
   only tested.
-- A plan that it doesn't call the cheapest is said to be cut short. No valid plan costs less than
-  the amount that it then quotes, and the most that could be saved is the plan's cost less that.
+- If it accepts a plan as near enough, that plan costs at most the `--within` percentage more than
+  any valid plan, and that's the percentage it prints. It never does so with `--within 0`. Reading
+  the percentage from the command line is only tested.
+- Any other plan is said to be cut short, and isn't within that percentage of the amount it quotes.
+- With a plan that's near enough or cut short, no valid plan costs less than the amount that it
+  quotes, and the most that could be saved is the plan's cost less that.
 - It only says that it was cut short if a search was told to stop. That this happens at the time
   limit or at Ctrl-C, and no sooner, is only tested.
 
@@ -160,6 +186,7 @@ Besides the parts that are named above:
   days by separate arithmetic in Python.
 - How soon it stops. It's proved that a search counts no more steps once it has been told to stop.
   The scripts allow it 1 s past the limit or Ctrl-C, and 3 s on a day with 1,000 orders.
+- That the search ends promptly once its plan is near enough, and doesn't just say so at the limit.
 - That the search for one recipe goes at most 400 levels deep, which keeps its memory down. The
   limit on its count of levels is proved, and a test reaches it. Memory itself is only measured by
   hand: 5,000 lots and 20 orders took about 200 MB in 20 s.
@@ -177,6 +204,6 @@ rounding error can slow the search but can't change what it proves.
 | recipes, blend, bounds | Search for one order's cheapest recipe, with exact lower bounds |
 | picking, tolls | Keep that search to the picking rules, and count them in its bounds |
 | quotes, price_steps, bargain | Charge premiums on scarce lots, which gives a bound for whole plans |
-| solver, branches | Divide the plans until every branch is ruled out |
+| solver, branches, margins | Divide the plans until every branch is ruled out, or the best plan is near enough |
 | simplex, relaxation, pick_advice, market, rationing, scout, jostle, drafts, book | Give advice: multipliers, premiums, shortages and good plans |
 | answers, conflicts, report, tables | Explain and print the outcome |
