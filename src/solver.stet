@@ -217,7 +217,7 @@ fn work_on(
 
 // How the search ends, if it can, given that no plan which beats this one costs less than `floor`.
 fn Best.settle(self, floor: i128, margin: Margin) -> Outcome? {
-  claim if @plan is some(_) and @goal is :at_least(cents) and cents >= 0 {
+  claim if @plan is not none and @goal is :at_least(cents) and cents >= 0 {
     (result is not none) == is_near(cents, floor, margin.thousandths)
   }
 
