@@ -134,14 +134,18 @@ took up to 30 s. It may also be longer if the cause is `lots`, or `chests per lo
 order doesn't name.
 
 ## What's proved
+A plan is valid if it uses whole chests, meets every range exactly and stays within the stock. A
+picking rule counts as a range in all that follows. src/rules.stet defines a valid plan and its
+cost, and calls none of the program's code.
+
 These hold for any two files that the command accepts, whenever it finishes and can write its
-output. The claim on `run` in src/main.stet ties the printed bytes and the exit code to the bytes
-that were read. src/rules.stet defines a valid plan and its cost, and calls none of the program's
-code. A picking rule counts as a range in all that follows, so a valid plan keeps every one.
+output. The claim on `run` in src/main.stet ties the output and the exit code to those files. It's
+proved that an answer is true, but not that you'll get one in time: even a single order that can be
+filled may be cut short with no plan.
 
 **The verdict** (src/answers.stet, src/solver.stet)
-- Any plan that's printed uses whole chests, meets every range exactly and stays within the stock.
-  That's checked on every call, by a check that's proved to match the definitions.
+- Any plan that's printed is valid. That's checked on every call, by a check that's proved to match
+  the definition.
 - In a valid plan, a barred lot is left out and a required one is there. An order that takes fewer
   chests than its min per lot takes the whole of that lot.
 - If it calls a plan the cheapest, no valid plan costs less.
@@ -151,9 +155,10 @@ code. A picking rule counts as a range in all that follows, so a valid plan keep
 - If it accepts a plan as near enough, that plan costs at most the `--within` percentage more than
   any valid plan, and that's the percentage it prints. It never does so with `--within 0`. Reading
   the percentage from the command line is only tested.
-- Any other plan is said to be cut short, and isn't within that percentage of the amount it quotes.
-- With a plan that's near enough or cut short, no valid plan costs less than the amount that it
-  quotes, and the most that could be saved is the plan's cost less that.
+- If it says "No plan costs less than" an amount, no valid plan does. The most that could be saved
+  is the plan's cost less that amount. The cheapest plan may cost well above it.
+- A plan that's called neither cheapest nor near enough is said to be cut short. That only happens
+  if it costs more than the `--within` percentage above that amount.
 - It only says that it was cut short if a search was told to stop. That this happens at the time
   limit or at Ctrl-C, and no sooner, is only tested.
 
@@ -173,17 +178,18 @@ code. A picking rule counts as a range in all that follows, so a valid plan keep
   order has no other ranges. A row that names a quality or an origin is never read as a picking rule.
 - A cell that isn't a number, or would have to be rounded, is never accepted as one. That the
   message names the right line is only tested.
-- What CSV and a decimal number mean is taken from Stet's libraries. The proofs share the code's
-  test for "the same name". That it overlooks case and white space as described above is only tested.
-  They also share the code that makes a lot's name into its item, `lot NAME`, which is only tested.
+- What CSV and a decimal number mean is taken from Stet's libraries.
+- Matching names is only tested: that it overlooks case and white space, and that `lot NAME` finds
+  the right lot. An origin that's spelled another way counts as another origin in all these proofs.
 
 ## What's only tested
 Besides the parts that are named above:
 - That good files are accepted, and that other mistakes, such as a lot or a range that's listed
   twice, are refused with exit code 2. So are the command line and exit code 5.
-- That the search ends, doesn't crash and finds good plans quickly. Small random days are compared
-  with a separate solver that tries every plan, and the scripts in test/ check the plans for large
-  days by separate arithmetic in Python.
+- That the search ends, doesn't crash and usually finds good plans quickly. REVIEWS.md has small
+  days that get no answer in minutes. Small random days are compared with a separate solver that
+  tries every plan, and the scripts in test/ check the plans for large days by separate arithmetic
+  in Python.
 - How soon it stops. It's proved that a search counts no more steps once it has been told to stop.
   The scripts allow it 1 s past the limit or Ctrl-C, and 3 s on a day with 1,000 orders.
 - That the search ends promptly once its plan is near enough, and doesn't just say so at the limit.
