@@ -72,3 +72,98 @@ With 150 lots, an order for five origins from at most four lots took 36 s to be 
   disk.
 - Files that are empty but for a header, doubled, cut short, linked, piped or not UTF-8, and names
   with accents, quotes, line breaks or the program's own words in them.
+
+## 2027-01-07, a second review, at 7cdedcd
+The code is the same as in the review above, so its two bugs are still open. That review's bugs were
+in days of one order, so I looked at orders that compete, at the list of conflicts and at files that
+are edited by hand. I found four more bugs, numbered on from those, and saw no crash.
+
+### Bug 3: an origin in its own capitals gets past a ban, with no warning
+Rize is a Turkish origin, and `RİZE` is how it's written in capitals.
+
+    printf 'lot,origin,chest_kg,chest_price,chests\n' > stock.csv
+    printf 'A,Rize,50,120,10\nB,RİZE,50,100,10\nC,Kenya,50,150,10\n' >> stock.csv
+    printf 'order,item,min,max\nX,kg,100,100\nX,Rize %%,,0\n' > orders.csv
+
+**The right answer** is 2 chests of C, at 300.00. README.md says that names "match whatever their
+case", and this is neither a typo nor an invisible character.
+
+**The program** took 2 chests of B, at 200.00, printed `Rize %` as 0, and called the plan proven
+cheapest, with exit code 0. Few stocks will have such a name. `Straße` and `STRASSE` do match.
+
+### Bug 4: a few orders that compete under a picking rule get no verdict in 8 minutes
+This day has just 9 lots and 5 orders, and the orders need 100 of its 170 chests.
+
+    (echo lot,origin,chest_kg,chest_price,chests
+     for i in 1 2 3 4; do echo A$i,Assam,50,$((180+i)),5; done
+     for i in 1 2 3 4 5; do echo K$i,Kenya,50,$((140+i)),30; done) > stock.csv
+    (echo order,item,min,max
+     for o in A B C D E; do
+       echo $o,kg,1000,1040; echo $o,Assam %,10,; echo $o,chests per lot,3,
+     done) > orders.csv
+
+**The right answer** is exit code 1, within seconds. Each order needs some Assam, and so at least 3
+chests from a lot of 5. No lot can serve two orders, and there are four lots for five orders.
+
+**The program** ran for all of `-t 8m`, and exited with 4: "The orders may still be possible." With
+three such orders and two Assam lots, it took under 2 s. Two days of the same kind did no better:
+- Add `A5,Assam,50,185,5` to that stock. Each order then has an Assam lot to itself, so the cheapest
+  plan costs 14810.00. The program found it, but was cut short after 8 minutes, with exit code 3.
+- Ten orders for 500 to 550 kg each have `lots,,1`. Of 30 lots in chests of 50 kg, nine have 15
+  chests and the rest have 8. That's impossible, but there was no verdict after 8 minutes.
+
+### Bug 5: ten orders that are one chest short of an origin get no verdict in 8 minutes
+This day has no picking rules or narrow ranges, and the orders need 200 of its 1,629 chests.
+
+    (echo lot,origin,chest_kg,chest_price,chests
+     for i in $(seq 9); do echo A$i,Assam,50,$((180+i)),11; done
+     for i in $(seq 51); do echo K$i,Kenya,50,$((140+i)),30; done) > stock.csv
+    (echo order,item,min,max
+     for o in $(seq 10); do echo O$o,kg,980,1020; echo O$o,Assam %,50,; done) > orders.csv
+
+**The right answer** is exit code 1, within seconds. Each order is exactly 20 chests, of which 10
+have to be Assam. That makes 100, and there are 99. The program says so in 0.2 s if each 980 is
+changed to 1000, which allows exactly the same recipes.
+
+**The program** ran for all of `-t 8m`, and exited with 4. Of 12 similar days, with 30 or 60 lots and
+one or two chests short, 11 had no verdict after 30 s.
+
+### Bug 6: a conflict of 6 ranges is listed as 1,368, on a day that NOTES.md covers
+This day has 400 lots and 40 orders. Two compete for Nepal, and the rest each cap 30 other lots.
+
+    PYTHONPATH=test python3 -B -c '
+    import days
+    lots, orders = days.make(1, 398, 38)
+    capped = [name for name in lots if lots[name]["chests"] > 2][:30]
+    for ranges in orders.values():
+        ranges.update({f"lot {name}": (0, lots[name]["chests"] - 1) for name in capped})
+    lots["N1"] = dict(lots["L0"], origin="Nepal", kg=50, chests=100)
+    lots["N2"] = dict(lots["N1"], chests=10)
+    for name in "XY":
+        orders[name] = {"kg": (1000, 1040), "Nepal %": (100, 100), "lot N1": (0, 12)}
+    days.write(lots, orders)'
+
+**The right answer** lists the six rows of X and Y. They need 40 chests of Nepal and may have 34, so
+they're short even with split chests. NOTES.md and README.md say that only the ranges that take part
+are then listed, and none of their exceptions applies.
+
+**The program** listed 1,368 ranges, after 12 s. With 25 caps in place of 30, it lists the six.
+
+### Gaps, for the owner to decide
+- **Ditto marks in a column of notes swallow rows.** The orders file may have extra columns. With
+  the rows `Y,kg,100,100,"` and `Y,Rize %,,0,"`, typed by hand, the ban became part of the first
+  row's note. Y was filled wholly with that origin, with exit code 0 and no warning. That's valid
+  CSV, and a spreadsheet wouldn't save the marks that way.
+
+### What I tried
+- 2,400 days of 2 to 8 orders, built around a hidden plan with every kind of picking rule, a third
+  of them with extreme weights and prices. No plan was invalid, no day was called impossible, and
+  all but one had a plan in 2 s.
+- About 1,100 days with tight stock, identical orders, orders of 3 to 10,000 chests, one price per
+  kg, or a shortage that only arises from whole chests or picking rules. Bugs 4 and 5 came of those.
+- 108 days with a planted shortage, with caps, required remnants, up to 20 qualities, or an unrelated
+  order that's hard to fill. All got a verdict within 20 s, and only bug 6 gave too long a list.
+- The time limit and memory, with up to 5,000 lots and 500 orders, 30 qualities, 200 origins or
+  20,000 barred lots. No run was over its limit by a second, or took more than 450 MB.
+- Swapped files, a closed output, CR line ends, semicolons, stray quotes, a byte-order mark and lots
+  with names like `Lot 7`.
