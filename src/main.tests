@@ -166,6 +166,59 @@ test "two lots whose names differ only in their spaces are refused" with scenari
   })
 }
 
+test "an origin that's ruled out is left out, though it's in Turkish capitals" with scenarios {
+  lots = """
+    lot,origin,chest_kg,chest_price,chests
+    A,Rize,50,120,10
+    B,RİZE,50,100,10
+    C,Kenya,50,150,10
+    """
+  stdout = """
+    X
+      lot    origin  chests   kg    cost
+      C      Kenya        2  100  300.00
+      total               2  100  300.00
+
+      item    blend  wanted
+      kg        100  100 to 100
+      Rize %      0  at most 0
+
+    Total cost: 300.00
+    This plan is proven to be the cheapest.
+
+    """
+  run_on(lots, "order,item,min,max\nX,kg,100,100\nX,Rize %,,0\n", result => {
+    expect result == CommandResult { stdout }
+  })
+}
+
+test "an origin with a dotless i is the same in capitals" with scenarios {
+  lots = """
+    lot,origin,chest_kg,chest_price,chests
+    A,Fındıklı,50,120,2
+    B,FINDIKLI,50,100,2
+    C,Kenya,50,90,10
+    """
+  stdout = """
+    X
+      lot    origin    chests   kg    cost
+      A      Fındıklı       1   50  120.00
+      B      Fındıklı       2  100  200.00
+      total                 3  150  320.00
+
+      item        blend  wanted
+      kg            150  150 to 150
+      Fındıklı %    100  at least 100
+
+    Total cost: 320.00
+    This plan is proven to be the cheapest.
+
+    """
+  run_on(lots, "order,item,min,max\nX,kg,150,150\nX,FINDIKLI %,100,\n", result => {
+    expect result == CommandResult { stdout }
+  })
+}
+
 test "a mistake names its file and line, and exits with 2" with scenarios {
   stderr = "blend: orders.csv: line 6: min is above max\n"
   run_on(stock, "{orders}\nMild,strength,2,1", result => {
