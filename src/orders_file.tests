@@ -130,6 +130,24 @@ test "the white space in names never changes which tea an order may have" (seed:
   expect levels == [[100_000, 100_000, 0], [5_000, 6_000, 7_000]]
 }
 
+test "the case of names never changes which tea an order may have" {
+  teas = stock_file.read("""
+    lot,ORİGİN,chest_kg,chest_price,chests,Dirilik
+    Sıra 1,İyidere,50,1,1,5
+    Sıra 2,{each("İYİDERE", "iyidere", "IYIDERE")},50,1,1,6
+    Sıra 3,Íyidere,50,1,1,7
+    """)
+  rows = each(
+    "tiryaki,iyidere %,,0\ntiryaki,dirilik,6,\ntiryaki,lot sıra 2,,0",
+    "TİRYAKİ,İYİDERE %,,0\nTİRYAKİ,DİRİLİK,6,\nTİRYAKİ,LOT SIRA 2,,0",
+  )
+
+  [order] = read("order,İTEM,MİN,max\nTiryaki,kg,1,2\n{rows}", teas) else panic("it's one order")
+  expect teas.lots.map(lot => lot.origin) == ["İyidere", "İyidere", "Íyidere"]
+  expect order.targets.map(target => target.item)
+    == [:average(:share("İyidere")), :average(:score(0)), :lot(1)]
+}
+
 test "a range can't be given twice by spacing its names differently" (seed: u64) {
   var rng = random.new(seed)
   teas = Stock { qualities: ["leaf size"], lots: [Lot { ..stock.lots[0], origin: "Sri Lanka" }] }
