@@ -23,6 +23,8 @@ None.
 12. A plan that's accepted as near enough never costs more than the `--within` percentage above the
     cheapest plan.
 13. That plan meets every range and picking rule, within the stock.
+14. Writing a name in capitals or in small letters, Turkish ones included, never changes which tea
+    an order may have.
 
 ## Other rules
 - An origin or a quality is printed as it's first spelled in the stock, and an order as it's first

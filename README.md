@@ -89,6 +89,11 @@ That lot then doesn't count toward `Sri Lanka %`, so a blend may have more Sri L
 even in an order for at most 0%. And an order that needs Sri Lanka may cost more, or be called
 impossible.
 
+So that Turkish names match in capitals too, I, i, İ and ı count as one letter: `RİZE` is `Rize`,
+and `FINDIKLI` is `Fındıklı`. The limit of that is that two names which differ only in those letters,
+such as `Kır` and `Kir`, can't be told apart. They're one origin or one order, and two lots with
+those names are refused. Any other accent still makes another name, so `Cay` isn't `Çay`.
+
 Prices may have two decimal places, and weights, scores and percentages three. To keep the
 arithmetic exact, a chest may weigh up to 10,000 kg and cost up to 1,000,000,000, a lot may have
 1,000,000 chests, an order may weigh 1,000,000,000 kg, and scores run from 0 to 10,000.

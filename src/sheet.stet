@@ -13,7 +13,27 @@ pub data Sheet { header: Row, rows: List<Row> }
 
 // Names are only ever compared by this key. It ignores case and the white space at either end, and
 // takes any other run of white space as one space.
-pub fn name_key(name: Str) -> Text { unicode.name_key(unicode.words(name).join(" ")) }
+pub fn name_key(name: Str) -> Text { with_one_i(unicode.name_key(unicode.words(name).join(" "))) }
+
+// Turkish pairs i with İ and ı with I, and other languages pair i with I, so all four have to be
+// one letter. In a key, İ has become an i and a combining dot, which sorts after any accent below.
+fn with_one_i(key: Str) -> Text {
+  if key.is_ascii() { return key }
+
+  var plain = "", since_i: Text? = none
+  for char in unicode.nfd(key.replace("ı", "i")).chars {
+    if char == '\u{307}' and since_i is some(marks) {
+      // The dot is on the i if it would mean the same right after it.
+      if unicode.nfd("{char}{marks}") == "{marks}{char}" { continue }
+      since_i = none
+    }
+
+    plain.push_char(char)
+    if char == 'i' { since_i = "" } else if edit since_i is some(marks) { marks.push_char(char) }
+  }
+
+  plain
+}
 
 pub spec fn same_name(a: Str, b: Str) -> Bool { name_key(a) == name_key(b) }
 
