@@ -1,0 +1,47 @@
+#!/usr/bin/env python3
+"""Small days on which a search can easily get lost. Each has to end within ten seconds."""
+import os
+import sys
+
+sys.dont_write_bytecode = True
+import days
+
+
+def answer(lots, orders):
+    days.write(lots, orders)
+    process = days.start(os.environ["PROGRAM"], "10s")
+    output, _ = process.communicate()
+    return process.returncode, output
+
+
+# An ordinary order, with three origins that are each held to two points either way.
+lots, _ = days.make(60, 60, 1, 3, 30, [50, 60])
+for lot in lots.values():
+    lot["chests"] += 10
+ranges = {"kg": (1960, 2040), "strength": (6.7, 7.3), "brightness": (6.2, 6.8)}
+ranges.update({"Ceylon %": (28, 32), "Assam %": (32, 36), "Java %": (34, 38)})
+code, output = answer(lots, {"A": ranges})
+assert (code, output) == (0, """\
+A
+  lot    origin   chests    kg     cost
+  L1     Assam         2   100   307.72
+  L7     Java          3   150   390.45
+  L10    Nilgiri       1    60   170.04
+  L13    Ceylon        4   200   776.96
+  L20    Ceylon        1    50   166.04
+  L24    Assam        11   550  1574.76
+  L30    Ceylon        5   300   768.90
+  L50    Java         11   550  1642.63
+  total               38  1960  5797.50
+
+  item         blend  wanted
+  kg            1960  1960 to 2040
+  strength     6.704  6.7 to 7.3
+  brightness   6.209  6.2 to 6.8
+  Ceylon %    28.061  28 to 32
+  Assam %     33.163  32 to 36
+  Java %      35.714  34 to 38
+
+Total cost: 5797.50
+This plan is proven to be the cheapest.
+"""), (code, output)
