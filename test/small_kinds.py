@@ -1,0 +1,24 @@
+#!/usr/bin/env python3
+"""Draws small days of each kind in kinds.py. Every one has to get the right answer in good time."""
+import os
+import sys
+
+sys.dont_write_bytecode = True
+import days
+import kinds
+
+
+def expect_answers(kind, count, within):
+    for seed in range(count):
+        lots, orders, is_possible = kinds.draw(kind, seed)
+        days.write(lots, orders)
+        process = days.start(os.environ["PROGRAM"], "30s", within=within)
+        output, _ = process.communicate()
+        assert process.returncode == (0 if is_possible else 1), (kind.__name__, seed, output)
+        if is_possible:
+            days.check(lots, orders, output)
+
+
+# One order's plan has to be proven the cheapest. For more orders, any plan will do.
+expect_answers(kinds.held_origins, 200, within="0")
+expect_answers(kinds.many_held_origins, 20, within="100")
