@@ -8,10 +8,19 @@ import ./vectors { dot }
 // With more chest sizes than this, counting each one slows the search more than it helps.
 const max_sizes_to_count = 8
 
+// Likewise for groups of lots, when it comes to counting what two of them have in common.
+const max_groups = 64
+
 // The rows before `rule_count` are the order's rules. The rest are tallies, such as the number of
 // chests. They limit nothing, but they're whole numbers, and splitting the search on one settles
 // at once what would take many splits on single lots.
-pub data Blend { rows: List<Row>, spans: List<Span>, rule_count: Size, picking: Picking? }
+pub data Blend {
+  rows: List<Row>,
+  spans: List<Span>,
+  rule_count: Size,
+  picking: Picking?,
+  tallies_come_first: Bool = false,  // Whether every tally is made whole before any one lot is.
+}
 
 pub spec fn Blend.can_pick(self, recipe: [Int]) -> Bool {
   if @picking is some(picking) { picking.admits(recipe) } else { true }
@@ -50,6 +59,41 @@ pub fn of_order(lots: [Lot], order: Order) -> Blend {
   }
 
   Blend { rows, spans, rule_count, picking: picking.of_order(lots, order) }
+}
+
+// The same recipes, for a search that has got stuck. It settles how many chests there are of each
+// origin and size before it chooses among the lots. Otherwise, if no such counts suit the order's
+// weight and percentages, it finds that out again for every choice of lots.
+pub fn Blend.by_tallies(self) -> Blend {
+  claim result.picking == @picking
+  claim every recipe: Recipe {
+    if in_spans(@rows, @spans, recipe) { in_spans(result.rows, result.spans, recipe) }
+  }
+
+  extra = @groups().filter(group => not @rows.has(group))
+  Blend {
+    ..self,
+    rows: @rows + extra,
+    spans: @spans + List.filled(extra.size, Span {}),
+    tallies_come_first: true,
+  }
+}
+
+// The groups of lots whose chests are tallied, and then what any two of those have in common. Each
+// has a 1 for the lots that are in it, and a 0 for the rest.
+pub fn Blend.groups(self) -> List<Row> {
+  tallied = @rows[@rule_count..].filter(row => row.all(rate => rate <= 1))
+  var groups = copy tallied
+  for at, first in tallied {
+    for second in tallied[..at] {
+      if groups.size >= max_groups { return groups }
+
+      common = List.filled_by(first.size, lot => first[lot] * second[lot])
+      if common.has(1) { groups.push_unique(common) }
+    }
+  }
+
+  groups
 }
 
 // A blend's average is above a level exactly when this row adds up to more than 0.

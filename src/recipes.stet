@@ -12,6 +12,9 @@ import ./vectors { dot, none_negative, total }
 // floor, and the search over whole plans divides it further if it has to.
 const max_depth = 400
 
+// A hunt that has used up this many steps is likely to be stuck.
+const long_hunt = 10_000
+
 // What a search looks for, and what it has found.
 pub data Hunt {
   steps_left: Int,
@@ -56,8 +59,19 @@ pub fn search(
     return :at_least(0)
   }
 
+  steps = hunt.steps_left
   space = Space { box: copy box, spans: blend.spans }
-  explore(blend, costs, space, Relaxation(blend, costs, box), 0, edit hunt, edit meter)
+  floor = explore(blend, costs, space, Relaxation(blend, costs, box), 0, edit hunt, edit meter)
+  if steps < long_hunt or not hunt.is_exhausted() or meter.is_stopped { return floor }
+
+  // Going by tallies is slower for most orders, so it's only a second try, and a shorter one.
+  hunt.steps_left = steps / 4
+  tallied = blend.by_tallies()
+  whole = Space { box: copy box, spans: tallied.spans }
+  higher(
+    floor,
+    explore(tallied, costs, whole, Relaxation(tallied, costs, box), 0, edit hunt, edit meter),
+  )
 }
 
 fn explore(

@@ -141,7 +141,8 @@ fn Relaxation.widest_split_lot(self, space: Space) -> Size? {
   widest
 }
 
-// Of the axes whose value isn't whole, picks the one that raises the cost most on both sides.
+// Of the axes whose value isn't whole, picks the one that raises the cost most on both sides, or
+// the first tally if those come first. The broadest tallies are listed first.
 fn Relaxation.costliest_split(self, blend: Blend, space: Space) -> Split? {
   var best: Split? = none, best_score = -1.0
   lot_count = space.box.size
@@ -155,9 +156,9 @@ fn Relaxation.costliest_split(self, blend: Blend, space: Space) -> Split? {
 
     down = @cost_of_moving(id, F64(at) - value)
     up = @cost_of_moving(id, F64(at + 1) - value)
-    if down * up > best_score {
-      (best, best_score) = (Split { axis, at, is_up_first: up < down }, down * up)
-    }
+    split = Split { axis, at, is_up_first: up < down }
+    if blend.tallies_come_first and axis is :row(_) { return split }
+    if down * up > best_score { (best, best_score) = (split, down * up) }
   }
 
   best
