@@ -14,6 +14,26 @@ def answer(lots, orders):
     return process.returncode, output
 
 
+def stock(prefix, origins, first_price, counts):
+    """Lots in chests of 50 kg, each a little dearer than the last, which take turns at the origins."""
+    scores = dict.fromkeys(days.QUALITIES, 0)
+    return {
+        f"{prefix}{at + 1}": dict(scores, origin=origins[at % len(origins)], kg=50, price=first_price + at, chests=chests)
+        for at, chests in enumerate(counts)
+    }
+
+
+def expect_conflict(lots, orders, heading, rows):
+    """Every order has to be listed, with these rows."""
+    expected = f"""\
+The orders are proven to be impossible with this stock.
+Even by themselves, these ranges can't be met from it:
+  order  {heading}
+""" + "".join(f"  {name:5}  {row}\n" for name in orders for row in rows)
+    code, output = answer(lots, orders)
+    assert (code, output) == (1, expected), (code, output)
+
+
 # An ordinary order, with three origins that are each held to two points either way.
 lots, _ = days.make(60, 60, 1, 3, 30, [50, 60])
 for lot in lots.values():
@@ -45,3 +65,11 @@ A
 Total cost: 5797.50
 This plan is proven to be the cheapest.
 """), (code, output)
+
+# Each order is 20 chests, so together they need 100 of Assam.
+expect_conflict(
+    stock("A", ["Assam"], 181, [11] * 9) | stock("K", ["Kenya"], 141, [30] * 51),
+    {f"O{at + 1}": {"kg": (980, 1020), "Assam %": (50, 100)} for at in range(10)},
+    "item     wanted",
+    ["kg       980 to 1020", "Assam %  at least 50"],
+)
