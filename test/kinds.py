@@ -2,14 +2,16 @@
 
 Each kind takes a random generator, and returns the lots, the orders and whether they can be filled.
 """
+import itertools
+import math
 import random
 from fractions import Fraction
 
 import days
 
 
-def add_lot(rng, lots, origin, kg, chests):
-    lot = {quality: Fraction(rng.randint(30, 90), 10) for quality in days.QUALITIES}
+def add_lot(rng, lots, origin, kg, chests, **scores):
+    lot = {quality: Fraction(rng.randint(30, 90), 10) for quality in days.QUALITIES} | scores
     price = Fraction(round(kg * sum(lot.values()) * rng.uniform(11, 17)), 100)
     lots[f"L{len(lots)}"] = {**lot, "origin": origin, "kg": Fraction(kg), "price": price, "chests": chests}
 
@@ -43,6 +45,72 @@ def held_origins(rng, order_count=1):
 
 def many_held_origins(rng):
     return held_origins(rng, rng.randint(2, 15))
+
+
+def around(rng, chests):
+    """A range of weights that only this many chests of 50 kg would meet."""
+    return 50 * chests - rng.randint(0, 45), 50 * chests + rng.randint(0, 45)
+
+
+def add_scarce_tea(rng, lots, origin, chests, **scores):
+    """Shares out that many chests of 50 kg among a few lots, or many."""
+    cuts = sorted(rng.sample(range(1, chests), min(rng.choice([3, 8, 30]), chests - 1)))
+    for start, end in zip([0] + cuts, cuts + [chests]):
+        add_lot(rng, lots, origin, 50, end - start, **scores)
+
+
+def add_plenty(rng, lots, sizes, **scores):
+    """Fills the stock with plenty of anything but Assam and Ceylon."""
+    for _ in range(max(rng.choice([30, 60, 150]) - len(lots), 25)):
+        add_lot(rng, lots, rng.choice(days.ORIGINS[2:]), rng.choice(sizes), rng.randint(30, 45), **scores)
+
+
+def fewest_chests(weights, percent, sizes):
+    """The fewest chests of 50 kg that make up a percentage of an order, beside chests of these sizes."""
+    (least, most), others = weights, {0}
+    for kg in range(most):
+        if kg in others:
+            others.update(kg + size for size in sizes)
+    for chests in itertools.count():
+        if any(least <= 50 * chests + kg <= min(most, 5_000 * chests // percent) for kg in others):
+            return chests
+
+
+def last_chest(rng):
+    """Orders for a share of Assam, with just enough of it or one chest too few."""
+    lots, sizes, is_possible = {}, rng.choice([[50], [50], [50, 60]]), rng.random() < 0.4
+    wants = [(around(rng, rng.randint(10, 40)), rng.randint(15, 70)) for _ in range(rng.randint(3, 15))]
+    add_scarce_tea(rng, lots, "Assam", sum(fewest_chests(*want, sizes) for want in wants) - (not is_possible))
+    add_plenty(rng, lots, sizes)
+    return lots, {f"O{at}": {"kg": kg, "Assam %": (low, 100)} for at, (kg, low) in enumerate(wants)}, is_possible
+
+
+def last_chest_of_two(rng):
+    """Like that, but there's no Ceylon to spare either."""
+    lots, is_possible = {}, rng.random() < 0.4
+    sizes = {f"O{at}": rng.randint(10, 40) for at in range(rng.randint(3, 15))}
+    orders = {name: {"kg": around(rng, chests)} for name, chests in sizes.items()}
+    for origin, lacking in [("Assam", not is_possible), ("Ceylon", 0)]:
+        needed = 0
+        for name, chests in sizes.items():
+            low = rng.randint(10, 40)
+            orders[name][f"{origin} %"] = (low, rng.choice([100, low + 12]))
+            needed += math.ceil(chests * low / 100)
+        add_scarce_tea(rng, lots, origin, needed - lacking)
+    add_plenty(rng, lots, [50])
+    return lots, orders, is_possible
+
+
+def last_strong_chest(rng):
+    """Like that, but the scarce tea scores 9 for strength, and the rest 5."""
+    lots, orders, needed, is_possible = {}, {}, 0, rng.random() < 0.4
+    for at in range(rng.randint(3, 15)):
+        chests, low = rng.randint(10, 40), Fraction(rng.randint(55, 75), 10)
+        orders[f"O{at}"] = {"kg": around(rng, chests), "strength": (low, 10)}
+        needed += math.ceil(chests * (low - 5) / 4)
+    add_scarce_tea(rng, lots, "Kenya", needed - (not is_possible), strength=9)
+    add_plenty(rng, lots, [50], strength=5)
+    return lots, orders, is_possible
 
 
 def draw(kind, seed):
