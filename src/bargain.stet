@@ -69,7 +69,8 @@ pub fn bargain(
     tariff =
       Tariff(day.lots, premiums, counts_prices: not (is_settled and market.is_short_of_stock()))
     steps = if is_settled { effort.thorough } else { effort.quick }
-    hunts = hunts_to_beat(day, market.cheapest_known(premiums), tariff, steps)
+    is_rough = tariff.weight == 0 or (goal is :unreachable and market.has_steep_premium())
+    hunts = hunts_to_beat(day, market.cheapest_known(premiums), tariff, steps, is_rough)
     floor = higher(floor, quote(day, region, tariff, edit hunts, edit meter))
     for order, hunt in hunts {
       for recipe in hunt.found { book.note(order, recipe) }
@@ -116,11 +117,22 @@ pub fn proves_shortage(day: Day, premiums: Premiums, edit meter: Meter) -> Bool 
 }
 
 // The tolerances add up to a quarter of a cent, so a floor can still round up to the true cost.
-fn hunts_to_beat(day: Day, best: [Recipe], tariff: Tariff, steps: Int) -> List<Hunt> {
+//
+// But under steep premiums that's less than the rounding error in a hunt's floors, and it would try
+// every recipe that ties. A rough hunt only looks for a shortage, and can overlook a millionth.
+fn hunts_to_beat(
+  day: Day,
+  best: [Recipe],
+  tariff: Tariff,
+  steps: Int,
+  is_rough: Bool,
+) -> List<Hunt> {
   costs = tariff.costs(day.lots)
   best.map(recipe => {
-    var hunt = Hunt { steps_left: steps, tolerance: tariff.weight / (4 * best.size) }
-    hunt.aim_below(total(costs, recipe))
+    cost = total(costs, recipe)
+    tolerance = if is_rough { Int(cost / 1_000_000) } else { tariff.weight / (4 * best.size) }
+    var hunt = Hunt { steps_left: steps, tolerance }
+    hunt.aim_below(cost)
     hunt
   })
 }

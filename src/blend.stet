@@ -70,7 +70,11 @@ pub fn Blend.by_tallies(self) -> Blend {
     if in_spans(@rows, @spans, recipe) { in_spans(result.rows, result.spans, recipe) }
   }
 
-  extra = @groups().filter(group => not @rows.has(group))
+  var extra = List<Row>()
+  for group in @groups() + @teas() {
+    if not @rows.has(group) { extra.push_unique(group) }
+  }
+
   Blend {
     ..self,
     rows: @rows + extra,
@@ -94,6 +98,17 @@ pub fn Blend.groups(self) -> List<Row> {
   }
 
   groups
+}
+
+// For each end of an average, the group of lots that meet it. Every recipe has some of each group.
+pub fn Blend.teas(self) -> List<Row> {
+  var teas = List<Row>()
+  for at in 1..@rule_count {
+    sign = if @spans[at].low is none { -1 } else { 1 }
+    teas.push_unique(@rows[at].map(rate => Int(sign * rate >= 0)))
+  }
+
+  teas
 }
 
 // A blend's average is above a level exactly when this row adds up to more than 0.

@@ -142,8 +142,10 @@ fn try_recipe(blend: Blend, costs: [Int], space: Space, recipe: Recipe, edit hun
   if not space.has(blend.rows, recipe) { return :unreachable }
   if blend.picking is some(picking) and not picking.has(recipe) { return :unreachable }
 
+  // Even a saving that's within the tolerance is kept. Otherwise the goal could stay just below
+  // this cost, where a floor with any rounding error in it would never reach it.
   cost = total(costs, recipe)
-  if Floor.at_least(cost).is_below(hunt.goal) {
+  if Floor.at_least(cost - hunt.tolerance).is_below(hunt.goal) {
     hunt.found.push(recipe)
     hunt.aim_below(cost)
   }

@@ -17,6 +17,9 @@ const max_guided_depth = 200
 const max_multiplier = 1e18
 const max_product = 1e23
 
+// How far an exact floor may fall short of the solution's cost, once its multipliers are whole.
+const max_rounding_error = 1e-6
+
 pub type Relaxation {
   simplex: Simplex,
   largest_rates: Frozen<List<F64>>,
@@ -68,7 +71,7 @@ pub fn Relaxation.follow_narrowing(edit self, space: Space, wide_box: [Range]) {
   @simplex.retire_fixed_columns()
 }
 
-// Stops early once the cost has passed `goal`.
+// Stops early once the cost is so far past `goal` that the exact floor will be too.
 pub fn Relaxation.solve(edit self, blend: Blend, space: Space, goal: Floor) -> Multipliers {
   if blend.picking is some(picking) and edit @follower is some(follower) {
     follower.follow(picking, space.box, edit @simplex)
@@ -78,7 +81,7 @@ pub fn Relaxation.solve(edit self, blend: Blend, space: Space, goal: Floor) -> M
 
   // The follower's rows are left out, since the exact bound has a toll in their place.
   row_count = blend.rows.size
-  match @simplex.solve(max_pivots, goal.to_float() * (1.0 + 1e-9)) {
+  match @simplex.solve(max_pivots, goal.to_float() * (1.0 + max_rounding_error)) {
     :infeasible(multipliers) => @to_whole_numbers(0.0, multipliers[..row_count])
     :optimal | :unfinished => @to_whole_numbers(1.0, @simplex.multipliers()[..row_count])
   }

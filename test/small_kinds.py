@@ -8,8 +8,8 @@ import days
 import kinds
 
 
-def expect_answers(kind, count, within):
-    for seed in range(count):
+def expect_answers(kind, seeds, within):
+    for seed in seeds:
         lots, orders, is_possible = kinds.draw(kind, seed)
         days.write(lots, orders)
         process = days.start(os.environ["PROGRAM"], "30s", within=within)
@@ -20,7 +20,10 @@ def expect_answers(kind, count, within):
 
 
 # One order's plan has to be proven the cheapest. For more orders, any plan will do.
-expect_answers(kinds.held_origins, 200, within="0")
-expect_answers(kinds.many_held_origins, 20, within="100")
+expect_answers(kinds.held_origins, range(200), within="0")
+expect_answers(kinds.many_held_origins, range(20), within="100")
 for kind in [kinds.last_chest, kinds.last_chest_of_two, kinds.last_strong_chest]:
-    expect_answers(kind, 12, within="100")
+    expect_answers(kind, range(12), within="100")
+
+# Here a solution's cost is just past the hunt's goal, and the exact floor is just short of it.
+expect_answers(kinds.last_chest_of_two, [50, 68], within="100")
