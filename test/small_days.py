@@ -73,3 +73,11 @@ expect_conflict(
     "item     wanted",
     ["kg       980 to 1020", "Assam %  at least 50"],
 )
+
+# No multiple of 200 kg is in the range.
+expect_conflict(
+    stock("L", ["Assam"], 151, [20] * 60),
+    {"A": {"kg": (1050, 1100), "chests per lot": (4, 4)}},
+    "item            wanted",
+    ["kg              1050 to 1100", "chests per lot  4 to 4, or all of a smaller lot"],
+)
