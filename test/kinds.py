@@ -113,6 +113,38 @@ def last_strong_chest(rng):
     return lots, orders, is_possible
 
 
+def even_picks(rng):
+    """The chests per lot are so narrowly limited that few weights can be made, even with remnants."""
+    lots, sizes, low = {}, rng.choice([[50], [50], [50, 60], [48, 50, 52]]), rng.randint(3, 8)
+    high = low + rng.choice([0, 0, 1])
+    remnants = rng.choice([[], [], [1], [2, 2], [2] * 20])
+    for at in range(rng.choice([60, 150])):
+        chests = remnants[at] if at < len(remnants) else rng.randint(10, 30)
+        add_lot(rng, lots, rng.choice(days.ORIGINS), sizes[at % len(sizes)], chests)
+
+    weights = {0}
+    for lot in lots.values():
+        picks = range(low, high + 1) if lot["chests"] >= low else [lot["chests"]]
+        weights |= {kg + pick * int(lot["kg"]) for kg in weights for pick in picks if kg < 2_500}
+
+    is_possible = rng.random() < 0.4
+    spans = [(kg, kg + reach) for kg in range(405, 2_400, 5) for reach in [0, 20, 50]]
+    spans = [(least, most) for least, most in spans if weights.isdisjoint(range(least, most + 1)) != is_possible]
+    return lots, {"O0": {"kg": rng.choice(spans), "chests per lot": (low, high)}}, is_possible
+
+
+def even_shares(rng):
+    """So many picks of one size can only make a few shares of Assam."""
+    lots, pick, count, is_possible = {}, rng.randint(3, 6), rng.randint(4, 8), rng.random() < 0.4
+    for at in range(rng.choice([60, 150])):
+        add_lot(rng, lots, days.ORIGINS[at % 6], 50, rng.randint(10, 30))
+
+    assam = rng.randint(1, 3)
+    share = (100 * assam // count + (not is_possible), math.ceil(100 * (assam + 1) / count) - 1)
+    ranges = {"kg": around(rng, pick * count), "chests per lot": (pick, pick), "Assam %": share, "body": (5.5, 6.5)}
+    return lots, {"O0": ranges}, is_possible
+
+
 def draw(kind, seed):
     """A day of that kind, with its rows in any order. Some have prices that tie, or are far apart."""
     rng = random.Random(seed)

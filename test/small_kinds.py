@@ -21,6 +21,8 @@ def expect_answers(kind, seeds, within):
 
 # One order's plan has to be proven the cheapest. For more orders, any plan will do.
 expect_answers(kinds.held_origins, range(200), within="0")
+expect_answers(kinds.even_picks, range(20), within="0")
+expect_answers(kinds.even_shares, range(20), within="0")
 expect_answers(kinds.many_held_origins, range(20), within="100")
 for kind in [kinds.last_chest, kinds.last_chest_of_two, kinds.last_strong_chest]:
     expect_answers(kind, range(12), within="100")
