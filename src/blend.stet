@@ -1,9 +1,10 @@
 // Restates an order's ranges as linear rows, and its picking rules beside them.
-import ./bounds { Row, Span, in_spans }
+import ./bounds { Range, Row, Span, in_box, in_spans }
+import ./gaps { Picks }
 import ./picking { Picking }
 import ./rules { fills, is_on_target, level_of, points, weight }
 import ./tea { Level, Lot, Measure, Order, Recipe }
-import ./vectors { dot }
+import ./vectors { dot, none_negative }
 
 // With more chest sizes than this, counting each one slows the search more than it helps.
 const max_sizes_to_count = 8
@@ -20,10 +21,20 @@ pub data Blend {
   rule_count: Size,
   picking: Picking?,
   tallies_come_first: Bool = false,  // Whether every tally is made whole before any one lot is.
+  picks: List<Picks?> = [],          // If so, what the picking rules let one lot add to each row.
 }
 
 pub spec fn Blend.can_pick(self, recipe: [Int]) -> Bool {
-  if @picking is some(picking) { picking.admits(recipe) } else { true }
+  (if @picking is some(picking) { picking.admits(recipe) }) and every at, row in @rows {
+    if at < @picks.size and @picks[at] is some(picks) { picks.can_make(dot(row, recipe)) }
+  }
+}
+
+pub spec fn Blend.admits(self, box: [Range], recipe: [Int]) -> Bool {
+  none_negative(recipe)
+    and in_box(box, recipe)
+    and in_spans(@rows, @spans, recipe)
+    and @can_pick(recipe)
 }
 
 pub spec fn admits_every_recipe(lots: [Lot], order: Order, blend: Blend) -> Bool {
@@ -64,10 +75,9 @@ pub fn of_order(lots: [Lot], order: Order) -> Blend {
 // The same recipes, for a search that has got stuck. It settles how many chests there are of each
 // origin and size before it chooses among the lots. Otherwise, if no such counts suit the order's
 // weight and percentages, it finds that out again for every choice of lots.
-pub fn Blend.by_tallies(self) -> Blend {
-  claim result.picking == @picking
+pub fn Blend.by_tallies(self, box: [Range]) -> Blend {
   claim every recipe: Recipe {
-    if in_spans(@rows, @spans, recipe) { in_spans(result.rows, result.spans, recipe) }
+    if @admits(box, recipe) { result.admits(box, recipe) }
   }
 
   var extra = List<Row>()
@@ -75,24 +85,42 @@ pub fn Blend.by_tallies(self) -> Blend {
     if not @rows.has(group) { extra.push_unique(group) }
   }
 
-  Blend {
-    ..self,
-    rows: @rows + extra,
-    spans: @spans + List.filled(extra.size, Span {}),
-    tallies_come_first: true,
-  }
+  rows = @rows + extra
+  picks = rows.map(row => gaps.picks_in(row, try @picking, box))
+  spans = @spans + List.filled(extra.size, Span {})
+  Blend { ..self, rows, spans, tallies_come_first: true, picks }
 }
 
-// The groups of lots whose chests are tallied, and then what any two of those have in common. Each
-// has a 1 for the lots that are in it, and a 0 for the rest.
-pub fn Blend.groups(self) -> List<Row> {
-  tallied = @rows[@rule_count..].filter(row => row.all(rate => rate <= 1))
-  var groups = copy tallied
-  for at, first in tallied {
-    for second in tallied[..at] {
+// Returns the nearest totals that a row might have on each side: at most `at`, and above it.
+pub fn Blend.around(self, row: Size, at: Int) -> (Int, Int) {
+  claim every recipe: Recipe {
+    if @can_pick(recipe) and row < @rows.size {
+      dot(@rows[row], recipe) <= result.0 or dot(@rows[row], recipe) >= result.1
+    }
+  }
+
+  if row < @picks.size and @picks[row] is some(picks) { picks.around(at) } else { (at, at + 1) }
+}
+
+// The groups of lots whose chests are worth tallying, and then what those have in common. Each has
+// a 1 for the lots that are in it, and a 0 for the rest.
+fn Blend.groups(self) -> List<Row> {
+  var broad = @rows[@rule_count..].filter(row => row.all(rate => rate <= 1))
+
+  // Remnants are set apart, since they fill the gaps that the other lots' picks leave.
+  if @picking is some(picking) {
+    for smallest in Set.of(picking.limits.map(limit => limit.smallest)) {
+      if broad.size >= max_groups { break }
+      broad.push_unique(picking.limits.map(limit => Int(limit.smallest == smallest)))
+    }
+  }
+
+  var groups = copy broad
+  for first in broad {
+    for at in 0..groups.size {
       if groups.size >= max_groups { return groups }
 
-      common = List.filled_by(first.size, lot => first[lot] * second[lot])
+      common = List.filled_by(first.size, lot => first[lot] * groups[at][lot])
       if common.has(1) { groups.push_unique(common) }
     }
   }

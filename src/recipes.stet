@@ -12,8 +12,10 @@ import ./vectors { dot, none_negative, total }
 // floor, and the search over whole plans divides it further if it has to.
 const max_depth = 400
 
-// A hunt that has used up this many steps is likely to be stuck.
+// A hunt is likely to be stuck once it has used up this many steps, or the fewer with no recipe
+// yet.
 const long_hunt = 10_000
+const long_empty_hunt = 1_000
 
 // What a search looks for, and what it has found.
 pub data Hunt {
@@ -39,12 +41,7 @@ pub fn search(
 ) -> Floor {
   proved require none_negative(costs)
   claim every recipe: Recipe {
-    if none_negative(recipe)
-        and in_box(box, recipe)
-        and in_spans(blend.rows, blend.spans, recipe)
-        and blend.can_pick(recipe) {
-      result.allows(dot(costs, recipe))
-    }
+    if blend.admits(box, recipe) { result.allows(dot(costs, recipe)) }
   }
 
   // Even the first step is slow on a large stock, and each of the other orders would take one.
@@ -62,11 +59,12 @@ pub fn search(
   steps = hunt.steps_left
   space = Space { box: copy box, spans: blend.spans }
   floor = explore(blend, costs, space, Relaxation(blend, costs, box), 0, edit hunt, edit meter)
-  if steps < long_hunt or not hunt.is_exhausted() or meter.is_stopped { return floor }
+  was_long = steps >= if hunt.goal is :unreachable { long_empty_hunt } else { long_hunt }
+  if not (was_long and hunt.is_exhausted()) or meter.is_stopped { return floor }
 
   // Going by tallies is slower for most orders, so it's only a second try, and a shorter one.
   hunt.steps_left = steps / 4
-  tallied = blend.by_tallies()
+  tallied = blend.by_tallies(box)
   whole = Space { box: copy box, spans: tallied.spans }
   higher(
     floor,
@@ -122,7 +120,7 @@ fn explore(
     return lower(goal, try_recipe(blend, costs, space, only_recipe, edit hunt))
   }
 
-  (first, second) = divide(space, split)
+  (first, second) = divide(blend, space, split)
   var first_relaxation = copy relaxation
   first_relaxation.follow(first, split.axis)
   first_floor = explore(blend, costs, first, first_relaxation, depth + 1, edit hunt, edit meter)
@@ -154,17 +152,20 @@ fn try_recipe(blend: Blend, costs: [Int], space: Space, recipe: Recipe, edit hun
 }
 
 // Returns the two sides of the split, in the order that they should be searched.
-fn divide(take space: Space, split: Split) -> (Space, Space) {
-  claim every rows: List<Row>, recipe: Recipe {
-    if (old space).holds(rows, recipe) {
-      result.0.holds(rows, recipe) or result.1.holds(rows, recipe)
+fn divide(blend: Blend, take space: Space, split: Split) -> (Space, Space) {
+  claim every recipe: Recipe {
+    if (old space).holds(blend.rows, recipe) and blend.can_pick(recipe) {
+      result.0.holds(blend.rows, recipe) or result.1.holds(blend.rows, recipe)
     }
   }
 
   var down = copy space, up = space
   match split.axis {
     :lot(lot) => (down.box[lot].high, up.box[lot].low) = (split.at, split.at + 1)
-    :row(row) => (down.spans[row].high, up.spans[row].low) = (split.at, split.at + 1)
+    :row(row) => {
+      (below, above) = blend.around(row, split.at)
+      (down.spans[row].high, up.spans[row].low) = (below, above)
+    }
   }
 
   if split.is_up_first { (up, down) } else { (down, up) }

@@ -105,8 +105,8 @@ test "a picking rule doesn't hold up the first recipe from a large stock" {
 test "going by tallies finds the same cheapest recipe" (seed: u64) {
   samples.Day { lots, orders } = each(samples.small_day(seed, 1), samples.picky_day(seed, 1))
   var hunt = Hunt { steps_left: 1_000 }, meter = Meter()
-  tallied = blend.of_order(lots, orders[0]).by_tallies()
   costs = lots.map(lot => Int(lot.cents))
   box = lots.map(lot => Range { low: 0, high: lot.chests })
+  tallied = blend.of_order(lots, orders[0]).by_tallies(box)
   expect search(tallied, costs, box, edit hunt, edit meter) == true_floor(lots, orders[0])
 }

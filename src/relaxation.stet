@@ -108,6 +108,12 @@ pub fn Relaxation.choose_split(
     every range in space.box { range.low >= range.high }
   }
 
+  if blend.tallies_come_first
+      and depth <= max_guided_depth
+      and @broadest_split(blend, space) is some(split) {
+    return split
+  }
+
   if blend.picking is some(picking)
       and lot_to_decide(picking, space.box, @simplex) is some((lot, is_up_first)) {
     return Split { axis: :lot(lot), at: 0, is_up_first: is_up_first or goal is :unreachable }
@@ -144,8 +150,24 @@ fn Relaxation.widest_split_lot(self, space: Space) -> Size? {
   widest
 }
 
-// Of the axes whose value isn't whole, picks the one that raises the cost most on both sides, or
-// the first tally if those come first. The broadest tallies are listed first.
+// Picks the first tally whose value no recipe could have. The broadest ones are listed first.
+fn Relaxation.broadest_split(self, blend: Blend, space: Space) -> Split? {
+  for row in blend.rule_count..blend.rows.size {
+    id = space.box.size + row
+    value = @simplex.value(id)
+    at = (value + whole_tolerance).floor().to_int(0, tea.max_order_grams) else continue
+    (below, above) = blend.around(row, at)
+    if value <= F64(below) + whole_tolerance or not can_split(space, :row(row), at) { continue }
+
+    down = @cost_of_moving(id, F64(below) - value)
+    up = @cost_of_moving(id, F64(above) - value)
+    return Split { axis: :row(row), at, is_up_first: up < down }
+  }
+
+  none
+}
+
+// Of the axes whose value isn't whole, picks the one that raises the cost most on both sides.
 fn Relaxation.costliest_split(self, blend: Blend, space: Space) -> Split? {
   var best: Split? = none, best_score = -1.0
   lot_count = space.box.size
@@ -159,9 +181,9 @@ fn Relaxation.costliest_split(self, blend: Blend, space: Space) -> Split? {
 
     down = @cost_of_moving(id, F64(at) - value)
     up = @cost_of_moving(id, F64(at + 1) - value)
-    split = Split { axis, at, is_up_first: up < down }
-    if blend.tallies_come_first and axis is :row(_) { return split }
-    if down * up > best_score { (best, best_score) = (split, down * up) }
+    if down * up > best_score {
+      (best, best_score) = (Split { axis, at, is_up_first: up < down }, down * up)
+    }
   }
 
   best

@@ -115,6 +115,8 @@ fn Scout.fill_in_turn(
         @draft[order] = recipe
         break
       }
+
+      if not hunt.is_exhausted() { break }
     }
 
     // The market would take minutes to find a shortage on a large day. But rationing would hold up
