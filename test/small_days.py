@@ -81,3 +81,32 @@ expect_conflict(
     "item            wanted",
     ["kg              1050 to 1100", "chests per lot  4 to 4, or all of a smaller lot"],
 )
+
+# Each order needs 3 chests from a lot of 5, so no lot can serve two.
+expect_conflict(
+    stock("A", ["Assam"], 181, [5] * 4) | stock("K", ["Kenya"], 141, [30] * 5),
+    {name: {"kg": (1000, 1040), "Assam %": (10, 100), "chests per lot": (3, 10**6)} for name in "ABCDE"},
+    "item            wanted",
+    [
+        "kg              1000 to 1040",
+        "Assam %         at least 10",
+        "chests per lot  at least 3, or all of a smaller lot",
+    ],
+)
+
+# Only nine lots are large enough for one of the ten orders.
+expect_conflict(
+    stock("L", ["Assam"], 151, [15] * 9 + [8] * 21),
+    {f"O{at + 1}": {"kg": (500, 550), "lots": (0, 1)} for at in range(10)},
+    "item  wanted",
+    ["kg    500 to 550", "lots  at most 1"],
+)
+
+# Five origins can't come from four lots.
+five = ["Assam", "Kenya", "Ceylon", "Java", "Malawi"]
+expect_conflict(
+    stock("L", five[1:] + ["Nilgiri", "Assam"], 151, [20] * 150),
+    {"A": {"kg": (1960, 2040), "lots": (0, 4)} | {f"{origin} %": (5, 100) for origin in five}},
+    "item      wanted",
+    ["kg        1960 to 2040", "lots      at most 4"] + [f"{origin + ' %':8}  at least 5" for origin in five],
+)
