@@ -2,6 +2,7 @@
 
 Each kind takes a random generator, and returns the lots, the orders and whether they can be filled.
 """
+import functools
 import itertools
 import math
 import random
@@ -142,6 +143,121 @@ def even_shares(rng):
     assam = rng.randint(1, 3)
     share = (100 * assam // count + (not is_possible), math.ceil(100 * (assam + 1) / count) - 1)
     ranges = {"kg": around(rng, pick * count), "chests per lot": (pick, pick), "Assam %": share, "body": (5.5, 6.5)}
+    return lots, {"O0": ranges}, is_possible
+
+
+def can_cover(needs, counts):
+    """Whether lots with these counts can give each order its chests, in picks of at least its min.
+    This tries every way. A need is a pair of those two numbers."""
+    needs = sorted(needs, reverse=True)
+    smallest = min(low for _, low in needs)
+
+    @functools.cache
+    def can_finish(at, lacking, left):
+        if lacking <= 0:
+            return at + 1 == len(needs) or can_finish(at + 1, needs[at + 1][0], left)
+        if sum(left) < lacking + sum(max(need) for need in needs[at + 1:]):
+            return False
+        return any(
+            can_finish(at, lacking - pick, tuple(sorted(rest for rest in left[:lot] + (chests - pick,) + left[lot + 1:] if rest >= smallest)))
+            for lot, chests in enumerate(left)
+            for pick in range(min(chests, max(lacking, needs[at][1])), needs[at][1] - 1, -1)
+        )
+
+    return can_finish(-1, 0, tuple(sorted(counts)))
+
+
+def add_lots_for(rng, lots, needs, smallest, largest):
+    """Draws lots of Assam until they cover the needs. It may leave out the last, and says if not."""
+    counts, is_possible = [], rng.random() < 0.4
+    while not can_cover(needs, counts):
+        counts.append(rng.randint(smallest, largest))
+    for chests in counts if is_possible else counts[:-1]:
+        add_lot(rng, lots, "Assam", 50, chests)
+    return is_possible
+
+
+def shared_lots(rng):
+    """Each order needs some Assam, and its min per lot leaves room for few orders in a lot."""
+    lots, orders, smallest, spread = {}, {}, rng.randint(2, 6), rng.choice([0, 1, 2])
+    picks = [smallest + rng.randint(0, spread) for _ in range(rng.randint(4, 15))]
+    for at, pick in enumerate(picks):
+        chests = rng.randint(20, 30)
+        share = (rng.randint(1, 100 * pick // chests), 100)
+        orders[f"O{at}"] = {"kg": around(rng, chests), "Assam %": share, "chests per lot": (pick, 10**6)}
+
+    largest = max(rng.choice([2, 2, 3]) * smallest - 1, max(picks))
+    is_possible = add_lots_for(rng, lots, list(zip(picks, picks)), max(picks), largest)
+    add_plenty(rng, lots, rng.choice([[50], [50, 60]]))
+    return lots, orders, is_possible
+
+
+def split_picks(rng):
+    """Like that, but an order may need more than its min, and from more than one lot."""
+    lots, smallest = {}, rng.randint(3, 5)
+    needs = [(rng.randint(2, 2 * smallest + 1), smallest + rng.randint(0, 1)) for _ in range(rng.randint(4, 10))]
+    is_possible = add_lots_for(rng, lots, needs, smallest + 1, 2 * smallest + rng.choice([-1, 2]))
+    add_plenty(rng, lots, [50])
+    orders = {
+        f"O{at}": {"kg": around(rng, 50), "Assam %": (2 * chests, 100), "chests per lot": (low, 10**6)}
+        for at, (chests, low) in enumerate(needs)
+    }
+
+    return lots, orders, is_possible
+
+
+def one_lot_orders(rng, lots, picks):
+    """Returns an order for each pick, and fills the stock with lots that are too small for any."""
+    for _ in range(rng.choice([30, 60, 150]) - len(lots)):
+        add_lot(rng, lots, rng.choice(days.ORIGINS), 50, rng.randrange(min(picks)))
+    return {f"O{at}": {"kg": around(rng, pick), "lots": (0, 1)} for at, pick in enumerate(picks)}
+
+
+def single_lots(rng):
+    """Each order has to come from one lot, and few lots are large enough. Some are very large."""
+    lots, scale, smallest, spread = {}, rng.choice([1, 1, 1, 10, 100]), rng.randint(6, 20), rng.choice([0, 2, 6])
+    picks = [smallest + rng.randint(0, spread) for _ in range(rng.randint(4, 15))]
+    largest = max(rng.choice([2, 2, 3]) * smallest - 1, max(picks))
+    is_possible = add_lots_for(rng, lots, list(zip(picks, picks)), smallest, largest)
+    for lot in lots.values():
+        lot["chests"] *= scale
+    return lots, one_lot_orders(rng, lots, [scale * pick for pick in picks]), is_possible
+
+
+def perfect_fit(rng):
+    """Fifteen one-lot orders, which use up every chest of the lots that are large enough."""
+    lots, picks, at = {}, [rng.randint(8, 30) for _ in range(15)], 0
+    while at < len(picks):
+        count = rng.randint(1, 4)
+        add_lot(rng, lots, "Assam", 50, sum(picks[at:at + count]))
+        at += count
+    return lots, one_lot_orders(rng, lots, picks), True
+
+
+def two_lots(rng):
+    """Each order has to come from two lots, so it needs most of a large one."""
+    lots, count, is_possible = {}, rng.randint(4, 15), rng.random() < 0.4
+    for at in range(rng.choice([40, 60, 150])):
+        chests = rng.randint(14, 17) if at < count - (not is_possible) else 8
+        add_lot(rng, lots, rng.choice(days.ORIGINS), 50, chests)
+    return lots, {f"O{at}": {"kg": around(rng, rng.randint(19, 22)), "lots": (0, 2)} for at in range(count)}, is_possible
+
+
+def many_origins(rng):
+    """An order wants as many origins as it may have lots, or one more. It asks for a share of each,
+    or allows too little of every origin to do with fewer."""
+    lots, sizes = {}, rng.choice([[50], [50, 60], range(45, 66)])
+    for at in range(rng.choice([60, 150])):
+        add_lot(rng, lots, days.ORIGINS[at % 6], rng.choice(sizes), rng.randint(15, 30))
+
+    count, is_possible = rng.randint(4, 6), rng.random() < 0.4
+    ranges = {"kg": (1960, 2040), "lots": (0, count - (not is_possible))}
+    if rng.random() < 0.7:
+        ranges |= {f"{origin} %": (rng.randint(1, 12), 100) for origin in rng.sample(days.ORIGINS, count)}
+    else:
+        ranges |= {f"{origin} %": (0, 94 // (count - 1)) for origin in days.ORIGINS}
+    if rng.random() < 0.5:
+        ranges |= {"strength": (5.5, 6.5), "body": (6, 7)}
     return lots, {"O0": ranges}, is_possible
 
 
