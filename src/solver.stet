@@ -4,6 +4,7 @@
 import ./bargain { Effort, bargain, main_recipes, proves_shortage }
 import ./book { Book }
 import ./branches { Cut, choose_cut, region_of, survives }
+import ./crowding { find_crowding, needs_of }
 import ./floors { Floor, higher }
 import ./margins { Margin }
 import ./market { Premiums }
@@ -14,6 +15,12 @@ import ./scout { Scout }
 import ./tea { Lot, Order, Plan, Recipe }
 
 const first_effort = Effort { rounds: 60, quick: 100, thorough: 1_000 }
+
+// Counting picks gets this many steps at first. On a larger day than this it would hold up the
+// rest.
+const first_count_steps = 50_000
+const max_lots_to_count = 200
+const max_orders_to_count = 20
 
 // No plan costs less than `floor` cents.
 pub type Outcome =
@@ -97,7 +104,7 @@ pub fn solve(lots: [Lot], orders: [Order], margin: Margin, edit meter: Meter) ->
     rules.costs_are_not_negative(day.lots, day.orders, plan)
   }
 
-  var scout = Scout(orders.size), proof_steps = 0
+  var scout = Scout(orders.size), proof_steps = 0, next_count = 0
   loop {
     invariant best.is_true(day) and is_heap(open.items(), is_lower)
     invariant every plan: Plan {
@@ -123,6 +130,11 @@ pub fn solve(lots: [Lot], orders: [Order], margin: Margin, edit meter: Meter) ->
     if scout.take_shortage() is some(shortage)
         and proves_shortage(day, shortage.premiums, edit meter) {
       return :impossible
+    }
+
+    if best.plan is none and meter.steps >= next_count {
+      if count_picks(day, edit meter) { return :impossible }
+      next_count = 3 * meter.steps
     }
 
     steps_before = meter.steps
@@ -166,6 +178,21 @@ fn send_scout(
       best.offer(day, plan)
     }
   }
+}
+
+// Returns true if the lots can't go round under the picking rules. Branches would have to try every
+// way of handing them out to show that. The longer the search has run, the harder this tries.
+fn count_picks(day: Day, edit meter: Meter) -> Bool {
+  claim if result {
+    every plan: Plan { not day.accepts(plan) }
+  }
+
+  is_small = day.lots.size <= max_lots_to_count and day.orders.size <= max_orders_to_count
+  if not (is_small and day.has_picking_rules()) { return false }
+
+  steps = max(meter.steps / 2, first_count_steps)
+  needs = needs_of(day, steps / 100, edit meter)
+  find_crowding(needs, day.lots.map(lot => Size(lot.chests)), steps, edit meter) is not none
 }
 
 fn is_lower(a: Branch, b: Branch) -> Bool { a.floor.is_below(b.floor) }
