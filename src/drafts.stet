@@ -14,7 +14,7 @@ pub fn completed(draft: Draft) -> Plan? {
   if draft.has(none) { none } else { draft.filter_map(recipe => recipe) }
 }
 
-fn box_left(day: Day, draft: Draft) -> List<Range> {
+pub fn box_left(day: Day, draft: Draft) -> List<Range> {
   var box = day.lots.map(lot => Range { low: 0, high: lot.chests })
   for entry in draft {
     recipe = entry else continue

@@ -9,6 +9,7 @@ import ./floors { Floor, higher }
 import ./margins { Margin }
 import ./market { Premiums }
 import ./meter { Meter }
+import ./packing
 import ./quotes { Day, in_region }
 import ./rules { cents_of_plan, check_plan, is_near, is_valid, plan_cost }
 import ./scout { Scout }
@@ -133,7 +134,7 @@ pub fn solve(lots: [Lot], orders: [Order], margin: Margin, edit meter: Meter) ->
     }
 
     if best.plan is none and meter.steps >= next_count {
-      if count_picks(day, edit meter) { return :impossible }
+      if count_picks(day, edit best, edit meter) { return :impossible }
       next_count = 3 * meter.steps
     }
 
@@ -182,7 +183,9 @@ fn send_scout(
 
 // Returns true if the lots can't go round under the picking rules. Branches would have to try every
 // way of handing them out to show that. The longer the search has run, the harder this tries.
-fn count_picks(day: Day, edit meter: Meter) -> Bool {
+fn count_picks(day: Day, edit best: Best, edit meter: Meter) -> Bool {
+  proved require best.is_true(day)
+  claim best.is_true(day) and not (old best).goal.is_below(best.goal)
   claim if result {
     every plan: Plan { not day.accepts(plan) }
   }
@@ -192,7 +195,15 @@ fn count_picks(day: Day, edit meter: Meter) -> Bool {
 
   steps = max(meter.steps / 2, first_count_steps)
   needs = needs_of(day, steps / 100, edit meter)
-  find_crowding(needs, day.lots.map(lot => Size(lot.chests)), steps, edit meter) is not none
+  stock = day.lots.map(lot => Size(lot.chests))
+  if find_crowding(needs, stock, steps, edit meter) is not none { return true }
+
+  // They may only just go round. The scout's plans are cheaper, so it gets some time first.
+  if steps > first_count_steps and packing.find_plan(day, needs, steps, edit meter) is some(plan) {
+    best.offer(day, plan)
+  }
+
+  false
 }
 
 fn is_lower(a: Branch, b: Branch) -> Bool { a.floor.is_below(b.floor) }
