@@ -1,8 +1,8 @@
 // Restates an order's picking rules for the search. Linear rows can't say how many lots a recipe
 // uses, or that it takes either none of a lot or several chests.
 import ./bounds { Range, in_box }
-import ./rules { fills, is_on_target, lot_count }
-import ./tea { Lot, Order, Recipe, Target }
+import ./rules { fills, is_on_target, level_of, lot_count, weight }
+import ./tea { Lot, Order, Recipe, Target, hundred_percent }
 import ./vectors
 
 pub data Picking {
@@ -51,15 +51,15 @@ pub fn of_order(lots: [Lot], order: Order) -> Picking? {
       if fills(lots, order, recipe) { picking.admits(recipe) }
     }
 
-    picking.add(lots, target)
+    picking.add(lots, order, target)
   }
 
   picking
 }
 
-fn Picking.add(edit self, lots: [Lot], target: Target) {
+fn Picking.add(edit self, lots: [Lot], order: Order, target: Target) {
   claim every recipe: Recipe {
-    if recipe.size == lots.size
+    if fills(lots, order, recipe)
         and (old self).admits(recipe)
         and is_on_target(lots, target, recipe) {
       @admits(recipe)
@@ -68,7 +68,14 @@ fn Picking.add(edit self, lots: [Lot], target: Target) {
 
   Target { low, high, .. } = target
   match target.item {
-    :average(_) => {}
+    :average(:score(_)) => {}
+
+    // This shows how many lots it takes to fill an order that allows little of any one origin.
+    :average(:share(origin)) => for at, lot in lots {
+      if lot.origin != origin { continue }
+
+      @limits[at].high = min(@limits[at].high, most_chests(lots, at, order, target))
+    }
     :lots => @lots = Range { low: max(@lots.low, low), high: min(@lots.high, high) }
     :chests_per_lot => for at, lot in lots {
       edit limit = @limits[at]
@@ -80,6 +87,21 @@ fn Picking.add(edit self, lots: [Lot], target: Target) {
       (limit.low, limit.high) = (max(limit.low, low), min(limit.high, high))
     }
   }
+}
+
+// The chests of a lot that would make up all of the share that the target allows its origin.
+fn most_chests(lots: [Lot], at: Size, order: Order, target: Target) -> Int {
+  proved require at < lots.size, target.item == :average(:share(lots[at].origin))
+  claim every recipe: Recipe {
+    if fills(lots, order, recipe) and is_on_target(lots, target, recipe) { recipe[at] <= result }
+  } by {
+    spec points = lots.map(each => each.grams * level_of(each, :share(lots[at].origin)))
+    vectors.no_term_exceeds_the_sum(points, recipe, lots.size)
+    prove target.high * weight(lots, recipe) <= target.high * order.most
+    prove lots[at].grams * hundred_percent * recipe[at] <= target.high * order.most
+  }
+
+  Int(i128(target.high) * order.most / (lots[at].grams * hundred_percent))
 }
 
 pub fn Picking.has(self, recipe: [Int]) -> Bool {

@@ -23,3 +23,15 @@ test "tightening a box loses no recipe, and decides a box that has only one" (se
     expect picking.tighten(edit point) == picking.has(recipe)
   }
 }
+
+test "a lot gives no more than its origin's share of the heaviest blend" {
+  assam = Lot { name: "", origin: "Assam", grams: 50_000, cents: 1, chests: 99, scores: [] }
+  targets = [
+    Target { item: :lots, low: 0, high: 4 },
+    Target { item: :average(:share("Assam")), low: 0, high: each(20_000, 22_499) },
+  ]
+
+  order = Order { name: "", least: 1_900_000, most: 2_000_000, targets }
+  picking = of_order([assam, Lot { ..assam, origin: "Kenya" }], order) else panic("it has a rule")
+  expect picking.limits.map(limit => limit.high) == [8, 40]
+}
