@@ -1,6 +1,7 @@
 // Restates an order's picking rules for the search. Linear rows can't say how many lots a recipe
 // uses, or that it takes either none of a lot or several chests.
 import ./bounds { Range, in_box }
+import ./musts { Musts }
 import ./rules { fills, is_on_target, level_of, lot_count, weight }
 import ./tea { Lot, Order, Recipe, Target, hundred_percent }
 import ./vectors
@@ -8,6 +9,7 @@ import ./vectors
 pub data Picking {
   lots: Range,  // How many lots a recipe may use.
   limits: List<Limit>,
+  musts: Musts = Musts {},  // The origins that each need one of those lots.
 }
 
 // What a recipe may take from a lot. If it takes any chests, it takes at least `smallest`.
@@ -21,6 +23,7 @@ pub spec fn Picking.admits(self, recipe: [Int]) -> Bool {
   recipe.size == @limits.size
     and (every lot, limit in @limits { limit.admits(recipe[lot]) })
     and @lots.low <= lot_count(recipe) <= @lots.high
+    and @musts.are_in(recipe)
 }
 
 // Returns none for an order that has no picking rules.
@@ -53,6 +56,8 @@ pub fn of_order(lots: [Lot], order: Order) -> Picking? {
 
     picking.add(lots, order, target)
   }
+
+  if picking.lots.high < lots.size { picking.musts = musts.of_order(lots, order) }
 
   picking
 }
@@ -112,7 +117,7 @@ pub fn Picking.has(self, recipe: [Int]) -> Bool {
     if not (limit.low <= chests <= limit.high) or 0 < chests < limit.smallest { return false }
   }
 
-  @lots.low <= recipe.count(chests => chests > 0) <= @lots.high
+  @lots.low <= recipe.count(chests => chests > 0) <= @lots.high and @musts.has(recipe)
 }
 
 // Shrinks the box to what the rules leave of it. Returns false if they leave nothing.
@@ -125,6 +130,8 @@ pub fn Picking.tighten(self, edit box: [Range]) -> Bool {
     box[lot] = limit.fit(box[lot])
     if box[lot].low > box[lot].high { return false }
   }
+
+  if not @musts.make_room(@lots.high, edit box) { return false }
 
   used = box.count(range => range.low > 0)
   usable = box.count(range => range.high > 0)
