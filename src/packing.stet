@@ -38,6 +38,9 @@ pub fn find_plan(day: Day, needs: [List<Need>], steps: Size, edit meter: Meter) 
     failures += 1
     if failures % max_failures != 0 { continue }
 
+    // If counting picks has never turned a recipe down, this is only a slower way of jostling.
+    if scarce.is_empty() { break }
+
     for edit entry in draft {
       if rng.chance(chance_of_emptying) { entry = none }
     }

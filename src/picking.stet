@@ -54,17 +54,19 @@ pub fn of_order(lots: [Lot], order: Order) -> Picking? {
       if fills(lots, order, recipe) { picking.admits(recipe) }
     }
 
-    picking.add(lots, order, target)
+    picking.add(lots, target)
   }
 
-  if picking.lots.high < lots.size { picking.musts = musts.of_order(lots, order) }
+  // With more lots to spare than this, the origins hardly limit the choice of them.
+  origin_count = order.targets.count(target => target.item is :average(:share(_)))
+  if picking.lots.high <= origin_count + 1 { picking.add_origins(lots, order) }
 
   picking
 }
 
-fn Picking.add(edit self, lots: [Lot], order: Order, target: Target) {
+fn Picking.add(edit self, lots: [Lot], target: Target) {
   claim every recipe: Recipe {
-    if fills(lots, order, recipe)
+    if recipe.size == lots.size
         and (old self).admits(recipe)
         and is_on_target(lots, target, recipe) {
       @admits(recipe)
@@ -73,14 +75,7 @@ fn Picking.add(edit self, lots: [Lot], order: Order, target: Target) {
 
   Target { low, high, .. } = target
   match target.item {
-    :average(:score(_)) => {}
-
-    // This shows how many lots it takes to fill an order that allows little of any one origin.
-    :average(:share(origin)) => for at, lot in lots {
-      if lot.origin != origin { continue }
-
-      @limits[at].high = min(@limits[at].high, most_chests(lots, at, order, target))
-    }
+    :average(_) => {}
     :lots => @lots = Range { low: max(@lots.low, low), high: min(@lots.high, high) }
     :chests_per_lot => for at, lot in lots {
       edit limit = @limits[at]
@@ -90,6 +85,27 @@ fn Picking.add(edit self, lots: [Lot], order: Order, target: Target) {
     :lot(at) => {
       edit limit = @limits[at]
       (limit.low, limit.high) = (max(limit.low, low), min(limit.high, high))
+    }
+  }
+}
+
+// An order takes many lots if it must have many origins, or allows little of any one.
+fn Picking.add_origins(edit self, lots: [Lot], order: Order) {
+  proved require every recipe: Recipe {
+    if fills(lots, order, recipe) { @admits(recipe) }
+  }
+
+  claim every recipe: Recipe {
+    if fills(lots, order, recipe) { @admits(recipe) }
+  }
+
+  @musts = musts.of_order(lots, order)
+  for target in order.targets {
+    :average(:share(origin)) = target.item else continue
+    for at, lot in lots {
+      if lot.origin == origin {
+        @limits[at].high = min(@limits[at].high, most_chests(lots, at, order, target))
+      }
     }
   }
 }

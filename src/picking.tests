@@ -27,7 +27,7 @@ test "tightening a box loses no recipe, and decides a box that has only one" (se
 test "a lot gives no more than its origin's share of the heaviest blend" {
   assam = Lot { name: "", origin: "Assam", grams: 50_000, cents: 1, chests: 99, scores: [] }
   targets = [
-    Target { item: :lots, low: 0, high: 4 },
+    Target { item: :lots, low: 0, high: 2 },
     Target { item: :average(:share("Assam")), low: 0, high: each(20_000, 22_499) },
   ]
 
