@@ -17,9 +17,11 @@ import ./tea { Lot, Order, Plan, Recipe }
 
 const first_effort = Effort { rounds: 60, quick: 100, thorough: 1_000 }
 
-// Counting picks gets this many steps at first. On a larger day than this it would hold up the
-// rest.
+// Counting picks gets this many steps at first, besides those for finding each need.
 const first_count_steps = 50_000
+const steps_per_need = 500
+
+// On a larger day it would hold up the search for a plan.
 const max_lots_to_count = 200
 const max_orders_to_count = 20
 
@@ -193,8 +195,8 @@ fn count_picks(day: Day, edit best: Best, edit meter: Meter) -> Bool {
   is_small = day.lots.size <= max_lots_to_count and day.orders.size <= max_orders_to_count
   if not (is_small and day.has_picking_rules()) { return false }
 
-  steps = max(meter.steps / 2, first_count_steps)
-  needs = needs_of(day, steps / 100, edit meter)
+  steps = max(meter.steps / 4, first_count_steps)
+  needs = needs_of(day, steps_per_need, edit meter)
   stock = day.lots.map(lot => Size(lot.chests))
   if find_crowding(needs, stock, steps, edit meter) is not none { return true }
 
