@@ -206,6 +206,36 @@ def split_picks(rng):
     return lots, orders, is_possible
 
 
+def fixed_picks(rng):
+    """Every pick is the same size, so what's left over in each lot of Assam is no use."""
+    lots, pick, is_possible = {}, rng.randint(3, 5), rng.random() < 0.4
+    counts = [rng.randint(1, 3) for _ in range(rng.randint(4, 15))]
+    lacking = sum(counts) - (not is_possible)
+    while lacking:
+        count = min(lacking, rng.randint(1, 3))
+        add_lot(rng, lots, "Assam", 50, count * pick + rng.randrange(pick))
+        lacking -= count
+    for _ in range(60):
+        add_lot(rng, lots, "Kenya", 50, 40)
+
+    shares = [(100 * count // 8 - rng.randint(0, 10), 100) for count in counts]
+    ranges = [{"kg": around(rng, 8 * pick), "Assam %": share, "chests per lot": (pick, pick)} for share in shares]
+    return lots, {f"O{at}": order for at, order in enumerate(ranges)}, is_possible
+
+
+def several_lots(rng):
+    """Each order is pure Assam from at least so many lots, and no lot can serve two."""
+    lots, pick, is_possible = {}, rng.randint(2, 4), rng.random() < 0.4
+    counts = [rng.randint(2, 4) for _ in range(rng.randint(4, 15))]
+    for _ in range(sum(counts) - (not is_possible)):
+        add_lot(rng, lots, "Assam", 50, 2 * pick - 1)
+    add_plenty(rng, lots, [50])
+
+    rules = {"Assam %": (100, 100), "chests per lot": (pick, 10**6)}
+    ranges = [{"kg": (50 * count * pick, 50 * count * pick + 200), "lots": (count, 10**6), **rules} for count in counts]
+    return lots, {f"O{at}": order for at, order in enumerate(ranges)}, is_possible
+
+
 def one_lot_orders(rng, lots, picks):
     """Returns an order for each pick, and fills the stock with lots that are too small for any."""
     for _ in range(rng.choice([30, 60, 150]) - len(lots)):

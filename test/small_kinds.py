@@ -25,9 +25,18 @@ expect_answers(kinds.even_picks, range(20), within="0")
 expect_answers(kinds.even_shares, range(20), within="0")
 expect_answers(kinds.many_origins, range(40), within="0")
 expect_answers(kinds.many_held_origins, range(20), within="100")
-for kind in [kinds.last_chest, kinds.last_chest_of_two, kinds.last_strong_chest]:
-    expect_answers(kind, range(12), within="100")
-for kind in [kinds.shared_lots, kinds.split_picks, kinds.single_lots, kinds.perfect_fit, kinds.two_lots]:
+for kind in [
+    kinds.last_chest,
+    kinds.last_chest_of_two,
+    kinds.last_strong_chest,
+    kinds.shared_lots,
+    kinds.split_picks,
+    kinds.fixed_picks,
+    kinds.several_lots,
+    kinds.single_lots,
+    kinds.perfect_fit,
+    kinds.two_lots,
+]:
     expect_answers(kind, range(12), within="100")
 
 # Here a solution's cost is just past the hunt's goal, and the exact floor is just short of it.
