@@ -20,7 +20,7 @@ const max_parts = 4
 // lot's rate, up to `enough`, and earns a credit for each `unit` of that, or part of one.
 pub type Need {
   rates: List<Int>,
-  smallest: List<Int>,  // The fewest chests that the order may take from each lot.
+  picks: List<Range>,  // What the order may take from each lot, if it takes any.
   enough: Int,
   unit: Int,
   is_debit: Bool = false,  // Whether picks count against the order, which makes it a limit.
@@ -29,8 +29,10 @@ pub type Need {
   claim none_negative(@rates)
 
 pub spec fn Need.credit(self, lot: Int, chests: Int) -> Int {
-  if chests < max(item(@smallest, lot), 1) { return 0 }
-  earned = min(item(@rates, lot) * chests, @enough).ceil_div(@unit)
+  pick = @picks.get(lot) else return 0
+  taken = min(chests, pick.high)
+  if taken < max(pick.low, 1) { return 0 }
+  earned = min(item(@rates, lot) * taken, @enough).ceil_div(@unit)
   if @is_debit { -earned } else { earned }
 }
 
@@ -43,9 +45,9 @@ pub spec fn meets(needs: [Need], recipe: [Int]) -> Bool {
   every need in needs { need.credit_up_to(recipe, recipe.size) >= need.amount }
 }
 
-spec fn keeps_to(smallest: [Int], recipe: [Int]) -> Bool {
-  every lot in 0..recipe.size {
-    recipe[lot] == 0 or recipe[lot] >= max(item(smallest, lot), 1)
+spec fn keeps_to(picks: [Range], recipe: [Int]) -> Bool {
+  recipe.size == picks.size and every lot, pick in picks {
+    recipe[lot] == 0 or max(pick.low, 1) <= recipe[lot] <= pick.high
   }
 }
 
@@ -55,9 +57,9 @@ pub fn Need.most_for(self, lot: Size, pick: Range) -> Int {
     if pick.low <= chests <= pick.high { @credit(lot, chests) <= result }
   }
 
-  chests = if @is_debit { pick.low } else { pick.high }
-  if chests < max(@smallest[lot], 1) { return 0 }
-  earned = min(@rates[lot] * chests, @enough).ceil_div(@unit)
+  taken = min(if @is_debit { pick.low } else { pick.high }, @picks[lot].high)
+  if taken < max(@picks[lot].low, 1) { return 0 }
+  earned = min(@rates[lot] * taken, @enough).ceil_div(@unit)
   if @is_debit { -earned } else { earned }
 }
 
@@ -74,19 +76,9 @@ pub fn of_order(
     if blend.admits(box, recipe) { meets(result, recipe) }
   }
 
-  var smallest = List<Int>(), needs = List<Need>()
-  if blend.picking is some(picking) {
-    smallest = picking.limits.map(limit => limit.smallest)
-    needs = lot_counts(picking, smallest)
-  } else {
-    smallest = List.filled(lots.size, 1)
-  }
-
-  prove every recipe: Recipe {
-    if blend.admits(box, recipe) { keeps_to(smallest, recipe) }
-  }
-
-  for rates in teas(lots, blend, box) {
+  picks = allowed_picks(blend, box, edit meter)
+  var needs = if blend.picking is some(picking) { lot_counts(picking, picks) } else { List<Need>() }
+  for rates in teas(lots, blend, picks) {
     invariant every recipe: Recipe {
       if blend.admits(box, recipe) { meets(needs, recipe) }
     }
@@ -95,24 +87,50 @@ pub fn of_order(
     :at_least(least) = recipes.search(blend, rates, box, edit hunt, edit meter) else continue
     if not (1 <= least <= tea.max_order_grams) { continue }
 
-    needs.append(tea_counts(rates, smallest, Int(least), units(Int(least), rates, blend, box)))
+    needs.append(tea_counts(rates, picks, Int(least), units(Int(least), rates, picks)))
   }
 
   needs
 }
 
-// The two ends of the order's range of lots.
-fn lot_counts(picking: Picking, smallest: [Int]) -> List<Need> {
+fn allowed_picks(blend: Blend, box: [Range], edit meter: Meter) -> List<Range> {
+  claim result.size == box.size
   claim every recipe: Recipe {
-    if picking.admits(recipe) and keeps_to(smallest, recipe) { meets(result, recipe) }
+    if blend.admits(box, recipe) { keeps_to(result, recipe) }
+  }
+
+  picking = blend.picking else return copy box
+  var picks = List.filled_by(box.size, lot => picking.limits[lot].fit(Range { ..box[lot], low: 1 }))
+
+  // A lot that the order's other ranges rule out mustn't count toward the lots that it has to use.
+  if picking.lots.low <= 1 { return picks }
+
+  for lot in 0..box.size {
+    invariant picks.size == box.size and every recipe: Recipe {
+      if blend.admits(box, recipe) { keeps_to(picks, recipe) }
+    }
+
+    var with_lot = copy box, hunt = Hunt { steps_left: 1 }
+    with_lot[lot].low = max(with_lot[lot].low, 1)
+    floor = recipes.search(blend, List.filled(box.size, 0), with_lot, edit hunt, edit meter)
+    if floor is :unreachable { picks[lot].high = 0 }
+  }
+
+  picks
+}
+
+// The two ends of the order's range of lots.
+fn lot_counts(picking: Picking, picks: [Range]) -> List<Need> {
+  claim every recipe: Recipe {
+    if picking.admits(recipe) and keeps_to(picks, recipe) { meets(result, recipe) }
   }
 
   Range { low, high } = picking.lots
   rates = List.filled(picking.limits.size, 1)
-  fewest = Need { rates, smallest: copy smallest, enough: 1, unit: 1, amount: low }
+  fewest = Need { rates, picks: copy picks, enough: 1, unit: 1, amount: low }
   most = Need { ..fewest, is_debit: true, amount: -high }
   prove every recipe: Recipe {
-    if picking.admits(recipe) and keeps_to(smallest, recipe) { meets([fewest, most], recipe) }
+    if picking.admits(recipe) and keeps_to(picks, recipe) { meets([fewest, most], recipe) }
   } by {
     each_pick_counts_once(fewest, recipe, recipe.size)
     each_pick_counts_once(most, recipe, recipe.size)
@@ -125,10 +143,10 @@ fn lot_counts(picking: Picking, smallest: [Int]) -> List<Need> {
 }
 
 // At least `enough` of a tea, counted in each of these units.
-fn tea_counts(rates: [Int], smallest: [Int], enough: Int, units: [Unit]) -> List<Need> {
+fn tea_counts(rates: [Int], picks: [Range], enough: Int, units: [Unit]) -> List<Need> {
   proved require none_negative(rates), enough >= 1
   claim every recipe: Recipe {
-    if keeps_to(smallest, recipe) and recipe.size == rates.size and dot(rates, recipe) >= enough {
+    if keeps_to(picks, recipe) and recipe.size == rates.size and dot(rates, recipe) >= enough {
       meets(result, recipe)
     }
   } by {
@@ -139,7 +157,7 @@ fn tea_counts(rates: [Int], smallest: [Int], enough: Int, units: [Unit]) -> List
 
   units.map(unit => Need {
     rates: copy rates,
-    smallest: copy smallest,
+    picks: copy picks,
     enough,
     unit,
     amount: enough.ceil_div(unit),
@@ -147,7 +165,7 @@ fn tea_counts(rates: [Int], smallest: [Int], enough: Int, units: [Unit]) -> List
 }
 
 proof fn each_pick_counts_once(need: Need, recipe: [Int], size: Int) {
-  require need.enough == 1, need.unit == 1, keeps_to(need.smallest, recipe)
+  require need.enough == 1, need.unit == 1, keeps_to(need.picks, recipe)
   require 0 <= size <= recipe.size, need.rates.size == recipe.size
   require every rate in need.rates { rate == 1 }
   claim need.credit_up_to(recipe, size)
@@ -159,7 +177,7 @@ proof fn each_pick_counts_once(need: Need, recipe: [Int], size: Int) {
 
 // Rounding each pick up loses nothing, and nor does stopping at enough.
 proof fn credits_cover_the_tea(need: Need, recipe: [Int], size: Int) {
-  require not need.is_debit, keeps_to(need.smallest, recipe), 0 <= size <= recipe.size
+  require not need.is_debit, keeps_to(need.picks, recipe), 0 <= size <= recipe.size
   claim need.credit_up_to(recipe, size) >= 0
   claim need.credit_up_to(recipe, size) * need.unit
     >= min(dot_up_to(need.rates, recipe, size), need.enough)
@@ -174,12 +192,12 @@ type Unit = Int where it >= 1
 
 // The kinds of tea that the order may not be able to do without. Each has the weights of its lots'
 // chests, in the largest unit that divides them, and a 0 for every other lot.
-fn teas(lots: [Lot], blend: Blend, box: [Range]) -> List<Row> {
+fn teas(lots: [Lot], blend: Blend, picks: [Range]) -> List<Row> {
   claim every rates in result { none_negative(rates) and rates.size == lots.size }
 
   var teas = List<Row>()
-  for group in groups(lots, blend, box).first_items(max_teas) {
-    is_in = List.filled_by(lots.size, lot => group[lot] > 0 and largest_pick(blend, box, lot) > 0)
+  for group in groups(lots, blend, picks).first_items(max_teas) {
+    is_in = List.filled_by(lots.size, lot => group[lot] > 0 and picks[lot].high > 0)
     var step = 0
     for at, lot in lots {
       if is_in[at] { step = step.gcd(lot.grams) }
@@ -197,11 +215,11 @@ fn teas(lots: [Lot], blend: Blend, box: [Range]) -> List<Row> {
   teas
 }
 
-fn groups(lots: [Lot], blend: Blend, box: [Range]) -> List<Row> {
+fn groups(lots: [Lot], blend: Blend, picks: [Range]) -> List<Row> {
   var groups: List<Row> = [List.filled(lots.size, 1)] + blend.teas()
   picking = blend.picking else return groups
   if picking.lots.high == 1 {
-    return [List.filled_by(lots.size, lot => Int(fills_alone(lots, blend, picking, box, lot)))]
+    return [List.filled_by(lots.size, lot => Int(fills_alone(lots, blend, picks[lot], lot)))]
   }
 
   for required, limit in picking.limits {
@@ -213,24 +231,20 @@ fn groups(lots: [Lot], blend: Blend, box: [Range]) -> List<Row> {
   groups
 }
 
-fn fills_alone(lots: [Lot], blend: Blend, picking: Picking, box: [Range], lot: Size) -> Bool {
+// Whether the lot could make up the order's weight by itself, and meet its averages.
+fn fills_alone(lots: [Lot], blend: Blend, pick: Range, lot: Size) -> Bool {
   least = blend.spans[0].low else panic("the first row is the weight")
   var recipe = List.filled(lots.size, 0)
-  recipe[lot] =
-    picking.limits[lot].fit(Range { ..box[lot], low: least.ceil_div(lots[lot].grams) }).low
-  Space { box: copy box, spans: blend.spans }.has(blend.rows, recipe) and picking.has(recipe)
-}
-
-fn largest_pick(blend: Blend, box: [Range], lot: Size) -> Int {
-  picking = blend.picking else return box[lot].high
-  picking.limits[lot].fit(box[lot]).high
+  recipe[lot] = max(pick.low, least.ceil_div(lots[lot].grams))
+  box = List.filled(lots.size, Range { low: 0, high: pick.high })
+  Space { box, spans: blend.spans }.has(blend.rows, recipe)
 }
 
 // These count the tea itself, and then its picks: as large as they come, or just short of all of
 // it, of half of it, and so on.
-fn units(enough: Int, rates: [Int], blend: Blend, box: [Range]) -> List<Unit> {
+fn units(enough: Int, rates: [Int], picks: [Range]) -> List<Unit> {
   var largest = 1
-  for lot, rate in rates { largest = max(largest, rate * largest_pick(blend, box, lot)) }
+  for lot, rate in rates { largest = max(largest, rate * picks[lot].high) }
 
   var units: List<Unit> = [1]
   units.push_unique(min(largest, enough))
