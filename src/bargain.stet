@@ -130,7 +130,7 @@ fn hunts_to_beat(
   costs = tariff.costs(day.lots)
   best.map(recipe => {
     cost = total(costs, recipe)
-    tolerance = if is_rough { Int(cost / 1_000_000) } else { tariff.weight / (4 * best.size) }
+    tolerance = if is_rough { cost / 1_000_000 } else { tariff.weight / (4 * best.size) }
     var hunt = Hunt { steps_left: steps, tolerance }
     hunt.aim_below(cost)
     hunt

@@ -20,7 +20,7 @@ const long_empty_hunt = 1_000
 // What a search looks for, and what it has found.
 pub data Hunt {
   steps_left: Int,
-  tolerance: Int = 0,          // A saving of this much or less isn't worth looking for.
+  tolerance: i128 = 0,         // A saving of this much or less isn't worth looking for.
   goal: Floor = :unreachable,  // Only recipes that cost less than this are of interest.
   found: List<Recipe> = [],    // Each is cheaper than the one before.
   deepest: Int = 0,            // The most levels that it has held at once, for tests.
