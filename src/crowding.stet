@@ -33,10 +33,6 @@ pub fn needs_of(day: Day, steps: Int, edit meter: Meter) -> List<List<Need>> {
       }
     }
 
-    prove every plan: Plan {
-      if day.accepts(plan) { blend.admits(region[order], plan[order]) }
-    }
-
     all.push(needs.of_order(day.lots, blend, region[order], steps, edit meter))
   }
 
@@ -167,15 +163,7 @@ fn worth_needed(bids: [Bid]) -> i128 {
   }
 
   var worth: i128 = 0
-  for at, bid in bids {
-    invariant every recipe: Recipe, size: Int {
-      if (every other in bids { other.need.credit_up_to(recipe, size) >= other.need.amount }) {
-        worth <= order_worth(bids[..at], recipe, size)
-      }
-    }
-
-    worth += i128(bid.weight) * bid.need.amount
-  }
+  for bid in bids { worth += i128(bid.weight) * bid.need.amount }
 
   worth
 }

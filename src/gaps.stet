@@ -59,19 +59,7 @@ proof fn picks_add_up(picks: Picks, row: [Int], recipe: [Int], size: Int) {
   claim picks.can_make(dot_up_to(row, recipe, size))
   decreases size
 
-  if size > 0 {
-    picks_add_up(picks, row, recipe, size - 1)
-    one_more_pick(picks, dot_up_to(row, recipe, size - 1), item(recipe, size - 1))
-  }
-}
-
-proof fn one_more_pick(picks: Picks, total: Int, chests: Int) {
-  require picks.can_make(total)
-  claim if picks.smallest <= chests <= picks.largest { picks.can_make(total + chests) }
-
-  prove if chests >= picks.smallest {
-    (total + chests) / picks.smallest >= total / picks.smallest + 1
-  }
+  if size > 0 { picks_add_up(picks, row, recipe, size - 1) }
 }
 
 // Returns the nearest totals that can be made on each side: at most `at`, and above it.

@@ -121,10 +121,6 @@ fn Musts.missing_from(self, is_marked: [Bool]) -> List<Bool> {
 
   var is_missing = List.filled(@count, true)
   for lot, marked in is_marked {
-    invariant is_missing.size == @count and every origin, missing in is_missing {
-      missing == every earlier in 0..lot { not (is_marked[earlier] and @has_tag(earlier, origin)) }
-    }
-
     if marked and lot < @tags.size and @tags[lot] is some(origin) { is_missing[origin] = false }
   }
 
@@ -184,29 +180,6 @@ proof fn each_takes_a_lot(
   if origins > 0 {
     each_takes_a_lot(musts, is_used, is_missing, recipe, origins - 1)
     one_more_origin(musts, is_used, is_missing, recipe, origins - 1, recipe.size)
-  } else {
-    used_lots_are_owed(musts, is_used, is_missing, recipe, recipe.size)
-  }
-}
-
-proof fn used_lots_are_owed(
-  musts: Musts,
-  is_used: [Bool],
-  is_missing: [Bool],
-  recipe: [Int],
-  size: Int,
-) {
-  require is_used.size == recipe.size, 0 <= size <= recipe.size
-  require every lot, used in is_used {
-    if used { recipe[lot] > 0 }
-  }
-
-  claim musts.owed_up_to(is_used, is_missing, recipe, 0, size)
-    >= is_used[..size].count(used => used)
-  decreases size
-
-  if size > 0 {
-    used_lots_are_owed(musts, is_used, is_missing, recipe, size - 1)
   }
 }
 

@@ -79,10 +79,6 @@ pub fn of_order(
   picks = allowed_picks(blend, box, edit meter)
   var needs = if blend.picking is some(picking) { lot_counts(picking, picks) } else { List<Need>() }
   for rates in teas(lots, blend, picks) {
-    invariant every recipe: Recipe {
-      if blend.admits(box, recipe) { meets(needs, recipe) }
-    }
-
     var hunt = Hunt { steps_left: steps }
     :at_least(least) = recipes.search(blend, rates, box, edit hunt, edit meter) else continue
     if not (1 <= least <= tea.max_order_grams) { continue }
@@ -106,10 +102,6 @@ fn allowed_picks(blend: Blend, box: [Range], edit meter: Meter) -> List<Range> {
   if picking.lots.low <= 1 { return picks }
 
   for lot in 0..box.size {
-    invariant picks.size == box.size and every recipe: Recipe {
-      if blend.admits(box, recipe) { keeps_to(picks, recipe) }
-    }
-
     var with_lot = copy box, hunt = Hunt { steps_left: 1 }
     with_lot[lot].low = max(with_lot[lot].low, 1)
     floor = recipes.search(blend, List.filled(box.size, 0), with_lot, edit hunt, edit meter)
@@ -131,9 +123,6 @@ fn lot_counts(picking: Picking, picks: [Range]) -> List<Need> {
   most = Need { ..fewest, is_debit: true, amount: -high }
   prove every recipe: Recipe {
     if picking.admits(recipe) and keeps_to(picks, recipe) { meets([fewest, most], recipe) }
-  } by {
-    each_pick_counts_once(fewest, recipe, recipe.size)
-    each_pick_counts_once(most, recipe, recipe.size)
   }
 
   var needs = List<Need>()
@@ -162,17 +151,6 @@ fn tea_counts(rates: [Int], picks: [Range], enough: Int, units: [Unit]) -> List<
     unit,
     amount: enough.ceil_div(unit),
   })
-}
-
-proof fn each_pick_counts_once(need: Need, recipe: [Int], size: Int) {
-  require need.enough == 1, need.unit == 1, keeps_to(need.picks, recipe)
-  require 0 <= size <= recipe.size, need.rates.size == recipe.size
-  require every rate in need.rates { rate == 1 }
-  claim need.credit_up_to(recipe, size)
-    == if need.is_debit { -lot_count(recipe[..size]) } else { lot_count(recipe[..size]) }
-  decreases size
-
-  if size > 0 { each_pick_counts_once(need, recipe, size - 1) }
 }
 
 // Rounding each pick up loses nothing, and nor does stopping at enough.

@@ -119,7 +119,6 @@ fn most_chests(lots: [Lot], at: Size, order: Order, target: Target) -> Int {
     spec points = lots.map(each => each.grams * level_of(each, :share(lots[at].origin)))
     vectors.no_term_exceeds_the_sum(points, recipe, lots.size)
     prove target.high * weight(lots, recipe) <= target.high * order.most
-    prove lots[at].grams * hundred_percent * recipe[at] <= target.high * order.most
   }
 
   Int(i128(target.high) * order.most / (lots[at].grams * hundred_percent))

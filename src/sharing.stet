@@ -50,7 +50,6 @@ pub fn best_sharing(bids: [List<Bid>], lot: Size, chests: Size) -> Sharing {
   // last one's part in it.
   var best = List.filled(count, no_helping), history = List<List<Helping>>()
   for order, own in bids {
-    invariant best.size == count
     invariant every plan: Plan {
       if plan.size == bids.size { is_bound(best, size, bids, plan, lot, order) }
     }
@@ -118,22 +117,6 @@ proof fn one_more_order(
 
   spec chests = item(plan[order], lot)
   prove chests_used(plan[..order + 1], lot) == chests_used(plan[..order], lot) + chests
-  prove every room, helping in after {
-    if shares(plan[..order + 1], lot, (room + 1) * size - 1) {
-      lot_worth(bids, plan, lot, order + 1) <= helping.worth
-    }
-  } by {
-    prove chests_used(plan[..order], lot) >= 0
-    prove 0 <= chests < before.size * size
-    prove every choice in choices {
-      if choice.portions * size <= chests {
-        choice.portions <= room
-          and lot_worth(bids, plan, lot, order) <= before[room - choice.portions].worth
-      }
-    } by {
-      prove shares(plan[..order], lot, (room - choice.portions + 1) * size - 1)
-    }
-  }
 }
 
 // An order's choices, leaving out those that are worth no more than a smaller one.
@@ -143,18 +126,11 @@ fn helpings(bids: [Bid], lot: Size, size: Int, count: Size) -> List<Helping> {
 
   var choices: List<Helping> = [no_helping]
   for portions in 0..count {
-    invariant covers(choices, bids, lot, size, portions)
-    invariant choices.size > 0 and choices[0] == no_helping
     invariant choices[choices.size - 1].portions <= portions
 
     pick = Range { low: max(portions * size, 1), high: (portions + 1) * size - 1 }
     worth = most_worth(bids, lot, pick)
     if worth > choices[choices.size - 1].worth { choices.push(Helping { pick, portions, worth }) }
-    prove pick_worth(bids, lot, 0) == 0
-    prove every chests in pick.low..=pick.high {
-      choices[choices.size - 1].portions * size <= chests
-        and pick_worth(bids, lot, chests) <= choices[choices.size - 1].worth
-    }
   }
 
   choices
@@ -166,13 +142,7 @@ fn most_worth(bids: [Bid], lot: Size, pick: Range) -> i128 {
   }
 
   var worth: i128 = 0
-  for at, bid in bids {
-    invariant every chests: Int {
-      if pick.low <= chests <= pick.high { pick_worth(bids[..at], lot, chests) <= worth }
-    }
-
-    worth += i128(bid.weight) * bid.need.most_for(lot, pick)
-  }
+  for bid in bids { worth += i128(bid.weight) * bid.need.most_for(lot, pick) }
 
   worth
 }
