@@ -304,3 +304,19 @@ def draw(kind, seed):
         return dict(rng.sample(list(table.items()), len(table)))
 
     return shuffled(lots), shuffled({name: shuffled(ranges) for name, ranges in orders.items()}), is_possible
+
+
+ONE_ORDER = [held_origins, even_picks, even_shares, many_origins]
+MANY_ORDERS = [
+    many_held_origins,
+    last_chest,
+    last_chest_of_two,
+    last_strong_chest,
+    shared_lots,
+    split_picks,
+    fixed_picks,
+    several_lots,
+    single_lots,
+    perfect_fit,
+    two_lots,
+]

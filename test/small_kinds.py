@@ -20,24 +20,10 @@ def expect_answers(kind, seeds, within):
 
 
 # One order's plan has to be proven the cheapest. For more orders, any plan will do.
-expect_answers(kinds.held_origins, range(200), within="0")
-expect_answers(kinds.even_picks, range(20), within="0")
-expect_answers(kinds.even_shares, range(20), within="0")
-expect_answers(kinds.many_origins, range(40), within="0")
-expect_answers(kinds.many_held_origins, range(20), within="100")
-for kind in [
-    kinds.last_chest,
-    kinds.last_chest_of_two,
-    kinds.last_strong_chest,
-    kinds.shared_lots,
-    kinds.split_picks,
-    kinds.fixed_picks,
-    kinds.several_lots,
-    kinds.single_lots,
-    kinds.perfect_fit,
-    kinds.two_lots,
-]:
-    expect_answers(kind, range(12), within="100")
+for kind in kinds.ONE_ORDER:
+    expect_answers(kind, range(200 if kind is kinds.held_origins else 40), within="0")
+for kind in kinds.MANY_ORDERS:
+    expect_answers(kind, range(20 if kind is kinds.many_held_origins else 12), within="100")
 
 # Here a solution's cost is just past the hunt's goal, and the exact floor is just short of it.
 expect_answers(kinds.last_chest_of_two, [50, 68], within="100")
