@@ -100,9 +100,8 @@ arithmetic exact, a chest may weigh up to 10,000 kg and cost up to 1,000,000,000
 
 ## How long it takes
 These are made-up days with four qualities and about 25 chests in an order. Times vary a lot with
-the day. Even a small one may be cut short if it needs nearly all the stock, or if a range is so
-narrow that whole chests can hardly hit it, such as a score of exactly 6.5. With thousands of
-orders, even a plainly impossible day may be cut short.
+the day, and even a small one may be cut short, as the next section says. With thousands of orders,
+even a plainly impossible day may be.
 
 | Lots | Orders | Result |
 |-:|-:|-|
@@ -137,6 +136,32 @@ with ten qualities. The list may be longer than it needs to be if the day is lar
 takes many orders, or if it only arises because chests are whole. With 400 lots and 40 orders, those
 took up to 30 s. It may also be longer if the cause is `lots`, or `chests per lot` on lots that the
 order doesn't name.
+
+## Which small days may be cut short
+These made-up days have up to 150 lots and 15 orders, with unlike orders, any prices and their rows
+in any order. Where a tea or its lots are scarce, there's just enough or one too few. The time is
+until a first plan or a verdict, with `--within 100`. Without that option, a day of several orders
+may use the rest of the minute to look for a cheaper plan. slow/small_day_times.py measures them.
+
+| Kind of day | Days | No answer in a minute | Slowest answer |
+|-|-:|-:|-:|
+| Origins held to a point or two, on ample stock | 400 | 0 | 0.2 s |
+| An origin or a strong tea is down to its last chest | 600 | 0 | 4.7 s |
+| Orders compete for lots under `chests per lot` or `lots` | 1,200 | 0 | 6.4 s |
+| Fifteen one-lot orders use up every chest that suits them | 200 | 0 | 9.2 s |
+| An order's own picking rule rules it out, or nearly does | 600 | 0 | 0.4 s |
+
+These small days may still end with no plan and no verdict:
+
+| Kind of day | Days | No answer in a minute |
+|-|-:|-:|
+| One order for exactly 30% Assam, from 30 lots with chests in half kilos | 8 | 2 |
+| One order for two scores of exactly 6.5, from 60 such lots | 8 | 5 |
+| 15 orders with four taste ranges and picking rules, which need nearly all of 150 lots | 8 | 7 |
+
+Eight days of 10 orders that need nearly all of 60 lots, with no picking rules, each had a plan in
+2 s. Lots that can't go round under a picking rule are only looked for on a day of up to 200 lots
+and 20 orders, so a larger day like that may get no verdict.
 
 ## What's proved
 A plan is valid if it uses whole chests, meets every range exactly and stays within the stock. A
@@ -191,10 +216,10 @@ filled may be cut short with no plan.
 Besides the parts that are named above:
 - That good files are accepted, and that other mistakes, such as a lot or a range that's listed
   twice, are refused with exit code 2. So are the command line and exit code 5.
-- That the search ends, doesn't crash and usually finds good plans quickly. REVIEWS.md has small
-  days that get no answer in minutes. Small random days are compared with a separate solver that
-  tries every plan, and the scripts in test/ check the plans for large days by separate arithmetic
-  in Python.
+- That the search ends, doesn't crash and usually finds good plans quickly. Small random days are
+  compared with a separate solver that tries every plan. The scripts in test/ check the plans for
+  large days by separate arithmetic in Python, and draw days of the kinds above that always got an
+  answer.
 - How soon it stops. It's proved that a search counts no more steps once it has been told to stop.
   The scripts allow it 1 s past the limit or Ctrl-C, and 3 s on a day with 1,000 orders.
 - That the search ends promptly once its plan is near enough, and doesn't just say so at the limit.
@@ -213,8 +238,9 @@ rounding error can slow the search but can't change what it proves.
 |-|-|
 | sheet, stock_file, orders_file | Read the two files |
 | recipes, blend, bounds | Search for one order's cheapest recipe, with exact lower bounds |
-| picking, tolls | Keep that search to the picking rules, and count them in its bounds |
+| picking, tolls, gaps, musts | Keep that search to the picking rules, and count them in its bounds |
+| needs, sharing, crowding | Count each order's picks, to show that the lots can't go round |
 | quotes, price_steps, bargain | Charge premiums on scarce lots, which gives a bound for whole plans |
 | solver, branches, margins | Divide the plans until every branch is ruled out, or the best plan is near enough |
-| simplex, relaxation, pick_advice, market, rationing, scout, jostle, drafts, book | Give advice: multipliers, premiums, shortages and good plans |
+| simplex, relaxation, pick_advice, market, rationing, auction, scout, jostle, packing, drafts, book | Give advice: multipliers, premiums, shortages and good plans |
 | answers, conflicts, report, tables | Explain and print the outcome |

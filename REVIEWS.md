@@ -1,4 +1,5 @@
 # Reviews
+Bugs 1 to 5 have since been fixed. Bug 6 is open.
 
 ## 2027-01-07, at b9cc11d
 I found two bugs, both of the search taking minutes where seconds would do. I saw no wrong plan,
