@@ -124,11 +124,21 @@ pub fn solve(lots: [Lot], orders: [Order], margin: Margin, edit meter: Meter) ->
     }
 
     :at_least(floor) = branch.floor else break
+
+    // This step keeps the proofs about the floor that's quoted quick.
+    prove every plan: Plan {
+      if best.is_beaten_by(day, plan) { floor <= plan_cost(day.lots, plan) }
+    }
+
     if best.settle(floor, margin) is some(outcome) { return outcome }
     if meter.is_stopped { return :cut_short(best.plan, floor) }
 
     // The scout works until it has gone for half as long as the proof has without a find.
     send_scout(day, branch, margin, proof_steps / 2, edit scout, edit best, edit book, edit meter)
+    prove every plan: Plan {
+      if best.is_beaten_by(day, plan) { floor <= plan_cost(day.lots, plan) }
+    }
+
     if best.settle(floor, margin) is some(outcome) { return outcome }
     if scout.take_shortage() is some(shortage)
         and proves_shortage(day, shortage.premiums, edit meter) {
@@ -259,6 +269,10 @@ fn work_on(
 fn Best.settle(self, floor: i128, margin: Margin) -> Outcome? {
   claim if @plan is not none and @goal is :at_least(cents) and cents >= 0 {
     (result is not none) == is_near(cents, floor, margin.thousandths)
+  }
+
+  claim if result is some(:near_enough(plan, quoted)) {
+    @plan == plan and quoted == floor and @goal is :at_least(cents) and floor < cents
   }
 
   plan = try @plan
