@@ -94,6 +94,9 @@ and `FINDIKLI` is `Fındıklı`. The limit of that is that two names which diffe
 such as `Kır` and `Kir`, can't be told apart. They're one origin or one order, and two lots with
 those names are refused. Any other accent still makes another name, so `Cay` isn't `Çay`.
 
+A cell that begins with `"`, such as a ditto mark typed by hand in a column of notes, runs on to the
+next `"`. The rows that it swallows are lost with no warning, even a ban.
+
 Prices may have two decimal places, and weights, scores and percentages three. To keep the
 arithmetic exact, a chest may weigh up to 10,000 kg and cost up to 1,000,000,000, a lot may have
 1,000,000 chests, an order may weigh 1,000,000,000 kg, and scores run from 0 to 10,000.
@@ -130,12 +133,13 @@ gaps, of up to 23% at that point. A far larger day may get no plan in a minute, 
 small lots did, and so may an order that has to use more than about 400 lots.
 
 On a day of up to 400 lots and 40 orders, a few orders that want more of some tea than the stock
-could give, even with split chests, are listed with just the ranges that take part. That covers
-shortages that barred or required lots cause. It usually takes a second or a few, and took up to 20 s
-with ten qualities. The list may be longer than it needs to be if the day is larger, if the conflict
+could give, even with split chests, are listed with just the ranges that take part. That holds
+wherever they are in the file, and covers shortages that barred or required lots cause. It usually
+takes a second or a few, and took up to 20 s with ten qualities. The list may be longer than it needs to be if the day is larger, if the conflict
 takes many orders, or if it only arises because chests are whole. With 400 lots and 40 orders, those
 took up to 30 s. It may also be longer if the cause is `lots`, or `chests per lot` on lots that the
-order doesn't name.
+order doesn't name. With more than about 1,000 caps on named lots, it may be long even within 400
+lots and 40 orders. One conflict of 6 ranges was listed as 1,331.
 
 ## Which small days may be cut short
 These made-up days have up to 150 lots and 15 orders, with unlike orders, any prices and their rows
