@@ -1,10 +1,11 @@
 // Lets the market and the orders answer each other until the premiums settle. The market proposes
 // premiums, and each order looks for its cheapest recipe at those. This is column generation.
 import ./book { Book }
+import ./days { Day, Region }
 import ./floors { Floor, higher }
 import ./market { Market, Mix, Premiums }
 import ./meter { Meter }
-import ./quotes { Day, Region, Tariff, quote }
+import ./quotes { Tariff, quote }
 import ./recipes { Hunt }
 import ./tea { Plan, Recipe }
 import ./vectors { total }

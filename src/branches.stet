@@ -1,8 +1,8 @@
 // Divides the plans into branches, by how many chests one order takes from one lot.
 import ./bargain { Deal }
 import ./bounds { Range }
+import ./days { Day, Region, in_region }
 import ./market { Portion }
-import ./quotes { Day, Region, in_region }
 import ./tea { Plan, Recipe }
 import ./vectors { item }
 

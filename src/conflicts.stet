@@ -1,9 +1,10 @@
 // Explains an impossible day, by leaving out the orders and ranges that aren't needed to make it
 // so.
 import ./bargain { proves_shortage }
+import ./days { Day }
 import ./margins { Margin }
 import ./meter { Meter }
-import ./quotes { Day, Tariff, quote }
+import ./quotes { Tariff, quote }
 import ./rationing { find_shortage }
 import ./recipes { Hunt }
 import ./rules { fills, is_drawn_from, is_on_target, is_valid, level_of }

@@ -4,9 +4,9 @@
 // least the needs are. If the lots can't be worth that much, even when each is shared out in the
 // best way, there's no such plan. This doesn't depend on which of two like lots an order has.
 import ./auction { Auction }
+import ./days { Day }
 import ./meter { Meter }
 import ./needs { Need, meets }
-import ./quotes { Day }
 import ./sharing { Bid, Sharing, best_sharing, lot_worth, pick_worth, shares }
 import ./tea { Plan, Recipe }
 import ./vectors { item }

@@ -1,6 +1,6 @@
 // Plans that are being put together, and the stock that they leave.
 import ./bounds { Range }
-import ./quotes { Day, Region }
+import ./days { Day, Region }
 import ./tea { Plan, Recipe }
 
 // A plan in which some orders may have no recipe yet. It never overdraws the stock.

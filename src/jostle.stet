@@ -4,9 +4,9 @@
 import random
 import ./blend { Blend }
 import ./bounds { Range }
+import ./days { Day }
 import ./drafts { Draft, box_for, completed, unfilled }
 import ./meter { Meter }
-import ./quotes { Day }
 import ./recipes { Hunt }
 import ./tea { Plan, Recipe }
 import ./vectors { none_negative }

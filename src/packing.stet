@@ -2,10 +2,10 @@
 // orders one at a time, and only keeps a recipe if what's left can still go round the others.
 import random
 import ./crowding { find_crowding }
+import ./days { Day }
 import ./drafts { Draft, box_for, box_left, completed, unfilled }
 import ./meter { Meter }
 import ./needs { Need }
-import ./quotes { Day }
 import ./recipes { Hunt }
 import ./tea { Plan, Recipe }
 

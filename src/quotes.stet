@@ -3,55 +3,18 @@
 // Charge a premium on each chest that's used, and refund it on every chest in stock. No valid plan
 // gets dearer by that, since it uses no more than the stock. And the orders are now independent, so
 // the sum of their cheapest recipes, less the refund, is a floor for every plan.
-import ./blend { Blend, admits_every_recipe }
-import ./bounds { Range, in_box }
+import ./days { Day, Region, in_region }
 import ./floors { Floor }
 import ./meter { Meter }
 import ./price_steps
 import ./recipes { Hunt }
-import ./rules { chests_used, cost, is_valid, plan_cost }
-import ./tea { Lot, Order, Plan, Recipe }
-import ./vectors { dot, dot_up_to, item, none_negative, total }
+import ./rules { chests_used, plan_cost }
+import ./tea { Lot, Plan, Recipe }
+import ./vectors { dot, dot_up_to, none_negative, total }
 
 // A tariff's costs are scaled up to about this, so that premiums can be fractions of a cent. It has
 // to be far below the largest Int, since a row's multiplier can be many times a chest's cost.
 const full_scale = 1e12
-
-pub type Day {
-  pub readonly lots: List<Lot>,
-  pub readonly orders: List<Order>,
-  pub readonly blends: List<Blend>,
-  price_step: Int,
-}
-  claim price_steps.divides_prices(@price_step, @lots)
-  claim @blends.size == @orders.size
-  claim every at, order in @orders { admits_every_recipe(@lots, order, @blends[at]) }
-
-pub fn Day.new(take lots: List<Lot>, take orders: List<Order>) -> Day {
-  claim result.lots == old lots and result.orders == old orders
-
-  blends = orders.map(order => blend.of_order(lots, order))
-  price_step = price_steps.largest(lots)
-  Day { lots, orders, blends, price_step }
-}
-
-pub fn Day.has_picking_rules(self) -> Bool { @blends.any(blend => blend.picking is not none) }
-
-// A set of plans: for each order, the range of chests that it may take from each lot.
-pub type Region = List<List<Range>>
-
-pub spec fn in_region(region: Region, plan: [Recipe]) -> Bool {
-  plan.size == region.size and every order in 0..region.size { in_box(region[order], plan[order]) }
-}
-
-pub spec fn Day.accepts(self, plan: [Recipe]) -> Bool { is_valid(@lots, @orders, plan) }
-
-// No valid plan in the region costs less than the floor.
-pub spec fn Day.is_floor(self, region: Region, floor: Floor) -> Bool {
-  every plan: Plan {
-    if @accepts(plan) and in_region(region, plan) { floor.allows(plan_cost(@lots, plan)) }
-  }
-}
 
 pub type Premium = Int where it >= 0
 
@@ -126,20 +89,6 @@ pub fn quote(
   price_steps.round_up(floor, day.price_step, proof_only(day.lots))
 }
 
-pub fn Day.whole_region(self) -> Region {
-  claim every plan: Plan {
-    if @accepts(plan) { in_region(result, plan) }
-  } by {
-    prove every order in 0..plan.size {
-      every lot in 0..@lots.size { plan[order][lot] <= @lots[lot].chests }
-    } by {
-      one_uses_no_more_than_all(plan, order, lot)
-    }
-  }
-
-  List.filled(@orders.size, @lots.map(lot => Range { low: 0, high: lot.chests }))
-}
-
 spec fn charge(rates: [Int], plan: [Recipe]) -> Int { plan.sum(recipe => dot(rates, recipe)) }
 
 proof fn charge_splits(lots: [Lot], weight: Int, premiums: [Int], costs: [Int], plan: [Recipe]) {
@@ -175,9 +124,4 @@ proof fn one_more_lot(rates: [Int], plan: [Recipe], lot: Int) {
   decreases plan.size
 
   if plan.size > 0 { one_more_lot(rates, plan[..plan.size - 1], lot) }
-}
-
-proof fn one_uses_no_more_than_all(plan: [Recipe], order: Int, lot: Int) {
-  require 0 <= order < plan.size, every recipe in plan { none_negative(recipe) }
-  claim item(plan[order], lot) <= chests_used(plan, lot)
 }

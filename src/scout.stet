@@ -4,12 +4,13 @@ import random
 import ./bargain { Effort, bargain }
 import ./book { Book }
 import ./bounds
+import ./days { Day }
 import ./drafts { Draft, box_for, completed, region_left, unfilled }
 import ./floors { Floor }
 import ./jostle { Jostle }
 import ./market { Mix, Premiums }
 import ./meter { Meter }
-import ./quotes { Day, Tariff }
+import ./quotes { Tariff }
 import ./rationing { Shortage, find_shortage }
 import ./recipes { Hunt }
 import ./rules { cents_of_plan }

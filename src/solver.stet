@@ -5,12 +5,12 @@ import ./bargain { Effort, bargain, main_recipes, proves_shortage }
 import ./book { Book }
 import ./branches { Cut, choose_cut, region_of, survives }
 import ./crowding { find_crowding, needs_of }
+import ./days { Day, in_region }
 import ./floors { Floor, higher }
 import ./margins { Margin }
 import ./market { Premiums }
 import ./meter { Meter }
 import ./packing
-import ./quotes { Day, in_region }
 import ./rules { cents_of_plan, check_plan, is_near, is_valid, plan_cost }
 import ./scout { Scout }
 import ./tea { Lot, Order, Plan, Recipe }
