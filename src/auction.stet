@@ -38,9 +38,9 @@ pub fn Auction.propose(edit self, edit meter: Meter) -> List<List<Int>>? {
     if meter.is_stopped { break }
 
     meter.spend(1 + (@simplex.variable_count() - @column_count) * @column_count / 500)
-    outcome = @simplex.solve(pivots_per_pass, -smallest_shortfall)
-    if @simplex.cost() > -smallest_shortfall or outcome is :infeasible(_) { break }
-    if outcome is :optimal { return @weights() }
+    status = @simplex.solve(pivots_per_pass, -smallest_shortfall)
+    if @simplex.cost() > -smallest_shortfall or status is :infeasible(_) { break }
+    if status is :optimal { return @weights() }
   }
 
   none

@@ -3,7 +3,7 @@ import ./samples
 
 with Alarm = samples.never_ring()
 
-fn deal_for(sample: samples.Day) -> Deal {
+fn deal_for(sample: samples.Sample) -> Deal {
   day = Day(sample.lots, sample.orders)
   var book = Book(day.orders.size), meter = Meter()
   start = List.filled(day.lots.size, 0.0)

@@ -6,7 +6,7 @@ import ./tea { Target }
 with Alarm = samples.never_ring()
 
 test "keeps only the orders and ranges that compete" {
-  samples.Day { lots, orders } = samples.contested_day()
+  samples.Sample { lots, orders } = samples.contested_day()
   strong = orders[1]
   assam = Target { item: :average(:share("Assam")), low: 1, high: 100_000 }
   picky = Order { ..strong, name: "Picky", targets: strong.targets + [assam] }
@@ -15,7 +15,7 @@ test "keeps only the orders and ranges that compete" {
 }
 
 test "the conflict is impossible, and needs each of its orders" (seed: u64) {
-  samples.Day { lots, orders } = each(samples.small_day(seed, 3), samples.picky_day(seed, 3))
+  samples.Sample { lots, orders } = each(samples.small_day(seed, 3), samples.picky_day(seed, 3))
   if samples.lowest_cost(lots, orders) is not none { return }
 
   conflict = narrow_down(lots, orders)
@@ -27,7 +27,7 @@ test "the conflict is impossible, and needs each of its orders" (seed: u64) {
 }
 
 test "the conflict needs each of its ranges, and they're all the user's own" (seed: u64) {
-  samples.Day { lots, orders } = each(samples.small_day(seed, 2), samples.picky_day(seed, 2))
+  samples.Sample { lots, orders } = each(samples.small_day(seed, 2), samples.picky_day(seed, 2))
   if samples.lowest_cost(lots, orders) is not none { return }
 
   conflict = narrow_down(lots, orders)
@@ -45,7 +45,7 @@ test "the conflict needs each of its ranges, and they're all the user's own" (se
 
 test "an order that's impossible by itself is found in a few trials"
     with Alarm = samples.ring_after(5) {
-  samples.Day { lots, orders } = samples.contested_day()
+  samples.Sample { lots, orders } = samples.contested_day()
   fussy = Order {
     ..orders[1],
     name: "Fussy",
@@ -62,7 +62,7 @@ test "when time is up, nothing is left out" with Alarm = samples.ring_after(0) {
 
 // Each trial copies the whole day, so 3,000 orders once took 9.7 s to stop at a limit of 3 s.
 test "once the alarm has rung, no more trials are set up" {
-  samples.Day { lots, orders } = samples.contested_day()
+  samples.Sample { lots, orders } = samples.contested_day()
   quiet_checks = each(0..9)
   with Alarm = samples.ring_after(quiet_checks) {
     _ = narrow_down(lots[..2], [orders[1], orders[0], Order { ..orders[1], name: "Picky" }])
@@ -71,7 +71,7 @@ test "once the alarm has rung, no more trials are set up" {
 }
 
 test "too little tea is blamed on the weights alone" {
-  samples.Day { lots, orders } = samples.contested_day()
+  samples.Sample { lots, orders } = samples.contested_day()
   expect narrow_down(lots[..1], orders) == orders.map(order => Order { ..order, targets: [] })
 }
 

@@ -4,7 +4,7 @@ import ./tea { Lot, Order, Target }
 
 with Alarm = samples.never_ring()
 
-fn scarce_lots(sample: samples.Day) -> List<Size>? {
+fn scarce_lots(sample: samples.Sample) -> List<Size>? {
   var meter = Meter()
   needs = needs_of(Day(sample.lots, sample.orders), 100, edit meter)
   find_crowding(needs, sample.lots.map(lot => Size(lot.chests)), 10_000, edit meter)
@@ -25,12 +25,12 @@ test "four lots of 6 chests can serve four orders for 4 chests, but not five" {
   ]
 
   order = Order { name: "", least: 980_000, most: 1_020_000, targets }
-  expect scarce_lots(samples.Day { lots, orders: List.filled(4, order) }) is none
-  expect scarce_lots(samples.Day { lots, orders: List.filled(5, order) }) == [0, 1, 2, 3]
+  expect scarce_lots(samples.Sample { lots, orders: List.filled(4, order) }) is none
+  expect scarce_lots(samples.Sample { lots, orders: List.filled(5, order) }) == [0, 1, 2, 3]
 }
 
 test "once the alarm has rung, it takes no more steps" with Alarm = samples.ring_after(0) {
   day = samples.contested_day()
-  expect scarce_lots(samples.Day { ..day, lots: copy day.lots[..1] }) is none
+  expect scarce_lots(samples.Sample { ..day, lots: copy day.lots[..1] }) is none
   expect Alarm.check.calls.size == 1
 }

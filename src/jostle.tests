@@ -4,7 +4,7 @@ import ./samples
 
 with Alarm = samples.never_ring()
 
-fn jostled(sample: samples.Day, take draft: Draft) -> Plan? {
+fn jostled(sample: samples.Sample, take draft: Draft) -> Plan? {
   day = Day(sample.lots, sample.orders)
   var jostle = Jostle(draft), meter = Meter()
   for _ in 0..20 {

@@ -20,7 +20,7 @@ fn is_met(need: Need, recipe: [Int]) -> Bool {
 }
 
 test "every recipe that fills an order meets all its needs" (seed: u64) {
-  samples.Day { lots, orders } = each(samples.small_day(seed, 1), samples.picky_day(seed, 1))
+  samples.Sample { lots, orders } = each(samples.small_day(seed, 1), samples.picky_day(seed, 1))
   needs = needs_for(lots, orders[0])
   for recipe in samples.all_recipes(lots) {
     if samples.suits(lots, orders[0], recipe) { expect needs.all(need => is_met(need, recipe)) }

@@ -2,15 +2,15 @@
 // item is "kg", a quality such as "strength", an origin's percentage such as "Assam %", or a
 // picking rule: "lots", "chests per lot" or a lot such as "lot AS-101".
 import unicode
-import ./sheet { Row, Sheet, are_distinct, is_same_name, name_key, same_name }
+import ./sheet { SheetRow, Sheet, are_distinct, is_same_name, name_key, same_name }
 import ./tea { Item, Lot, Measure, Order, OrderGrams, Stock, Target }
 
 type Columns { order: Size, item: Size, min: Size, max: Size }
 
 // An order whose rows are still being read.
-type Draft {
+type PendingOrder {
   name: Text,
-  first_row: Row,
+  first_row: SheetRow,
   grams: (OrderGrams, OrderGrams)? = none,
   targets: List<Target> = [],
 }
@@ -42,14 +42,14 @@ pub spec fn names_item(name: Str, stock: Stock, item: Item) -> Bool {
   }
 }
 
-pub spec fn gives_weight(file: Sheet, row: Row, least: Int, most: Int) -> Bool {
+pub spec fn gives_weight(file: Sheet, row: SheetRow, least: Int, most: Int) -> Bool {
   same_name(file.cell(row, "item"), "kg")
     and file.number(row, "min", 3) == least
     and file.number(row, "max", 3) == most
 }
 
 // A blank end lets through any score up to 10,000, any percentage, or any count up to 1,000,000.
-pub spec fn gives_target(file: Sheet, row: Row, stock: Stock, target: Target) -> Bool {
+pub spec fn gives_target(file: Sheet, row: SheetRow, stock: Stock, target: Target) -> Bool {
   (top, places) = match target.item {
     :average(:score(_)) => (10_000 * 1_000, 3)
     :average(:share(_)) => (100 * 1_000, 3)
@@ -70,12 +70,12 @@ pub spec fn gives_target(file: Sheet, row: Row, stock: Stock, target: Target) ->
     })
 }
 
-pub spec fn is_for(file: Sheet, row: Row, name: Str) -> Bool {
+pub spec fn is_for(file: Sheet, row: SheetRow, name: Str) -> Bool {
   same_name(file.cell(row, "order"), name)
 }
 
 // The row's range is one of the order's.
-pub spec fn is_kept(file: Sheet, row: Row, stock: Stock, order: Order) -> Bool {
+pub spec fn is_kept(file: Sheet, row: SheetRow, stock: Stock, order: Order) -> Bool {
   opaque
   is_for(file, row, order.name)
     and (gives_weight(file, row, order.least, order.most)
@@ -111,13 +111,13 @@ spec fn Columns.are_in(self, file: Sheet) -> Bool {
     and file.is_column(@max, "max")
 }
 
-spec fn Draft.has_row(self, file: Sheet, row: Row, stock: Stock) -> Bool {
+spec fn PendingOrder.has_row(self, file: Sheet, row: SheetRow, stock: Stock) -> Bool {
   opaque
   @grams is some((least, most)) and gives_weight(file, row, least, most)
     or any target in @targets { gives_target(file, row, stock, target) }
 }
 
-spec fn Draft.is_given(self, file: Sheet, stock: Stock) -> Bool {
+spec fn PendingOrder.is_given(self, file: Sheet, stock: Stock) -> Bool {
   opaque
   (if @grams is some((least, most)) {
     any row in file.rows {
@@ -144,24 +144,29 @@ pub fn read(text: Str, stock: Stock) -> List<Order> {
     max: file.column("max"),
   }
 
-  drafts = gather(file, columns, stock)
-  orders = drafts.values().map(draft => draft.finish())
-  prove every at in 0..drafts.size { name_key(orders[at].name) == drafts.keys()[at] }
+  pending_orders = gather(file, columns, stock)
+  orders = pending_orders.values().map(pending => pending.finish())
+  prove every at in 0..pending_orders.size {
+    name_key(orders[at].name) == pending_orders.keys()[at]
+  }
+
   prove every row in file.rows {
     any order in orders { is_kept(file, row, stock, order) }
   } by {
     spec key = name_key(file.cell(row, "order"))
-    prove drafts.keys().find(key) is some(at) and is_kept(file, row, stock, orders[at])
+    prove pending_orders.keys().find(key) is some(at) and is_kept(file, row, stock, orders[at])
   }
 
   orders
 }
 
-// Returns the drafts by the keys of their names.
-fn gather(file: Sheet, columns: Columns, stock: Stock) -> Map<Text, Draft> {
+// Returns the orders by the keys of their names.
+fn gather(file: Sheet, columns: Columns, stock: Stock) -> Map<Text, PendingOrder> {
   proved require columns.are_in(file)
   claim if succeeds {
-    every key, draft in result { name_key(draft.name) == key and draft.is_given(file, stock) }
+    every key, pending in result {
+      name_key(pending.name) == key and pending.is_given(file, stock)
+    }
   }
 
   claim if succeeds {
@@ -169,36 +174,45 @@ fn gather(file: Sheet, columns: Columns, stock: Stock) -> Map<Text, Draft> {
   }
 
   lot_keys = stock.lots.map(lot => lot_key(lot))
-  var drafts = Map<Text, Draft>()
+  var pending_orders = Map<Text, PendingOrder>()
   for done, row in file.rows {
-    invariant every key, draft in drafts {
-      name_key(draft.name) == key and draft.is_given(file, stock)
+    invariant every key, pending in pending_orders {
+      name_key(pending.name) == key and pending.is_given(file, stock)
     }
 
-    invariant every earlier in file.rows[..done] { is_gathered(file, earlier, stock, drafts) }
+    invariant every earlier in file.rows[..done] {
+      is_gathered(file, earlier, stock, pending_orders)
+    }
 
     name = row.name(columns.order, "order")
     prove name == file.cell(row, "order")
-    edit draft = drafts.get_or_insert(name_key(name), Draft { name, first_row: row })
-    prove draft.is_given(file, stock)
-    draft.add(proof_only(file), row, columns, stock, lot_keys)
+    edit pending =
+      pending_orders.get_or_insert(name_key(name), PendingOrder { name, first_row: row })
+    prove pending.is_given(file, stock)
+    pending.add(proof_only(file), row, columns, stock, lot_keys)
   }
 
-  drafts
+  pending_orders
 }
 
 spec fn are_lot_keys(keys: [Text], stock: Stock) -> Bool {
   keys.size == stock.lots.size and every at, lot in stock.lots { keys[at] == lot_key(lot) }
 }
 
-spec fn is_gathered(file: Sheet, row: Row, stock: Stock, drafts: Map<Text, Draft>) -> Bool {
-  drafts.get(name_key(file.cell(row, "order"))) is some(draft) and draft.has_row(file, row, stock)
+spec fn is_gathered(
+  file: Sheet,
+  row: SheetRow,
+  stock: Stock,
+  pending_orders: Map<Text, PendingOrder>,
+) -> Bool {
+  pending_orders.get(name_key(file.cell(row, "order"))) is some(pending)
+    and pending.has_row(file, row, stock)
 }
 
-fn Draft.add(
+fn PendingOrder.add(
   edit self,
   file: ProofOnly<Sheet>,
-  row: Row,
+  row: SheetRow,
   columns: Columns,
   stock: Stock,
   lot_keys: [Text],
@@ -226,13 +240,13 @@ fn Draft.add(
   }
 }
 
-fn Draft.finish(self) -> Order {
+fn PendingOrder.finish(self) -> Order {
   claim if succeeds { result.name == @name }
   claim every file: Sheet, stock: Stock {
     if succeeds and @is_given(file, stock) { is_given(file, stock, result) }
   }
 
-  claim every file: Sheet, row: Row, stock: Stock {
+  claim every file: Sheet, row: SheetRow, stock: Stock {
     if succeeds and is_for(file, row, @name) and @has_row(file, row, stock) {
       is_kept(file, row, stock, result)
     }
@@ -247,7 +261,7 @@ pub fn lot_key(lot: Lot) -> Text { name_key("lot {lot.name}") }
 
 // An unknown origin is refused, and not taken as 0%, or a misspelled "at most" would be ignored.
 // So is an unknown lot.
-fn find_item(row: Row, name: Str, stock: Stock, lot_keys: [Text]) -> Item {
+fn find_item(row: SheetRow, name: Str, stock: Stock, lot_keys: [Text]) -> Item {
   proved require are_lot_keys(lot_keys, stock)
   claim if succeeds { names_item(name, stock, result) }
 
@@ -288,7 +302,7 @@ fn why_unknown(name: Str) -> Text {
     + ", and isn't lots, chests per lot or lot NAME"
 }
 
-fn read_weight(row: Row, columns: Columns) -> (OrderGrams, OrderGrams) {
+fn read_weight(row: SheetRow, columns: Columns) -> (OrderGrams, OrderGrams) {
   least = row.amount(columns.min, "min", 3, 1, tea.max_order_grams)
   most = row.amount(columns.max, "max", 3, 1, tea.max_order_grams)
   if least > most { fail row.mistake("min is above max") }
@@ -296,7 +310,7 @@ fn read_weight(row: Row, columns: Columns) -> (OrderGrams, OrderGrams) {
 }
 
 // A blank end is left open.
-fn read_target(row: Row, columns: Columns, take item: Item) -> Target {
+fn read_target(row: SheetRow, columns: Columns, take item: Item) -> Target {
   has_min = not row.cells[columns.min].is_empty()
   has_max = not row.cells[columns.max].is_empty()
   if not has_min and not has_max { fail row.mistake("min and max are both blank") }

@@ -5,7 +5,7 @@ import ./tea { Lot, Order, Target }
 
 with Alarm = samples.never_ring()
 
-fn packed(sample: samples.Day, steps: Size) -> Plan? {
+fn packed(sample: samples.Sample, steps: Size) -> Plan? {
   day = Day(sample.lots, sample.orders)
   var meter = Meter()
   find_plan(day, crowding.needs_of(day, 100, edit meter), steps, edit meter)
@@ -21,7 +21,7 @@ test "one-lot orders that use up every chest are filled" {
     targets: [Target { item: :lots, low: 0, high: 1 }],
   })
 
-  expect packed(samples.Day { lots, orders }, 20_000) is some(plan)
+  expect packed(samples.Sample { lots, orders }, 20_000) is some(plan)
     and check_plan(lots, orders, plan)
 }
 

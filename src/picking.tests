@@ -1,7 +1,7 @@
 import random
 import ./samples
 
-fn picking_for(day: samples.Day) -> Picking? { of_order(day.lots, day.orders[0]) }
+fn picking_for(day: samples.Sample) -> Picking? { of_order(day.lots, day.orders[0]) }
 
 test "an order with no picking rules is searched as it always was" (seed: u64) {
   expect picking_for(samples.small_day(seed, 1)) is none

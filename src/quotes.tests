@@ -3,7 +3,7 @@ import ./samples
 
 with Alarm = samples.never_ring()
 
-fn floor_at(sample: samples.Day, premiums: [F64], counts_prices: Bool = true) -> Floor {
+fn floor_at(sample: samples.Sample, premiums: [F64], counts_prices: Bool = true) -> Floor {
   day = Day(sample.lots, sample.orders)
   var hunts = List.filled(day.orders.size, Hunt { steps_left: 1_000 }), meter = Meter()
   quote(day, day.whole_region(), Tariff(day.lots, premiums, counts_prices), edit hunts, edit meter)

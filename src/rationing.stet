@@ -38,14 +38,14 @@ pub data Shortage {
 
 // One end of a target, and how far each lot is on the right side of it, from -1 to 1. With no
 // target, it's the top of the order's weight.
-type Limit { target: Target?, column: Size, margins: List<F64> }
+type RangeEnd { target: Target?, column: Size, leeways: List<F64> }
 
 // What an order may take of a lot that it names. A cap that leaves it a choice has a multiplier.
 type Quota { required_grams: F64, is_fixed: Bool, cap_column: Size? }
 
 // The simplex's columns are a premium on a gram of each lot, a worth for a gram of each order, and
-// a multiplier for each limit. Each row says that an order is worth no more than one lot's premium,
-// less what that lot does for its limits. Its cost is the stock's premiums less the orders' worth.
+// a multiplier for each end. Each row says that an order is worth no more than one lot's premium,
+// less what that lot does for its ends. Its cost is the stock's premiums less the orders' worth.
 //
 // Required chests are handed out first, so that all this is about the rest of the stock and of each
 // order. An order has no row for a lot that it can't take any more of.
@@ -53,7 +53,7 @@ type Rationing {
   simplex: Simplex,
   costs: List<F64>,
   lot_count: Size,
-  limits: List<List<Limit>>,
+  ends: List<List<RangeEnd>>,
   quotas: List<Map<Size, Quota>>,
   rows: Set<(Size, Size)> = Set(),  // The order and the lot of each row.
 }
@@ -83,9 +83,9 @@ fn ration(lots: [Lot], orders: [Order], edit meter: Meter) -> Shortage? {
   for _ in 0..max_passes {
     if meter.is_stopped { break }
     meter.spend(1 + rationing.rows.size * rationing.costs.size / 500)
-    outcome = rationing.simplex.solve(pivots_per_pass, -smallest_shortfall)
-    if rationing.simplex.cost() > -smallest_shortfall or outcome is :infeasible(_) { break }
-    if outcome is :optimal and not rationing.add_broken_rows() {
+    status = rationing.simplex.solve(pivots_per_pass, -smallest_shortfall)
+    if rationing.simplex.cost() > -smallest_shortfall or status is :infeasible(_) { break }
+    if status is :optimal and not rationing.add_broken_rows() {
       premiums = List.filled_by(lots.size, at => {
         max(rationing.simplex.value(at), 0.0) * F64(lots[at].grams) * top_premium
       })
@@ -99,24 +99,24 @@ fn ration(lots: [Lot], orders: [Order], edit meter: Meter) -> Shortage? {
 
 fn Rationing.new(lots: [Lot], orders: [Order]) -> Rationing {
   var costs = lots.map(lot => F64(lot.grams * lot.chests)) + orders.map(order => -F64(order.least))
-  var limits = List.filled(orders.size, List<Limit>()), quotas = List<Map<Size, Quota>>()
+  var ends = List.filled(orders.size, List<RangeEnd>()), quotas = List<Map<Size, Quota>>()
   for order in orders { quotas.push(quotas_of(lots, order, edit costs)) }
 
   for at, order in orders {
     for target in order.targets {
       :average(measure) = target.item else continue
       levels = lots.map(lot => Int(lot.level(measure)))
-      for margins in [
+      for leeways in [
         levels.map(level => level - target.low),
         levels.map(level => target.high - level),
       ] {
-        if margins.all(margin => margin >= 0) { continue }
+        if leeways.all(leeway => leeway >= 0) { continue }
 
-        widest = F64(margins.map(margin => margin.abs()).max() else panic("a margin is negative"))
-        limits[at].push(Limit {
+        widest = F64(leeways.map(leeway => leeway.abs()).max() else panic("a leeway is negative"))
+        ends[at].push(RangeEnd {
           target,
           column: costs.size,
-          margins: margins.map(margin => F64(margin) / widest),
+          leeways: leeways.map(leeway => F64(leeway) / widest),
         })
 
         costs.push(0.0)
@@ -125,17 +125,15 @@ fn Rationing.new(lots: [Lot], orders: [Order]) -> Rationing {
 
     // Averages alone can always be met at the least weight, but a required lot may need diluting.
     if quotas[at].any((_, quota) => quota.required_grams > 0.0) {
-      margins = List.filled(lots.size, -1.0)
-      limits[at].push(Limit { target: none, column: costs.size, margins })
+      leeways = List.filled(lots.size, -1.0)
+      ends[at].push(RangeEnd { target: none, column: costs.size, leeways })
       costs.push(F64(order.most))
     }
 
     for lot, quota in quotas[at] {
       costs[lot] -= quota.required_grams
       costs[lots.size + at] += quota.required_grams
-      for limit in limits[at] {
-        costs[limit.column] += quota.required_grams * limit.margins[lot]
-      }
+      for end in ends[at] { costs[end.column] += quota.required_grams * end.leeways[lot] }
     }
   }
 
@@ -146,7 +144,7 @@ fn Rationing.new(lots: [Lot], orders: [Order]) -> Rationing {
   })
 
   simplex = Simplex(costs, List.filled(costs.size, 0.0), highs)
-  Rationing { simplex, costs, lot_count: lots.size, limits, quotas }
+  Rationing { simplex, costs, lot_count: lots.size, ends, quotas }
 }
 
 // Adds a column to `costs` for each cap that needs one.
@@ -173,9 +171,9 @@ fn quotas_of(lots: [Lot], order: Order, edit costs: List<F64>) -> Map<Size, Quot
 // An order has no use for most lots, so one only gets a row when the solution contradicts it.
 fn Rationing.add_broken_rows(edit self) -> Bool {
   row_count = @rows.size
-  for order in 0..@limits.size {
+  for order in 0..@ends.size {
     // Each order breaks ties from another place in the stock, so that they don't all want one lot.
-    start = order * @lot_count / @limits.size
+    start = order * @lot_count / @ends.size
     excesses = List.filled_by(@lot_count, lot => @excess(order, lot))
     broken = List
       .filled_by(@lot_count, lot => Size(lot))
@@ -190,14 +188,14 @@ fn Rationing.add_broken_rows(edit self) -> Bool {
 
 fn Rationing.excess(self, order: Size, lot: Size) -> F64 {
   var excess = @simplex.value(@lot_count + order) - @simplex.value(lot)
-  for limit in @limits[order] { excess += @simplex.value(limit.column) * limit.margins[lot] }
+  for end in @ends[order] { excess += @simplex.value(end.column) * end.leeways[lot] }
   excess
 }
 
 fn Rationing.add_row(edit self, order: Size, lot: Size) {
   var rates = List.filled(@costs.size, 0.0)
   (rates[@lot_count + order], rates[lot]) = (1.0, -1.0)
-  for limit in @limits[order] { rates[limit.column] = limit.margins[lot] }
+  for end in @ends[order] { rates[end.column] = end.leeways[lot] }
   if @quotas[order].get(lot)?.cap_column is some(column) { rates[column] = -1.0 }
   @simplex.add_row(rates, -F64.infinity(), 0.0)
   _ = @rows.add((order, lot))
@@ -205,7 +203,7 @@ fn Rationing.add_row(edit self, order: Size, lot: Size) {
 
 // What the order adds to the shortfall.
 fn Rationing.worth(self, order: Size) -> F64 {
-  var columns = [@lot_count + order] + @limits[order].map(limit => limit.column), worth = 0.0
+  var columns = [@lot_count + order] + @ends[order].map(end => end.column), worth = 0.0
   for lot, quota in @quotas[order] {
     worth += quota.required_grams * @simplex.value(lot)
     if quota.cap_column is some(column) { columns.push(column) }
@@ -220,7 +218,7 @@ fn Rationing.worth(self, order: Size) -> F64 {
 fn Rationing.is_binding(self, order: Size, target: Target) -> Bool {
   match target.item {
     :average(_) =>
-      @limits[order].any(limit => limit.target == target and @simplex.value(limit.column) > 0.0)
+      @ends[order].any(end => end.target == target and @simplex.value(end.column) > 0.0)
     :lots => false
     :chests_per_lot => @quotas[order].any((lot, quota) => @is_felt(order, lot, quota))
     :lot(lot) => @quotas[order].get(lot) is some(quota) and @is_felt(order, lot, quota)

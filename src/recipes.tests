@@ -19,7 +19,7 @@ fn true_floor(lots: [Lot], order: Order) -> Floor {
 }
 
 test "finds the cheapest recipe, or that there's none" (seed: u64) {
-  samples.Day { lots, orders } = samples.small_day(seed, 1)
+  samples.Sample { lots, orders } = samples.small_day(seed, 1)
   (floor, hunt) = hunt_for(lots, orders[0], 10_000)
   expect floor == true_floor(lots, orders[0])
   expect hunt.found.all(recipe => samples.suits(lots, orders[0], recipe))
@@ -28,7 +28,7 @@ test "finds the cheapest recipe, or that there's none" (seed: u64) {
 }
 
 test "a search that runs out of steps still gives a true floor" (seed: u64) {
-  samples.Day { lots, orders } = samples.small_day(seed, 1)
+  samples.Sample { lots, orders } = samples.small_day(seed, 1)
   for steps in 1..6 {
     expect not true_floor(lots, orders[0]).is_below(hunt_for(lots, orders[0], steps).0)
   }
@@ -58,7 +58,7 @@ test "a hunt through a large stock goes no more than 400 levels deep" {
 }
 
 test "finds the cheapest recipe that keeps the picking rules" (seed: u64) {
-  samples.Day { lots, orders } = samples.picky_day(seed, 1)
+  samples.Sample { lots, orders } = samples.picky_day(seed, 1)
   lowest = true_floor(lots, orders[0])
   (floor, hunt) = hunt_for(lots, orders[0], 10_000)
   expect floor == lowest and hunt.found.all(recipe => samples.suits(lots, orders[0], recipe))
@@ -103,7 +103,7 @@ test "a picking rule doesn't hold up the first recipe from a large stock" {
 }
 
 test "going by tallies finds the same cheapest recipe" (seed: u64) {
-  samples.Day { lots, orders } = each(samples.small_day(seed, 1), samples.picky_day(seed, 1))
+  samples.Sample { lots, orders } = each(samples.small_day(seed, 1), samples.picky_day(seed, 1))
   var hunt = Hunt { steps_left: 1_000 }, meter = Meter()
   costs = lots.map(lot => Int(lot.cents))
   box = lots.map(lot => Range { low: 0, high: lot.chests })

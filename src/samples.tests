@@ -3,10 +3,10 @@ import random
 import ./meter { Alarm }
 import ./tea { Item, Lot, Measure, Order, Recipe, Target }
 
-pub data Day { lots: List<Lot>, orders: List<Order> }
+pub data Sample { lots: List<Lot>, orders: List<Order> }
 
 // The values come from short lists, so that ties and exact fits are common.
-pub fn small_day(seed: u64, order_count: Int) -> Day {
+pub fn small_day(seed: u64, order_count: Int) -> Sample {
   var rng = random.new(seed)
   lots = List.filled_by(rng.between(2, 5), at => Lot {
     name: "L{at}",
@@ -17,7 +17,7 @@ pub fn small_day(seed: u64, order_count: Int) -> Day {
     scores: [rng.between(2, 8) * 1_000, rng.between(2, 8) * 1_000],
   })
 
-  Day { lots, orders: List.filled_by(order_count, at => small_order(edit rng, "O{at}")) }
+  Sample { lots, orders: List.filled_by(order_count, at => small_order(edit rng, "O{at}")) }
 }
 
 fn small_order(edit rng: random.Rng, name: Str) -> Order {
@@ -44,7 +44,7 @@ fn small_order(edit rng: random.Rng, name: Str) -> Order {
 }
 
 // A small day whose orders have picking rules, and enough room that they can often be met.
-pub fn picky_day(seed: u64, order_count: Int) -> Day {
+pub fn picky_day(seed: u64, order_count: Int) -> Sample {
   var day = small_day(seed, order_count), rng = random.new(~seed)
   for edit lot in day.lots { lot.chests += rng.below(2) }
   for edit order in day.orders {
@@ -140,7 +140,7 @@ fn lowest_cost_from(left: [Lot], lots: [Lot], orders: [Order]) -> Int? {
 
 // Each order needs one chest. Both would like the cheap, strong one, but only the second has no
 // cheap substitute, so the best plan costs 150 + 100.
-pub fn contested_day() -> Day {
+pub fn contested_day() -> Sample {
   lot = Lot {
     name: "Scarce",
     origin: "Assam",
@@ -152,7 +152,7 @@ pub fn contested_day() -> Day {
 
   mild = Order { name: "Mild", least: 50_000, most: 50_000, targets: [] }
   strength = Target { item: :average(:score(0)), low: 7_000, high: 9_000 }
-  Day {
+  Sample {
     lots: [
       lot,
       Lot { ..lot, name: "Weak", cents: 150, chests: 5, scores: [4_000] },

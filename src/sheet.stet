@@ -6,10 +6,10 @@ import ./amounts
 
 pub data Mistake { line: Int, message: Text }
 
-pub data Row { line: Int, cells: List<Text> }
+pub data SheetRow { line: Int, cells: List<Text> }
 
 // Every row has as many cells as the header.
-pub data Sheet { header: Row, rows: List<Row> }
+pub data Sheet { header: SheetRow, rows: List<SheetRow> }
 
 // Names are only ever compared by this key. It ignores case and the white space at either end, and
 // takes any other run of white space as one space.
@@ -44,13 +44,13 @@ pub spec fn are_distinct(names: [Text]) -> Bool {
 }
 
 // What a row has under the column with this name.
-pub spec fn Sheet.cell(self, row: Row, column: Str) -> Str {
+pub spec fn Sheet.cell(self, row: SheetRow, column: Str) -> Str {
   at = @header.cells.find_where(name => same_name(name, column)) else return ""
   row.cells.get(at) else ""
 }
 
 // That cell's exact number, in units of its last allowed place.
-pub spec fn Sheet.number(self, row: Row, column: Str, places: Int) -> Int? {
+pub spec fn Sheet.number(self, row: SheetRow, column: Str, places: Int) -> Int? {
   decimal.read(@cell(row, column), places)
 }
 
@@ -97,7 +97,7 @@ pub fn read(text: Str) -> Sheet {
 }
 
 // For a file in which every column counts, so that each needs a name of its own.
-pub fn check_header(header: Row) {
+pub fn check_header(header: SheetRow) {
   claim if succeeds { are_distinct(header.cells) }
 
   var names = Set<Text>()
@@ -112,7 +112,7 @@ pub fn check_header(header: Row) {
 }
 
 // A spreadsheet saves an empty row as a line of commas, so those are left out too.
-fn filled_rows(text: Str) -> List<Row> {
+fn filled_rows(text: Str) -> List<SheetRow> {
   // No other row is left out, and a cell loses only the spaces around it.
   claim if succeeds {
     all_rows(text) returns rows
@@ -123,19 +123,19 @@ fn filled_rows(text: Str) -> List<Row> {
   all_rows(text).map(row => row.trimmed()).filter(row => row.cells.any(cell => not cell.is_empty()))
 }
 
-fn all_rows(text: Str) -> List<Row> {
+fn all_rows(text: Str) -> List<SheetRow> {
   // These are the cells that the library's definition of CSV finds in the text.
   claim if succeeds {
     csv.has_same_cells(result.map(row => row.cells), csv_table(text))
   }
 
-  var reader = csv.reader(text, ','), rows = List<Row>()
+  var reader = csv.reader(text, ','), rows = List<SheetRow>()
   while reader.next() {
     invariant rows.size <= csv_table(text).size
       and csv.table_of(reader.remaining(), ',') == csv_table(text)[rows.size..]
     invariant csv.has_same_cells(rows.map(row => row.cells), csv_table(text)[..rows.size])
 
-    rows.push(Row { line: reader.line, cells: reader.row })
+    rows.push(SheetRow { line: reader.line, cells: reader.row })
   }
 
   rows
@@ -145,11 +145,11 @@ spec fn csv_table(text: [u8]) -> List<List<List<u8>>> {
   csv.table_of(csv.without_bom(text, true), ',')
 }
 
-fn Row.trimmed(self) -> Row {
+fn SheetRow.trimmed(self) -> SheetRow {
   claim result.line == @line and result.cells.size == @cells.size
   claim every at, cell in @cells { result.cells[at] == unicode.trim(cell) }
 
-  Row { line: @line, cells: @cells.map(cell => "{unicode.trim(cell)}") }
+  SheetRow { line: @line, cells: @cells.map(cell => "{unicode.trim(cell)}") }
 }
 
 pub fn is_same_name(a: Str, b: Str) -> Bool {
@@ -169,15 +169,15 @@ pub fn Sheet.column(self, name: Str) -> Size {
     else fail @header.mistake("there's no column called \"{name}\"")
 }
 
-pub fn Row.mistake(self, take message: Text) -> Mistake { Mistake { line: @line, message } }
+pub fn SheetRow.mistake(self, take message: Text) -> Mistake { Mistake { line: @line, message } }
 
-pub fn Row.name(self, column: Size, label: Str) -> Text {
+pub fn SheetRow.name(self, column: Size, label: Str) -> Text {
   if @cells[column].is_empty() { fail @mistake("{label} is blank") }
   @cells[column]
 }
 
 // Reads a number, in units of its last decimal place. `low` and `high` are in those units too.
-pub fn Row.amount(self, column: Size, label: Str, places: Int, low: Int, high: Int) -> Int {
+pub fn SheetRow.amount(self, column: Size, label: Str, places: Int, low: Int, high: Int) -> Int {
   require column < @cells.size
 
   // The library's reading is exact: it's none for a number that would have to be rounded.

@@ -1,7 +1,9 @@
 import random
 
 fn parse(cell: Str, places: Int) -> Int? {
-  Row { line: 2, cells: [cell] }.amount(0, "x", places, 0, Int.max_value()) catch _ { return none }
+  SheetRow { line: 2, cells: [cell] }.amount(0, "x", places, 0, Int.max_value()) catch _ {
+    return none
+  }
 }
 
 expect parse("6.25", 3) == 6_250 and parse("6.250", 2) == 625 and parse("7", 0) == 7

@@ -28,7 +28,7 @@ pub type Simplex {
   column_count: Size,
 }
 
-pub type Outcome =
+pub type Status =
   | optimal
   | infeasible(List<F64>)  // Multipliers that combine the rows into a contradiction.
   | unfinished
@@ -156,7 +156,7 @@ pub fn Simplex.retire_fixed_columns(edit self) {
 }
 
 // The cost only rises with each pivot, so it's a lower bound even when the work is unfinished.
-pub fn Simplex.solve(edit self, max_pivots: Int, enough_cost: F64 = F64.infinity()) -> Outcome {
+pub fn Simplex.solve(edit self, max_pivots: Int, enough_cost: F64 = F64.infinity()) -> Status {
   for _ in 0..max_pivots {
     row = @most_violated_row() else return :optimal
     if @cost() > enough_cost { break }

@@ -4,13 +4,13 @@ import ./samples
 
 with Alarm = samples.never_ring()
 
-fn solved(day: samples.Day, margin: Margin = Margin {}) -> Outcome {
+fn solved(day: samples.Sample, margin: Margin = Margin {}) -> Outcome {
   var meter = Meter()
   solve(day.lots, day.orders, margin, edit meter)
 }
 
 // Checks the plan without the program's own rules, and returns its cost.
-fn checked_cost(day: samples.Day, plan: Plan) -> Int {
+fn checked_cost(day: samples.Sample, plan: Plan) -> Int {
   expect plan.size == day.orders.size
   for at, order in day.orders { expect samples.suits(day.lots, order, plan[at]) }
   for at, lot in day.lots {
@@ -24,13 +24,13 @@ fn is_within(cents: Int, lowest: i128, margin: Margin) -> Bool {
   cents <= lowest + lowest * margin.thousandths / 100_000
 }
 
-fn expect_near_enough(day: samples.Day, margin: Margin, plan: Plan, floor: i128, lowest: Int?) {
+fn expect_near_enough(day: samples.Sample, margin: Margin, plan: Plan, floor: i128, lowest: Int?) {
   cents = checked_cost(day, plan)
   expect floor < cents and is_within(cents, floor, margin)
   expect lowest is some(cheapest) and floor <= cheapest and is_within(cents, cheapest, margin)
 }
 
-fn expect_right_answer(day: samples.Day, margin: Margin = Margin {}) {
+fn expect_right_answer(day: samples.Sample, margin: Margin = Margin {}) {
   lowest = samples.lowest_cost(day.lots, day.orders)
   match solved(day, margin) {
     :cheapest(plan) => expect lowest == checked_cost(day, plan)
@@ -61,8 +61,8 @@ test "stays within the margin of trying every plan" (seed: u64, margin: Margin) 
 
 test "a day with no orders costs nothing, and one with no stock is impossible" {
   day = samples.contested_day()
-  expect solved(samples.Day { ..day, orders: [] }) == :cheapest([])
-  expect solved(samples.Day { ..day, lots: [] }) == :impossible
+  expect solved(samples.Sample { ..day, orders: [] }) == :cheapest([])
+  expect solved(samples.Sample { ..day, lots: [] }) == :impossible
 }
 
 // An order takes 3 small chests or 2 large ones, so there is enough for 1 2/3 + 1 1/2 orders.
@@ -70,7 +70,7 @@ test "orders that only fit in fractions are impossible" {
   lot = Lot { name: "A", origin: "X", grams: 30_000, cents: 1, chests: 3, scores: [] }
   order = Order { name: "O", least: 60_000, most: 60_000, targets: [] }
   lots: List<Lot> = [Lot { ..lot, grams: 20_000, chests: 5 }, Lot { ..lot, chests: 3 }]
-  expect solved(samples.Day { lots, orders: [order, order, order] }) == :impossible
+  expect solved(samples.Sample { lots, orders: [order, order, order] }) == :impossible
 }
 
 test "wherever the search is cut short, all that it says is true" (seed: u64) {
@@ -129,7 +129,7 @@ test "an exact blend is found in a stock that's mostly of no use to it" {
   })
 
   order = Order { name: "Half and half", least: 20_000_000, most: 50_000_000, targets }
-  expect solved(samples.Day { lots: [assam, ceylon] + others, orders: [order] })
+  expect solved(samples.Sample { lots: [assam, ceylon] + others, orders: [order] })
     == :cheapest([[473, 501] + List.filled(40, 0)])
 }
 
@@ -151,7 +151,7 @@ test "lots that an order rules out don't change its cheapest recipe" (seed: u64)
 
   var lots = List.filled(rng.between(0, 60), lot) + [light, heavy]
   rng.shuffle(edit lots)
-  day = samples.Day { lots, orders: [order] }
+  day = samples.Sample { lots, orders: [order] }
   expect solved(day) is :cheapest(plan) and lowest == checked_cost(day, plan)
 }
 
@@ -162,7 +162,7 @@ test "a recipe that's too deep for one hunt is still found" {
   harsh = List.filled(410, Lot { ..mild, cents: 100, scores: [9_000] })
   strength = tea.Target { item: :average(:score(0)), low: 0, high: 6_000 }
   order = Order { name: "Two chests", least: 100_000, most: 100_000, targets: [strength] }
-  expect solved(samples.Day { lots: harsh + [mild, mild], orders: [order] })
+  expect solved(samples.Sample { lots: harsh + [mild, mild], orders: [order] })
     == :cheapest([List.filled(410, 0) + [1, 1]])
 }
 
@@ -176,7 +176,7 @@ test "1010.00 is within 1% of a floor of 1000.00, and 1010.01 isn't" {
 test "a plan with nothing left to save is the cheapest, whatever the margin" (margin: Margin) {
   best = Best { plan: [[1]], goal: :at_least(500) }
   expect best.settle(each(500, 501), margin) == :cheapest([[1]])
-  expect solved(samples.Day { ..samples.contested_day(), orders: [] }, margin) == :cheapest([])
+  expect solved(samples.Sample { ..samples.contested_day(), orders: [] }, margin) == :cheapest([])
 }
 
 test "the scout stops at a plan that's near enough, however much patience it has left" {

@@ -1,9 +1,9 @@
 // Reads the stock file, which has a row for each lot. Any column but the five below is a quality.
-import ./sheet { Row, Sheet, are_distinct, is_same_name, name_key, same_name }
+import ./sheet { SheetRow, Sheet, are_distinct, is_same_name, name_key, same_name }
 import ./tea { Lot, Stock }
 
 // Each of the lot's values is the one that its row has under that heading.
-pub spec fn is_lot_in(file: Sheet, row: Row, qualities: [Text], lot: Lot) -> Bool {
+pub spec fn is_lot_in(file: Sheet, row: SheetRow, qualities: [Text], lot: Lot) -> Bool {
   lot.name == file.cell(row, "lot")
     and same_name(lot.origin, file.cell(row, "origin"))
     and file.number(row, "chest_kg", 3) == lot.grams

@@ -30,7 +30,7 @@ test "a lot is left out if its smallest pick is too dear, and used if it's too g
 }
 
 test "no multipliers give a false floor, or lose a cheap recipe" (seed: u64, cost: u16, goal: u16) {
-  samples.Day { lots, orders } = samples.picky_day(seed, 1)
+  samples.Sample { lots, orders } = samples.picky_day(seed, 1)
   blend = blend.of_order(lots, orders[0])
   picking = blend.picking else return
   var rng = random.new(seed)
