@@ -1,6 +1,6 @@
 // Restates an order's ranges as linear rows, and its picking rules beside them.
 import ./bounds { Range, Row, Span, in_box, in_spans }
-import ./gaps { Picks }
+import ./gaps { Contribution }
 import ./picking { Picking }
 import ./rules { fills, is_on_target, level_of, points, weight }
 import ./tea { Level, Lot, Measure, Order, Recipe }
@@ -21,12 +21,15 @@ pub data Blend {
   rule_count: Size,
   picking: Picking?,
   tallies_come_first: Bool = false,  // Whether every tally is made whole before any one lot is.
-  picks: List<Picks?> = [],          // If so, what the picking rules let one lot add to each row.
+  // If so, what the picking rules let one lot add to each row.
+  contributions: List<Contribution?> = [],
 }
 
 pub spec fn Blend.can_pick(self, recipe: [Int]) -> Bool {
   (if @picking is some(picking) { picking.admits(recipe) }) and every at, row in @rows {
-    if at < @picks.size and @picks[at] is some(picks) { picks.can_make(dot(row, recipe)) }
+    if at < @contributions.size and @contributions[at] is some(contribution) {
+      contribution.can_make(dot(row, recipe))
+    }
   }
 }
 
@@ -81,14 +84,14 @@ pub fn Blend.by_tallies(self, box: [Range]) -> Blend {
   }
 
   var extra = List<Row>()
-  for group in @groups() + @teas() {
+  for group in @groups_to_tally() + @groups_on_target() {
     if not @rows.has(group) { extra.push_unique(group) }
   }
 
   rows = @rows + extra
-  picks = rows.map(row => gaps.picks_in(row, try @picking, box))
+  contributions = rows.map(row => gaps.contribution_to(row, try @picking, box))
   spans = @spans + List.filled(extra.size, Span {})
-  Blend { ..self, rows, spans, tallies_come_first: true, picks }
+  Blend { ..self, rows, spans, tallies_come_first: true, contributions }
 }
 
 // Returns the nearest totals that a row might have on each side: at most `at`, and above it.
@@ -99,12 +102,16 @@ pub fn Blend.around(self, row: Size, at: Int) -> (Int, Int) {
     }
   }
 
-  if row < @picks.size and @picks[row] is some(picks) { picks.around(at) } else { (at, at + 1) }
+  if row < @contributions.size and @contributions[row] is some(contribution) {
+    contribution.around(at)
+  } else {
+    (at, at + 1)
+  }
 }
 
 // The groups of lots whose chests are worth tallying, and then what those have in common. Each has
 // a 1 for the lots that are in it, and a 0 for the rest.
-fn Blend.groups(self) -> List<Row> {
+fn Blend.groups_to_tally(self) -> List<Row> {
   var broad = @rows[@rule_count..].filter(row => row.all(rate => rate <= 1))
 
   // Remnants are set apart, since they fill the gaps that the other lots' picks leave.
@@ -129,14 +136,14 @@ fn Blend.groups(self) -> List<Row> {
 }
 
 // For each end of an average, the group of lots that meet it. Every recipe has some of each group.
-pub fn Blend.teas(self) -> List<Row> {
-  var teas = List<Row>()
+pub fn Blend.groups_on_target(self) -> List<Row> {
+  var groups = List<Row>()
   for at in 1..@rule_count {
     sign = if @spans[at].low is none { -1 } else { 1 }
-    teas.push_unique(@rows[at].map(rate => Int(sign * rate >= 0)))
+    groups.push_unique(@rows[at].map(rate => Int(sign * rate >= 0)))
   }
 
-  teas
+  groups
 }
 
 // A blend's average is above a level exactly when this row adds up to more than 0.

@@ -20,8 +20,8 @@ const max_trial_steps = 100_000
 // Trials with split chests come first. They seldom need many steps, but may use this many.
 const max_split_steps = 1_000_000
 
-// Whether a trial allows chests to be split. What's impossible then is impossible with whole ones.
-type Portions = split | whole
+// What's impossible with split chests is impossible with whole ones too.
+type Trial = split_chests | whole_chests
 
 pub spec fn is_impossible(lots: [Lot], orders: [Order]) -> Bool {
   every plan: Plan { not is_valid(lots, orders, plan) }
@@ -38,15 +38,15 @@ pub fn narrow_down(lots: [Lot], orders: [Order]) -> List<Order> {
   if find_beyond_stock(lots, orders, edit steps_left) is some(at) { conflict = [orders[at]] }
 
   if find_suspects(lots, conflict, edit steps_left) is some(suspects) {
-    conflict = whittle(lots, suspects, :split, edit steps_left)
+    conflict = whittle(lots, suspects, :split_chests, edit steps_left)
   }
 
   steps_left = min(steps_left, max_steps * usual_lots / max(lots.size, usual_lots))
-  whittle(lots, conflict, :whole, edit steps_left)
+  whittle(lots, conflict, :whole_chests, edit steps_left)
 }
 
 // Leaves out whatever these trials show that the conflict can do without.
-fn whittle(lots: [Lot], orders: [Order], portions: Portions, edit steps_left: Int) -> List<Order> {
+fn whittle(lots: [Lot], orders: [Order], trial: Trial, edit steps_left: Int) -> List<Order> {
   proved require is_impossible(lots, orders)
   claim is_impossible(lots, result) and is_drawn_from(result, orders)
 
@@ -54,11 +54,11 @@ fn whittle(lots: [Lot], orders: [Order], portions: Portions, edit steps_left: In
 
   // There may simply be too little tea, and then one trial clears all the other ranges.
   weights_only = conflict.map(order => Order { ..order, targets: [] })
-  if is_proven_impossible(lots, weights_only, portions, edit steps_left) { conflict = weights_only }
+  if is_proven_impossible(lots, weights_only, trial, edit steps_left) { conflict = weights_only }
 
   // An order that can't be filled even alone takes far fewer steps to find than to whittle down to.
   for order in copy conflict {
-    if is_proven_impossible(lots, [order], portions, edit steps_left) {
+    if is_proven_impossible(lots, [order], trial, edit steps_left) {
       conflict = [order]
       break
     }
@@ -69,7 +69,7 @@ fn whittle(lots: [Lot], orders: [Order], portions: Portions, edit steps_left: In
     if steps_left <= 0 { return conflict }
     var fewer = copy conflict
     _ = fewer.remove(order)
-    if is_proven_impossible(lots, fewer, portions, edit steps_left) { conflict = fewer }
+    if is_proven_impossible(lots, fewer, trial, edit steps_left) { conflict = fewer }
   }
 
   for order in 0..conflict.size {
@@ -77,7 +77,7 @@ fn whittle(lots: [Lot], orders: [Order], portions: Portions, edit steps_left: In
       if steps_left <= 0 { return conflict }
       var looser = copy conflict
       _ = looser[order].targets.remove(target)
-      if is_proven_impossible(lots, looser, portions, edit steps_left) { conflict = looser }
+      if is_proven_impossible(lots, looser, trial, edit steps_left) { conflict = looser }
     }
   }
 
@@ -117,7 +117,7 @@ fn find_suspects(lots: [Lot], orders: [Order], edit steps_left: Int) -> List<Ord
   shortage = find_shortage(lots, orders, edit meter)
   steps_left -= meter.steps
   suspects = (try shortage).suspects
-  if is_proven_impossible(lots, suspects, :split, edit steps_left) { suspects } else { none }
+  if is_proven_impossible(lots, suspects, :split_chests, edit steps_left) { suspects } else { none }
 }
 
 // If the alarm has already rung, this gives up all the steps that are left.
@@ -132,19 +132,14 @@ fn start_trial(most_steps: Int, edit steps_left: Int) -> Meter? {
   none
 }
 
-fn is_proven_impossible(
-  lots: [Lot],
-  orders: [Order],
-  portions: Portions,
-  edit steps_left: Int,
-) -> Bool {
+fn is_proven_impossible(lots: [Lot], orders: [Order], trial: Trial, edit steps_left: Int) -> Bool {
   claim if result { is_impossible(lots, orders) }
 
-  most_steps = if portions is :split { max_split_steps } else { max_trial_steps }
+  most_steps = if trial is :split_chests { max_split_steps } else { max_trial_steps }
   var meter = start_trial(most_steps, edit steps_left) else return false
-  is_proven = match portions {
-    :split => is_short_of_tea(lots, orders, edit meter)
-    :whole => has_no_plan(lots, orders, edit meter)
+  is_proven = match trial {
+    :split_chests => is_short_of_tea(lots, orders, edit meter)
+    :whole_chests => has_no_plan(lots, orders, edit meter)
   }
 
   steps_left -= meter.steps

@@ -124,7 +124,7 @@ fn share_all(bids: [List<Bid>], stock: [Size], edit meter: Meter) -> List<Sharin
     }
 
     if meter.is_stopped { return none }
-    meter.spend(1 + min(chests, sharing.max_portions) * bids.size / 500)
+    meter.spend(1 + min(chests, sharing.max_bundles) * bids.size / 500)
     sharings.push(best_sharing(bids, lot, chests))
   }
 

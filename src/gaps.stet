@@ -6,16 +6,18 @@ import ./tea { Recipe }
 import ./vectors { dot, dot_up_to, item }
 
 // What one lot adds to a tally, if it adds anything.
-pub data Picks { smallest: Int, largest: Int } where 1 <= smallest <= largest
+pub data Contribution { smallest: Int, largest: Int } where 1 <= smallest <= largest
 
-// Even with as many picks as it could have, the total isn't more than they can give.
-pub spec fn Picks.can_make(self, total: Int) -> Bool { 0 <= total <= total / @smallest * @largest }
+// Even with as many lots as it could have, the total isn't more than they can give.
+pub spec fn Contribution.can_make(self, total: Int) -> Bool {
+  0 <= total <= total / @smallest * @largest
+}
 
 // Returns none unless the row is a group, with a 1 or a 0 for each lot, that can give something.
-pub fn picks_in(row: [Int], picking: Picking, box: [Range]) -> Picks? {
+pub fn contribution_to(row: [Int], picking: Picking, box: [Range]) -> Contribution? {
   claim every recipe: Recipe {
-    if result is some(picks) and picking.admits(recipe) and in_box(box, recipe) {
-      picks.can_make(dot(row, recipe))
+    if result is some(contribution) and picking.admits(recipe) and in_box(box, recipe) {
+      contribution.can_make(dot(row, recipe))
     }
   }
 
@@ -23,7 +25,7 @@ pub fn picks_in(row: [Int], picking: Picking, box: [Range]) -> Picks? {
   for lot, rate in row {
     invariant smallest >= 1 and every recipe: Recipe {
       if picking.admits(recipe) and in_box(box, recipe) {
-        are_picks(row, recipe, lot, smallest, largest)
+        are_contributions(row, recipe, lot, smallest, largest)
       }
     }
 
@@ -36,17 +38,23 @@ pub fn picks_in(row: [Int], picking: Picking, box: [Range]) -> Picks? {
 
   if smallest > largest { return none }
 
-  picks = Picks { smallest, largest }
+  contribution = Contribution { smallest, largest }
   prove every recipe: Recipe {
-    if picking.admits(recipe) and in_box(box, recipe) { picks.can_make(dot(row, recipe)) }
+    if picking.admits(recipe) and in_box(box, recipe) { contribution.can_make(dot(row, recipe)) }
   } by {
-    picks_add_up(picks, row, recipe, row.size)
+    contributions_add_up(contribution, row, recipe, row.size)
   }
 
-  picks
+  contribution
 }
 
-spec fn are_picks(row: [Int], recipe: [Int], size: Int, smallest: Int, largest: Int) -> Bool {
+spec fn are_contributions(
+  row: [Int],
+  recipe: [Int],
+  size: Int,
+  smallest: Int,
+  largest: Int,
+) -> Bool {
   every lot in 0..size {
     item(row, lot) == 0
       or item(recipe, lot) == 0
@@ -54,16 +62,16 @@ spec fn are_picks(row: [Int], recipe: [Int], size: Int, smallest: Int, largest: 
   }
 }
 
-proof fn picks_add_up(picks: Picks, row: [Int], recipe: [Int], size: Int) {
-  require are_picks(row, recipe, size, picks.smallest, picks.largest)
-  claim picks.can_make(dot_up_to(row, recipe, size))
+proof fn contributions_add_up(contribution: Contribution, row: [Int], recipe: [Int], size: Int) {
+  require are_contributions(row, recipe, size, contribution.smallest, contribution.largest)
+  claim contribution.can_make(dot_up_to(row, recipe, size))
   decreases size
 
-  if size > 0 { picks_add_up(picks, row, recipe, size - 1) }
+  if size > 0 { contributions_add_up(contribution, row, recipe, size - 1) }
 }
 
 // Returns the nearest totals that can be made on each side: at most `at`, and above it.
-pub fn Picks.around(self, at: Int) -> (Int, Int) {
+pub fn Contribution.around(self, at: Int) -> (Int, Int) {
   claim every total: Int {
     if @can_make(total) { total <= result.0 or total >= result.1 }
   }
@@ -73,6 +81,6 @@ pub fn Picks.around(self, at: Int) -> (Int, Int) {
   if at < most { (at, at + 1) } else { (Int(most), (count + 1) * @smallest) }
 }
 
-expect Picks { smallest: 4, largest: 5 }.around(each(5, 6, 7)) == (5, 8)
-expect Picks { smallest: 4, largest: 5 }.around(each(0, 3)) == (0, 4)
-expect Picks { smallest: 4, largest: 5 }.around(12) == (12, 13)
+expect Contribution { smallest: 4, largest: 5 }.around(each(5, 6, 7)) == (5, 8)
+expect Contribution { smallest: 4, largest: 5 }.around(each(0, 3)) == (0, 4)
+expect Contribution { smallest: 4, largest: 5 }.around(12) == (12, 13)

@@ -78,7 +78,7 @@ pub fn of_order(
 
   picks = allowed_picks(blend, box, edit meter)
   var needs = if blend.picking is some(picking) { lot_counts(picking, picks) } else { List<Need>() }
-  for rates in teas(lots, blend, picks) {
+  for rates in teas_to_count(lots, blend, picks) {
     var hunt = Hunt { steps_left: steps }
     :at_least(least) = recipes.search(blend, rates, box, edit hunt, edit meter) else continue
     if not (1 <= least <= tea.max_order_grams) { continue }
@@ -168,13 +168,13 @@ proof fn credits_cover_the_tea(need: Need, recipe: [Int], size: Int) {
 
 type Unit = Int where it >= 1
 
-// The kinds of tea that the order may not be able to do without. Each has the weights of its lots'
-// chests, in the largest unit that divides them, and a 0 for every other lot.
-fn teas(lots: [Lot], blend: Blend, picks: [Range]) -> List<Row> {
+// A tea is a vital group, measured by weight. It has the weights of its lots' chests, in the
+// largest unit that divides them, and a 0 for every other lot.
+fn teas_to_count(lots: [Lot], blend: Blend, picks: [Range]) -> List<Row> {
   claim every rates in result { none_negative(rates) and rates.size == lots.size }
 
   var teas = List<Row>()
-  for group in groups(lots, blend, picks).first_items(max_teas) {
+  for group in vital_groups(lots, blend, picks).first_items(max_teas) {
     is_in = List.filled_by(lots.size, lot => group[lot] > 0 and picks[lot].high > 0)
     var step = 0
     for at, lot in lots {
@@ -193,8 +193,9 @@ fn teas(lots: [Lot], blend: Blend, picks: [Range]) -> List<Row> {
   teas
 }
 
-fn groups(lots: [Lot], blend: Blend, picks: [Range]) -> List<Row> {
-  var groups: List<Row> = [List.filled(lots.size, 1)] + blend.teas()
+// The groups of lots that every recipe takes something from.
+fn vital_groups(lots: [Lot], blend: Blend, picks: [Range]) -> List<Row> {
+  var groups: List<Row> = [List.filled(lots.size, 1)] + blend.groups_on_target()
   picking = blend.picking else return groups
   if picking.lots.high == 1 {
     return [List.filled_by(lots.size, lot => Int(fills_alone(lots, blend, picks[lot], lot)))]

@@ -2,7 +2,7 @@
 // item is "kg", a quality such as "strength", an origin's percentage such as "Assam %", or a
 // picking rule: "lots", "chests per lot" or a lot such as "lot AS-101".
 import unicode
-import ./sheet { SheetRow, Sheet, are_distinct, is_same_name, name_key, same_name }
+import ./sheet { Sheet, SheetRow, are_distinct, is_same_name, name_key, same_name }
 import ./tea { Item, Lot, Measure, Order, OrderGrams, Stock, Target }
 
 type Columns { order: Size, item: Size, min: Size, max: Size }

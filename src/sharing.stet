@@ -5,9 +5,9 @@ import ./rules { chests_used }
 import ./tea { Plan, Recipe }
 import ./vectors { item }
 
-// A larger lot is shared out in portions of several chests, and every pick gets the benefit of the
+// A larger lot is shared out in bundles of several chests, and every pick gets the benefit of the
 // doubt. That keeps the work down.
-pub const max_portions = 256
+pub const max_bundles = 256
 
 // What each credit toward a need is worth.
 pub data Bid { need: Need, weight: Int } where weight >= 0
@@ -15,10 +15,10 @@ pub data Bid { need: Need, weight: Int } where weight >= 0
 // A pick for each order, and what they're worth together.
 pub data Sharing { picks: List<Range>, worth: i128 }
 
-// Picks that take at least this many portions, and are worth at most this much.
-type Helping { pick: Range, portions: Size, worth: i128 }
+// Picks that take at least this many bundles, and are worth at most this much.
+type Helping { pick: Range, bundles: Size, worth: i128 }
 
-const no_helping = Helping { pick: Range { low: 0, high: 0 }, portions: 0, worth: 0 }
+const no_helping = Helping { pick: Range { low: 0, high: 0 }, bundles: 0, worth: 0 }
 
 pub spec fn pick_worth(bids: [Bid], lot: Int, chests: Int) -> Int {
   bids.sum(bid => bid.weight * bid.need.credit(lot, chests))
@@ -43,10 +43,10 @@ pub fn best_sharing(bids: [List<Bid>], lot: Size, chests: Size) -> Sharing {
     }
   }
 
-  size = chests / max_portions + 1
+  size = chests / max_bundles + 1
   count = chests / size + 1
 
-  // For each number of portions, the most that the orders so far can get from that many, and the
+  // For each number of bundles, the most that the orders so far can get from that many, and the
   // last one's part in it.
   var best = List.filled(count, no_helping), history = List<List<Helping>>()
   for order, own in bids {
@@ -84,18 +84,18 @@ spec fn is_bound(
   }
 }
 
-// Any pick that fits in `count` portions is matched by a choice that's no larger.
+// Any pick that fits in `count` bundles is matched by a choice that's no larger.
 spec fn covers(choices: [Helping], bids: [Bid], lot: Int, size: Int, count: Int) -> Bool {
   every chests in 0..count * size {
     any choice in choices {
-      choice.portions * size <= chests and pick_worth(bids, lot, chests) <= choice.worth
+      choice.bundles * size <= chests and pick_worth(bids, lot, chests) <= choice.worth
     }
   }
 }
 
 spec fn is_best(worth: Int, choices: [Helping], before: [Helping], room: Int) -> Bool {
   room < before.size and every choice in choices {
-    if choice.portions <= room { choice.worth + before[room - choice.portions].worth <= worth }
+    if choice.bundles <= room { choice.worth + before[room - choice.bundles].worth <= worth }
   }
 }
 
@@ -125,12 +125,12 @@ fn helpings(bids: [Bid], lot: Size, size: Int, count: Size) -> List<Helping> {
   claim covers(result, bids, lot, size, count)
 
   var choices: List<Helping> = [no_helping]
-  for portions in 0..count {
-    invariant choices[choices.size - 1].portions <= portions
+  for bundles in 0..count {
+    invariant choices[choices.size - 1].bundles <= bundles
 
-    pick = Range { low: max(portions * size, 1), high: (portions + 1) * size - 1 }
+    pick = Range { low: max(bundles * size, 1), high: (bundles + 1) * size - 1 }
     worth = most_worth(bids, lot, pick)
-    if worth > choices[choices.size - 1].worth { choices.push(Helping { pick, portions, worth }) }
+    if worth > choices[choices.size - 1].worth { choices.push(Helping { pick, bundles, worth }) }
   }
 
   choices
@@ -147,27 +147,27 @@ fn most_worth(bids: [Bid], lot: Size, pick: Range) -> i128 {
   worth
 }
 
-// Returns the best choice within `room` portions, with what the earlier orders get from the rest.
+// Returns the best choice within `room` bundles, with what the earlier orders get from the rest.
 fn best_helping(choices: [Helping], before: [Helping], room: Size) -> Helping {
   require room < before.size
   claim is_best(result.worth, choices, before, room)
 
   var best = Helping { ..no_helping, worth: before[room].worth }
   for choice in choices {
-    if choice.portions > room { continue }
+    if choice.bundles > room { continue }
 
-    worth = choice.worth + before[room - choice.portions].worth
+    worth = choice.worth + before[room - choice.bundles].worth
     if worth > best.worth { best = Helping { ..choice, worth } }
   }
 
   best
 }
 
-fn picks_behind(history: [List<Helping>], portions: Size) -> List<Range> {
-  var picks = List<Range>(), room = portions
+fn picks_behind(history: [List<Helping>], bundles: Size) -> List<Range> {
+  var picks = List<Range>(), room = bundles
   for best in reverse history {
     picks.push(best[room].pick)
-    room -= best[room].portions
+    room -= best[room].bundles
   }
 
   picks.reversed()

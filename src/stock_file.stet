@@ -1,5 +1,5 @@
 // Reads the stock file, which has a row for each lot. Any column but the five below is a quality.
-import ./sheet { SheetRow, Sheet, are_distinct, is_same_name, name_key, same_name }
+import ./sheet { Sheet, SheetRow, are_distinct, is_same_name, name_key, same_name }
 import ./tea { Lot, Stock }
 
 // Each of the lot's values is the one that its row has under that heading.
