@@ -9,9 +9,6 @@ import ./vectors { dot, none_negative }
 // With more chest sizes than this, counting each one slows the search more than it helps.
 const max_sizes_to_count = 8
 
-// Likewise for groups of lots, when it comes to counting what two of them have in common.
-const max_groups = 64
-
 // The rows before `rule_count` are the order's rules. The rest are tallies, such as the number of
 // chests. They limit nothing, but they're whole numbers, and splitting the search on one settles
 // at once what would take many splits on single lots.
@@ -20,16 +17,18 @@ pub data Blend {
   spans: List<Span>,
   rule_count: Size,
   picking: Picking?,
-  tallies_come_first: Bool = false,  // Whether every tally is made whole before any one lot is.
-  // If so, what the picking rules let one lot add to each row.
-  contributions: List<Contribution?> = [],
+  strategy: Strategy = :costliest_first,
 }
 
-pub spec fn Blend.can_pick(self, recipe: [Int]) -> Bool {
+// Where a hunt splits its search. A first try goes wherever that raises the cost most. A second try
+// makes every tally whole before any one lot, and skips the gaps in the tallies' totals. For that,
+// it knows what the picking rules let one lot add to each row.
+pub type Strategy = costliest_first | tallies_first(List<Contribution?>)
+
+// What the rows can't say: the recipe keeps the picking rules, and no row's total is in a gap.
+pub spec fn Blend.fits_picking_and_gaps(self, recipe: [Int]) -> Bool {
   (if @picking is some(picking) { picking.admits(recipe) }) and every at, row in @rows {
-    if at < @contributions.size and @contributions[at] is some(contribution) {
-      contribution.can_make(dot(row, recipe))
-    }
+    if @contribution(at) is some(contribution) { contribution.can_make(dot(row, recipe)) }
   }
 }
 
@@ -37,13 +36,13 @@ pub spec fn Blend.admits(self, box: [Range], recipe: [Int]) -> Bool {
   none_negative(recipe)
     and in_box(box, recipe)
     and in_spans(@rows, @spans, recipe)
-    and @can_pick(recipe)
+    and @fits_picking_and_gaps(recipe)
 }
 
 pub spec fn admits_every_recipe(lots: [Lot], order: Order, blend: Blend) -> Bool {
   blend.rows.size == blend.spans.size and every recipe: Recipe {
     if fills(lots, order, recipe) {
-      in_spans(blend.rows, blend.spans, recipe) and blend.can_pick(recipe)
+      in_spans(blend.rows, blend.spans, recipe) and blend.fits_picking_and_gaps(recipe)
     }
   }
 }
@@ -75,64 +74,21 @@ pub fn of_order(lots: [Lot], order: Order) -> Blend {
   Blend { rows, spans, rule_count, picking: picking.of_order(lots, order) }
 }
 
-// The same recipes, for a search that has got stuck. It settles how many chests there are of each
-// origin and size before it chooses among the lots. Otherwise, if no such counts suit the order's
-// weight and percentages, it finds that out again for every choice of lots.
-pub fn Blend.by_tallies(self, box: [Range]) -> Blend {
-  claim every recipe: Recipe {
-    if @admits(box, recipe) { result.admits(box, recipe) }
-  }
-
-  var extra = List<Row>()
-  for group in @groups_to_tally() + @groups_on_target() {
-    if not @rows.has(group) { extra.push_unique(group) }
-  }
-
-  rows = @rows + extra
-  contributions = rows.map(row => gaps.contribution_to(row, try @picking, box))
-  spans = @spans + List.filled(extra.size, Span {})
-  Blend { ..self, rows, spans, tallies_come_first: true, contributions }
-}
-
 // Returns the nearest totals that a row might have on each side: at most `at`, and above it.
 pub fn Blend.around(self, row: Size, at: Int) -> (Int, Int) {
   claim every recipe: Recipe {
-    if @can_pick(recipe) and row < @rows.size {
+    if @fits_picking_and_gaps(recipe) and row < @rows.size {
       dot(@rows[row], recipe) <= result.0 or dot(@rows[row], recipe) >= result.1
     }
   }
 
-  if row < @contributions.size and @contributions[row] is some(contribution) {
-    contribution.around(at)
-  } else {
-    (at, at + 1)
-  }
+  if @contribution(row) is some(contribution) { contribution.around(at) } else { (at, at + 1) }
 }
 
-// The groups of lots whose chests are worth tallying, and then what those have in common. Each has
-// a 1 for the lots that are in it, and a 0 for the rest.
-fn Blend.groups_to_tally(self) -> List<Row> {
-  var broad = @rows[@rule_count..].filter(row => row.all(rate => rate <= 1))
-
-  // Remnants are set apart, since they fill the gaps that the other lots' picks leave.
-  if @picking is some(picking) {
-    for smallest in Set.of(picking.limits.map(limit => limit.smallest)) {
-      if broad.size >= max_groups { break }
-      broad.push_unique(picking.limits.map(limit => Int(limit.smallest == smallest)))
-    }
-  }
-
-  var groups = copy broad
-  for first in broad {
-    for at in 0..groups.size {
-      if groups.size >= max_groups { return groups }
-
-      common = List.filled_by(first.size, lot => first[lot] * groups[at][lot])
-      if common.has(1) { groups.push_unique(common) }
-    }
-  }
-
-  groups
+// Returns none unless the hunt skips this row's gaps.
+fn Blend.contribution(self, row: Size) -> Contribution? {
+  :tallies_first(contributions) = @strategy else return none
+  if row < contributions.size { contributions[row] } else { none }
 }
 
 // For each end of an average, the group of lots that meet it. Every recipe has some of each group.

@@ -4,6 +4,7 @@ import ./bounds { Range, Row, Space, in_box, in_spans }
 import ./floors { Floor, higher, lower }
 import ./meter { Meter }
 import ./relaxation { Relaxation, Split }
+import ./second_try
 import ./tea { Recipe }
 import ./tolls
 import ./vectors { dot, none_negative, total }
@@ -11,11 +12,6 @@ import ./vectors { dot, none_negative, total }
 // Each level keeps a copy of the tableau, so this limits memory. A space that's left here keeps its
 // floor, and the search over whole plans divides it further if it has to.
 const max_depth = 400
-
-// A hunt is likely to be stuck once it has used up this many steps, or the fewer with no recipe
-// yet.
-const long_hunt = 10_000
-const long_empty_hunt = 1_000
 
 // What a search looks for, and what it has found.
 pub data Hunt {
@@ -56,20 +52,29 @@ pub fn search(
     return :at_least(0)
   }
 
-  steps = hunt.steps_left
-  space = Space { box: copy box, spans: blend.spans }
-  floor = explore(blend, costs, space, Relaxation(blend, costs, box), 0, edit hunt, edit meter)
-  was_long = steps >= if hunt.goal is :unreachable { long_empty_hunt } else { long_hunt }
-  if not (was_long and hunt.is_exhausted()) or meter.is_stopped { return floor }
+  budget = hunt.steps_left
+  floor = explore_box(blend, costs, box, edit hunt, edit meter)
+  if not hunt.is_exhausted() or meter.is_stopped { return floor }
 
-  // Going by tallies is slower for most orders, so it's only a second try, and a shorter one.
-  hunt.steps_left = steps / 4
-  tallied = blend.by_tallies(box)
-  whole = Space { box: copy box, spans: tallied.spans }
-  higher(
-    floor,
-    explore(tallied, costs, whole, Relaxation(tallied, costs, box), 0, edit hunt, edit meter),
-  )
+  hunt.steps_left = second_try.budget_after(budget, hunt.goal) else return floor
+  higher(floor, explore_box(second_try.by_tallies(blend, box), costs, box, edit hunt, edit meter))
+}
+
+// One try, by the blend's strategy.
+fn explore_box(
+  blend: Blend,
+  costs: [Int],
+  box: [Range],
+  edit hunt: Hunt,
+  edit meter: Meter,
+) -> Floor {
+  proved require none_negative(costs), not meter.is_stopped
+  claim every recipe: Recipe {
+    if blend.admits(box, recipe) { result.allows(dot(costs, recipe)) }
+  }
+
+  space = Space { box: copy box, spans: blend.spans }
+  explore(blend, costs, space, Relaxation(blend, costs, box), 0, edit hunt, edit meter)
 }
 
 fn explore(
@@ -84,7 +89,7 @@ fn explore(
   proved require none_negative(costs), depth <= max_depth, not meter.is_stopped
   claim if meter.is_stopped { hunt.is_exhausted() }
   claim every recipe: Recipe {
-    if (old space).holds(blend.rows, recipe) and blend.can_pick(recipe) {
+    if (old space).holds(blend.rows, recipe) and blend.fits_picking_and_gaps(recipe) {
       result.allows(dot(costs, recipe))
     }
   }
@@ -133,7 +138,7 @@ fn explore(
 
 // Returns the floor for just this recipe, and keeps the recipe if it's the best so far.
 fn try_recipe(blend: Blend, costs: [Int], space: Space, recipe: Recipe, edit hunt: Hunt) -> Floor {
-  claim if space.holds(blend.rows, recipe) and blend.can_pick(recipe) {
+  claim if space.holds(blend.rows, recipe) and blend.fits_picking_and_gaps(recipe) {
     result.allows(dot(costs, recipe))
   }
 
@@ -154,7 +159,7 @@ fn try_recipe(blend: Blend, costs: [Int], space: Space, recipe: Recipe, edit hun
 // Returns the two sides of the split, in the order that they should be searched.
 fn divide(blend: Blend, take space: Space, split: Split) -> (Space, Space) {
   claim every recipe: Recipe {
-    if (old space).holds(blend.rows, recipe) and blend.can_pick(recipe) {
+    if (old space).holds(blend.rows, recipe) and blend.fits_picking_and_gaps(recipe) {
       result.0.holds(blend.rows, recipe) or result.1.holds(blend.rows, recipe)
     }
   }

@@ -107,6 +107,6 @@ test "going by tallies finds the same cheapest recipe" (seed: u64) {
   var hunt = Hunt { steps_left: 1_000 }, meter = Meter()
   costs = lots.map(lot => Int(lot.cents))
   box = lots.map(lot => Range { low: 0, high: lot.chests })
-  tallied = blend.of_order(lots, orders[0]).by_tallies(box)
+  tallied = second_try.by_tallies(blend.of_order(lots, orders[0]), box)
   expect search(tallied, costs, box, edit hunt, edit meter) == true_floor(lots, orders[0])
 }

@@ -108,7 +108,7 @@ pub fn Relaxation.choose_split(
     every range in space.box { range.low >= range.high }
   }
 
-  if blend.tallies_come_first
+  if blend.strategy is :tallies_first(_)
       and depth <= max_guided_depth
       and @broadest_split(blend, space) is some(split) {
     return split
