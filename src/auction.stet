@@ -5,11 +5,10 @@
 import ./meter { Meter }
 import ./needs { Need }
 import ./sharing { Sharing }
+import ./shortfalls { has_shortfall }
 import ./simplex { Simplex }
 
-// Ties can make the simplex method cycle, so there's a limit on the passes.
-const max_passes = 100
-const pivots_per_pass = 100
+const max_passes = 100  // For one proposal.
 const rows_per_round = 30
 
 // These are in whole needs.
@@ -22,28 +21,24 @@ const full_worth = 1e15
 // The simplex's columns are a worth for each lot, and then one for each whole need. Each row says
 // that a lot is worth at least what one way of sharing it out does for the needs. Its cost is the
 // lots' worth less the needs'.
-pub type Auction { needs: List<List<Need>>, lot_count: Size, column_count: Size, simplex: Simplex }
+pub type Auction { needs: List<List<Need>>, lot_count: Size, simplex: Simplex }
 
 pub fn Auction.new(take needs: List<List<Need>>, lot_count: Size) -> Auction {
   amounts = needs.flat_map(own => own.map(need => F64(need.amount) / size_of(need)))
   costs = List.filled(lot_count, 1.0) + amounts.map(amount => -amount)
   highs = List.filled(lot_count, F64(amounts.size)) + List.filled(amounts.size, 1.0)
   simplex = Simplex(costs, List.filled(costs.size, 0.0), highs)
-  Auction { needs, lot_count, column_count: costs.size, simplex }
+  Auction { needs, lot_count, simplex }
 }
 
 // Returns weights for each order's needs, or none if there seem to be enough lots.
 pub fn Auction.propose(edit self, edit meter: Meter) -> List<List<Int>>? {
-  for _ in 0..max_passes {
-    if meter.is_stopped { break }
-
-    meter.spend(1 + (@simplex.variable_count() - @column_count) * @column_count / 500)
-    status = @simplex.solve(pivots_per_pass, -smallest_shortfall)
-    if @simplex.cost() > -smallest_shortfall or status is :infeasible(_) { break }
-    if status is :optimal { return @weights() }
+  var passes_left = max_passes
+  if not has_shortfall(edit @simplex, smallest_shortfall, edit passes_left, edit meter) {
+    return none
   }
 
-  none
+  @weights()
 }
 
 // Takes a sharing for each lot, and adds rows for those that the solution contradicts most. Returns

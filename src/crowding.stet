@@ -5,7 +5,7 @@
 // best way, there's no such plan. This doesn't depend on which of two like lots an order has.
 import ./auction { Auction }
 import ./days { Day }
-import ./meter { Meter }
+import ./meter { Meter, steps_for_table }
 import ./needs { Need, meets }
 import ./sharing { Bid, Sharing, best_sharing, lot_worth, pick_worth, shares }
 import ./tea { Plan, Recipe }
@@ -124,7 +124,7 @@ fn share_all(bids: [List<Bid>], stock: [Size], edit meter: Meter) -> List<Sharin
     }
 
     if meter.is_stopped { return none }
-    meter.spend(1 + min(chests, sharing.max_bundles) * bids.size / 500)
+    meter.spend(steps_for_table(min(chests, sharing.max_bundles), bids.size))
     sharings.push(best_sharing(bids, lot, chests))
   }
 

@@ -3,6 +3,7 @@
 // whole stock. That's the dual of mixing those recipes at the lowest cost within the stock.
 //
 // Everything here is in floating point, and is only advice.
+import ./meter { steps_for_table }
 import ./simplex { Simplex }
 import ./tea { Lot, Recipe }
 
@@ -82,7 +83,7 @@ pub fn Market.propose(edit self, may_continue: fn(Int) -> Bool) {
   // Ties can make the simplex method cycle, so there's a limit on the passes.
   for _ in 0..100 + @stock.size {
     is_optimal = @simplex.solve(pivots_per_pass) is :optimal
-    if not may_continue(1 + @rows.size * @stock.size / 500) { return }
+    if not may_continue(steps_for_table(@rows.size, @stock.size)) { return }
     if is_optimal and not @add_broken_rows() { return }
   }
 }

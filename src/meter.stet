@@ -3,6 +3,11 @@
 
 const steps_between_checks = 256
 
+// Going through this many numbers in a table is counted as one step. It's only a rough match for
+// the work in a branch, but every budget is in steps, so changing it can change which plan is
+// found.
+const entries_per_step = 500
+
 pub port Alarm {
   check() within forever -> rung | quiet
 }
@@ -35,3 +40,7 @@ pub fn Meter.spend(edit self, steps: Int) {
   @next_check = @steps + steps_between_checks
   @is_stopped = Alarm.check() is not :quiet or (@max_steps is some(most) and @steps >= most)
 }
+
+// What a pass over a table is charged. Even the smallest costs a step, so that a loop of such
+// passes uses up its budget, and hears the alarm.
+pub fn steps_for_table(rows: Int, columns: Int) -> Int { 1 + rows * columns / entries_per_step }

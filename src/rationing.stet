@@ -7,6 +7,7 @@ import ./bounds { Range }
 import ./meter { Meter }
 import ./picking
 import ./rules { is_drawn_from }
+import ./shortfalls { has_shortfall }
 import ./simplex { Simplex }
 import ./tea { Lot, Order, Target }
 
@@ -18,9 +19,7 @@ const max_orders = 40
 // For the same reason, a cap on a lot is overlooked once there are this many columns.
 const max_columns_for_caps = 1_500
 
-// Ties can make the simplex method cycle, so there's a limit on the passes.
-const max_passes = 1_000
-const pivots_per_pass = 100
+const max_passes = 1_000  // For all the rounds of adding rows together.
 const rows_per_order = 10
 
 // In cents for a gram. A tariff rounds its premiums, so they shouldn't be small beside any price.
@@ -79,13 +78,9 @@ pub fn find_shortage(lots: [Lot], orders: [Order], edit meter: Meter) -> Shortag
 fn ration(lots: [Lot], orders: [Order], edit meter: Meter) -> Shortage? {
   claim if result is some(shortage) { is_drawn_from(shortage.suspects, orders) }
 
-  var rationing = Rationing(lots, orders)
-  for _ in 0..max_passes {
-    if meter.is_stopped { break }
-    meter.spend(1 + rationing.rows.size * rationing.costs.size / 500)
-    status = rationing.simplex.solve(pivots_per_pass, -smallest_shortfall)
-    if rationing.simplex.cost() > -smallest_shortfall or status is :infeasible(_) { break }
-    if status is :optimal and not rationing.add_broken_rows() {
+  var rationing = Rationing(lots, orders), passes_left = max_passes
+  while has_shortfall(edit rationing.simplex, smallest_shortfall, edit passes_left, edit meter) {
+    if not rationing.add_broken_rows() {
       premiums = List.filled_by(lots.size, at => {
         max(rationing.simplex.value(at), 0.0) * F64(lots[at].grams) * top_premium
       })

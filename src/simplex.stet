@@ -25,7 +25,7 @@ pub type Simplex {
   headings: List<F64>,      // Which way each resting variable is free to move: 1, -1 or 0.
   scaled_cost: F64,
   cost_scale: F64,
-  column_count: Size,
+  pub readonly column_count: Size,
 }
 
 pub type Status =
@@ -171,6 +171,8 @@ pub fn Simplex.solve(edit self, max_pivots: Int, enough_cost: F64 = F64.infinity
 }
 
 pub fn Simplex.variable_count(self) -> Size { @variables.size }
+
+pub fn Simplex.row_count(self) -> Size { @basic.size }
 
 pub fn Simplex.value(self, id: Size) -> F64 { @variables[id].value * @variables[id].scale }
 
