@@ -42,18 +42,24 @@ type RangeEnd { target: Target?, column: Size, leeways: List<F64> }
 // What an order may take of a lot that it names. A cap that leaves it a choice has a multiplier.
 type Quota { required_grams: F64, is_fixed: Bool, cap_column: Size? }
 
+// An order's part in the simplex.
+type Demand { worth_column: Size, quotas: Map<Size, Quota> = Map(), ends: List<RangeEnd> = [] }
+
+// Each of the simplex's columns has a cost, and runs from 0 up to its high.
+type Layout { costs: List<F64> = [], highs: List<F64> = [] }
+
 // The simplex's columns are a premium on a gram of each lot, a worth for a gram of each order, and
-// a multiplier for each end. Each row says that an order is worth no more than one lot's premium,
-// less what that lot does for its ends. Its cost is the stock's premiums less the orders' worth.
+// a multiplier for each cap and each end of a range. Each row says that an order is worth no more
+// than one lot's premium, less what that lot does for its ranges. Its cost is the stock's premiums
+// less the orders' worth.
 //
 // Required chests are handed out first, so that all this is about the rest of the stock and of each
 // order. An order has no row for a lot that it can't take any more of.
 type Rationing {
   simplex: Simplex,
   costs: List<F64>,
-  lot_count: Size,
-  ends: List<List<RangeEnd>>,
-  quotas: List<Map<Size, Quota>>,
+  premium_columns: List<Size>,  // One for each lot.
+  demands: List<Demand>,
   rows: Set<(Size, Size)> = Set(),  // The order and the lot of each row.
 }
 
@@ -82,7 +88,7 @@ fn ration(lots: [Lot], orders: [Order], edit meter: Meter) -> Shortage? {
   while has_shortfall(edit rationing.simplex, smallest_shortfall, edit passes_left, edit meter) {
     if not rationing.add_broken_rows() {
       premiums = List.filled_by(lots.size, at => {
-        max(rationing.simplex.value(at), 0.0) * F64(lots[at].grams) * top_premium
+        max(rationing.premium(at), 0.0) * F64(lots[at].grams) * top_premium
       })
 
       return Shortage { premiums, suspects: rationing.suspects(orders) }
@@ -92,115 +98,124 @@ fn ration(lots: [Lot], orders: [Order], edit meter: Meter) -> Shortage? {
   none
 }
 
-fn Rationing.new(lots: [Lot], orders: [Order]) -> Rationing {
-  var costs = lots.map(lot => F64(lot.grams * lot.chests)) + orders.map(order => -F64(order.least))
-  var ends = List.filled(orders.size, List<RangeEnd>()), quotas = List<Map<Size, Quota>>()
-  for order in orders { quotas.push(quotas_of(lots, order, edit costs)) }
-
-  for at, order in orders {
-    for target in order.targets {
-      :average(measure) = target.item else continue
-      levels = lots.map(lot => Int(lot.level(measure)))
-      for leeways in [
-        levels.map(level => level - target.low),
-        levels.map(level => target.high - level),
-      ] {
-        if leeways.all(leeway => leeway >= 0) { continue }
-
-        widest = F64(leeways.map(leeway => leeway.abs()).max() else panic("a leeway is negative"))
-        ends[at].push(RangeEnd {
-          target,
-          column: costs.size,
-          leeways: leeways.map(leeway => F64(leeway) / widest),
-        })
-
-        costs.push(0.0)
-      }
-    }
-
-    // Averages alone can always be met at the least weight, but a required lot may need diluting.
-    if quotas[at].any((_, quota) => quota.required_grams > 0.0) {
-      leeways = List.filled(lots.size, -1.0)
-      ends[at].push(RangeEnd { target: none, column: costs.size, leeways })
-      costs.push(F64(order.most))
-    }
-
-    for lot, quota in quotas[at] {
-      costs[lot] -= quota.required_grams
-      costs[lots.size + at] += quota.required_grams
-      for end in ends[at] { costs[end.column] += quota.required_grams * end.leeways[lot] }
-    }
-  }
-
-  highs = List.filled_by(costs.size, at => if at < lots.size + orders.size {
-    1.0
-  } else {
-    max_multiplier
-  })
-
-  simplex = Simplex(costs, List.filled(costs.size, 0.0), highs)
-  Rationing { simplex, costs, lot_count: lots.size, ends, quotas }
+// Returns the new column's position.
+fn Layout.add_column(edit self, cost: F64, high: F64) -> Size {
+  column = @costs.size
+  @costs.push(cost)
+  @highs.push(high)
+  column
 }
 
-// Adds a column to `costs` for each cap that needs one.
-fn quotas_of(lots: [Lot], order: Order, edit costs: List<F64>) -> Map<Size, Quota> {
-  var quotas = Map<Size, Quota>()
-  picking = picking.of_order(lots, order) else return quotas
+// The simplex breaks ties by position, so reordering the columns can change which conflict is
+// listed.
+fn Rationing.new(lots: [Lot], orders: [Order]) -> Rationing {
+  var layout = Layout {}
+  premium_columns = lots.map(lot => layout.add_column(F64(lot.grams * lot.chests), 1.0))
+  var demands =
+    orders.map(order => Demand { worth_column: layout.add_column(-F64(order.least), 1.0) })
+  for at, order in orders { demands[at].add_quotas(lots, order, edit layout) }
+  for at, order in orders { demands[at].add_ends(lots, order, edit layout) }
+  for demand in demands { demand.hand_out_required(premium_columns, edit layout.costs) }
+
+  simplex = Simplex(layout.costs, List.filled(layout.costs.size, 0.0), layout.highs)
+  Rationing { simplex, costs: layout.costs, premium_columns, demands }
+}
+
+// Adds a quota for each lot that the order names, and a column for each cap that needs one.
+fn Demand.add_quotas(edit self, lots: [Lot], order: Order, edit layout: Layout) {
+  picking = picking.of_order(lots, order) else return
   for target in order.targets {
     :lot(at) = target.item else continue
     Lot { grams, chests, .. } = lots[at]
     Range { low, high } = picking.limits[at].fit(Range { low: 0, high: chests })
-    is_capped = low != high and high < chests and costs.size < max_columns_for_caps
-    quotas[at] = Quota {
+    is_capped = low != high and high < chests and layout.costs.size < max_columns_for_caps
+    @quotas[at] = Quota {
       required_grams: F64(low * grams),
       is_fixed: low == high,
-      cap_column: if is_capped { costs.size } else { none },
+      cap_column: if is_capped {
+        layout.add_column(F64((high - low) * grams), max_multiplier)
+      } else {
+        none
+      },
     }
+  }
+}
 
-    if is_capped { costs.push(F64((high - low) * grams)) }
+// Adds a column for each end of a range that a blend could miss.
+fn Demand.add_ends(edit self, lots: [Lot], order: Order, edit layout: Layout) {
+  for target in order.targets {
+    :average(measure) = target.item else continue
+    levels = lots.map(lot => Int(lot.level(measure)))
+    for leeways in [
+      levels.map(level => level - target.low),
+      levels.map(level => target.high - level),
+    ] {
+      if leeways.all(leeway => leeway >= 0) { continue }
+
+      widest = F64(leeways.map(leeway => leeway.abs()).max() else panic("a leeway is negative"))
+      column = layout.add_column(0.0, max_multiplier)
+      @ends.push(RangeEnd { target, column, leeways: leeways.map(leeway => F64(leeway) / widest) })
+    }
   }
 
-  quotas
+  // Averages alone can always be met at the least weight, but a required lot may need diluting.
+  if @quotas.any((_, quota) => quota.required_grams > 0.0) {
+    column = layout.add_column(F64(order.most), max_multiplier)
+    @ends.push(RangeEnd { target: none, column, leeways: List.filled(lots.size, -1.0) })
+  }
 }
+
+// Takes the required chests out of the stock, and counts them toward the order's weight and ranges.
+fn Demand.hand_out_required(self, premium_columns: [Size], edit costs: [F64]) {
+  for lot, quota in @quotas {
+    costs[premium_columns[lot]] -= quota.required_grams
+    costs[@worth_column] += quota.required_grams
+    for end in @ends { costs[end.column] += quota.required_grams * end.leeways[lot] }
+  }
+}
+
+fn Rationing.premium(self, lot: Size) -> F64 { @simplex.value(@premium_columns[lot]) }
 
 // An order has no use for most lots, so one only gets a row when the solution contradicts it.
 fn Rationing.add_broken_rows(edit self) -> Bool {
-  row_count = @rows.size
-  for order in 0..@ends.size {
+  (row_count, lot_count) = (@rows.size, @premium_columns.size)
+  for order in 0..@demands.size {
     // Each order breaks ties from another place in the stock, so that they don't all want one lot.
-    start = order * @lot_count / @ends.size
-    excesses = List.filled_by(@lot_count, lot => @excess(order, lot))
+    start = order * lot_count / @demands.size
+    demand = @demands[order]
+    excesses = List.filled_by(lot_count, lot => @excess(demand, lot))
     broken = List
-      .filled_by(@lot_count, lot => Size(lot))
+      .filled_by(lot_count, lot => Size(lot))
       .filter(lot => excesses[lot] > tolerance and not @rows.has((order, lot)))
-      .filter(lot => not (@quotas[order].get(lot) is some(quota) and quota.is_fixed))
-      .sorted_by(lot => (-excesses[lot], (start + lot) % @lot_count))
+      .filter(lot => not (demand.quotas.get(lot) is some(quota) and quota.is_fixed))
+      .sorted_by(lot => (-excesses[lot], (start + lot) % lot_count))
     for lot in broken.first_items(rows_per_order) { @add_row(order, lot) }
   }
 
   @rows.size > row_count
 }
 
-fn Rationing.excess(self, order: Size, lot: Size) -> F64 {
-  var excess = @simplex.value(@lot_count + order) - @simplex.value(lot)
-  for end in @ends[order] { excess += @simplex.value(end.column) * end.leeways[lot] }
+fn Rationing.excess(self, demand: Demand, lot: Size) -> F64 {
+  var excess = @simplex.value(demand.worth_column) - @premium(lot)
+  for end in demand.ends { excess += @simplex.value(end.column) * end.leeways[lot] }
   excess
 }
 
 fn Rationing.add_row(edit self, order: Size, lot: Size) {
+  demand = @demands[order]
   var rates = List.filled(@costs.size, 0.0)
-  (rates[@lot_count + order], rates[lot]) = (1.0, -1.0)
-  for end in @ends[order] { rates[end.column] = end.leeways[lot] }
-  if @quotas[order].get(lot)?.cap_column is some(column) { rates[column] = -1.0 }
+  (rates[demand.worth_column], rates[@premium_columns[lot]]) = (1.0, -1.0)
+  for end in demand.ends { rates[end.column] = end.leeways[lot] }
+  if demand.quotas.get(lot)?.cap_column is some(column) { rates[column] = -1.0 }
   @simplex.add_row(rates, -F64.infinity(), 0.0)
   _ = @rows.add((order, lot))
 }
 
 // What the order adds to the shortfall.
-fn Rationing.worth(self, order: Size) -> F64 {
-  var columns = [@lot_count + order] + @ends[order].map(end => end.column), worth = 0.0
-  for lot, quota in @quotas[order] {
-    worth += quota.required_grams * @simplex.value(lot)
+fn Rationing.worth(self, demand: Demand) -> F64 {
+  var columns = [demand.worth_column] + demand.ends.map(end => end.column), worth = 0.0
+  for lot, quota in demand.quotas {
+    worth += quota.required_grams * @premium(lot)
     if quota.cap_column is some(column) { columns.push(column) }
   }
 
@@ -210,18 +225,17 @@ fn Rationing.worth(self, order: Size) -> F64 {
 }
 
 // Whether it makes the order take tea that it would rather not, or keeps it from tea that it wants.
-fn Rationing.is_binding(self, order: Size, target: Target) -> Bool {
+fn Rationing.is_binding(self, demand: Demand, target: Target) -> Bool {
   match target.item {
-    :average(_) =>
-      @ends[order].any(end => end.target == target and @simplex.value(end.column) > 0.0)
+    :average(_) => demand.ends.any(end => end.target == target and @simplex.value(end.column) > 0.0)
     :lots => false
-    :chests_per_lot => @quotas[order].any((lot, quota) => @is_felt(order, lot, quota))
-    :lot(lot) => @quotas[order].get(lot) is some(quota) and @is_felt(order, lot, quota)
+    :chests_per_lot => demand.quotas.any((lot, quota) => @is_felt(demand, lot, quota))
+    :lot(lot) => demand.quotas.get(lot) is some(quota) and @is_felt(demand, lot, quota)
   }
 }
 
-fn Rationing.is_felt(self, order: Size, lot: Size, quota: Quota) -> Bool {
-  excess = @excess(order, lot)
+fn Rationing.is_felt(self, demand: Demand, lot: Size, quota: Quota) -> Bool {
+  excess = @excess(demand, lot)
   excess > tolerance
     or (excess < -tolerance and quota.required_grams > 0.0)
     or (quota.cap_column is some(column) and @simplex.value(column) > 0.0)
@@ -232,7 +246,7 @@ fn Rationing.is_felt(self, order: Size, lot: Size, quota: Quota) -> Bool {
 fn Rationing.suspects(self, orders: [Order]) -> List<Order> {
   claim is_drawn_from(result, orders)
 
-  worths = List.filled_by(orders.size, at => @worth(at))
+  worths = @demands.map(demand => @worth(demand))
   var shortfall = -@simplex.cost(), is_spared = List.filled(orders.size, false)
   for at in List.filled_by(orders.size, at => at).sorted_by(at => (worths[at], -at)) {
     shortfall -= worths[at]
@@ -244,7 +258,7 @@ fn Rationing.suspects(self, orders: [Order]) -> List<Order> {
     invariant is_drawn_from(suspects, orders[..at])
 
     if is_spared[at] { continue }
-    targets = order.targets.filter(target => @is_binding(at, target))
+    targets = order.targets.filter(target => @is_binding(@demands[at], target))
     suspects.push(Order { ..order, targets })
   }
 
