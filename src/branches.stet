@@ -1,8 +1,10 @@
 // Divides the plans into branches, by how many chests one order takes from one lot.
-import ./bargain { Deal }
+import ./bargain { Deal, Effort }
 import ./bounds { Range }
 import ./days { Day, Region, in_region }
-import ./market { Portion }
+import ./floors { Floor }
+import ./market { Portion, Premiums }
+import ./rules { plan_cost }
 import ./tea { Plan, Recipe }
 import ./vectors { item }
 
@@ -10,12 +12,19 @@ import ./vectors { item }
 // more.
 pub data Cut { order: Size, lot: Size, at: Int, is_up: Bool = false }
 
+// The plans that survive some cuts. It has a floor for them, and what its next bargain starts from.
+pub data Branch { cuts: List<Cut>, floor: Floor, premiums: Premiums, effort: Effort }
+
 pub spec fn Cut.keeps(self, plan: [Recipe]) -> Bool {
   (item(plan.get(@order) else [], @lot) > @at) == @is_up
 }
 
 pub spec fn survives(cuts: [Cut], plan: [Recipe]) -> Bool {
   every cut in cuts { cut.keeps(plan) }
+}
+
+pub spec fn Branch.covers(self, day: Day, plan: [Recipe]) -> Bool {
+  survives(@cuts, plan) and @floor.allows(plan_cost(day.lots, plan))
 }
 
 pub fn Cut.opposite(self) -> Cut { Cut { ..self, is_up: not @is_up } }

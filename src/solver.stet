@@ -2,16 +2,16 @@
 // cheaper than the best one so far is in some open branch, and the search ends when none is left,
 // or when none could save more than the margin.
 import ./bargain { Effort, bargain, main_recipes, proves_shortage }
+import ./best { Best }
 import ./book { Book }
-import ./branches { Cut, choose_cut, region_of, survives }
+import ./branches { Branch, choose_cut, region_of }
 import ./crowding { find_crowding, needs_of }
 import ./days { Day, in_region }
 import ./floors { Floor, higher }
 import ./margins { Margin }
-import ./market { Premiums }
 import ./meter { Meter }
 import ./packing
-import ./rules { cents_of_plan, check_plan, is_near, is_valid, plan_cost }
+import ./rules { is_near, is_valid, plan_cost }
 import ./scout { Scout }
 import ./tea { Lot, Order, Plan, Recipe }
 
@@ -32,29 +32,8 @@ pub type Outcome =
   | impossible
   | cut_short(best: Plan?, floor: i128)
 
-type Branch { cuts: List<Cut>, floor: Floor, premiums: Premiums, effort: Effort }
-
-// The best plan so far, and its cost, which is the goal to beat.
-type Best { plan: Plan? = none, goal: Floor = :unreachable }
-
-spec fn Branch.covers(self, day: Day, plan: [Recipe]) -> Bool {
-  survives(@cuts, plan) and @floor.allows(plan_cost(day.lots, plan))
-}
-
 spec fn any_covers(branches: [Branch], day: Day, plan: [Recipe]) -> Bool {
   any branch in branches { branch.covers(day, plan) }
-}
-
-spec fn Best.is_true(self, day: Day) -> Bool {
-  match @plan {
-    some(plan) =>
-      day.accepts(plan) and @goal is :at_least(cents) and cents == plan_cost(day.lots, plan)
-    none => @goal is :unreachable
-  }
-}
-
-spec fn Best.is_beaten_by(self, day: Day, plan: [Recipe]) -> Bool {
-  day.accepts(plan) and not @goal.allows(plan_cost(day.lots, plan))
 }
 
 pub fn solve(lots: [Lot], orders: [Order], margin: Margin, edit meter: Meter) -> Outcome {
@@ -130,7 +109,7 @@ pub fn solve(lots: [Lot], orders: [Order], margin: Margin, edit meter: Meter) ->
       if best.is_beaten_by(day, plan) { floor <= plan_cost(day.lots, plan) }
     }
 
-    if best.settle(floor, margin) is some(outcome) { return outcome }
+    if settle(best, floor, margin) is some(outcome) { return outcome }
     if meter.is_stopped { return :cut_short(best.plan, floor) }
 
     // The scout works until it has gone for half as long as the proof has without a find.
@@ -139,7 +118,7 @@ pub fn solve(lots: [Lot], orders: [Order], margin: Margin, edit meter: Meter) ->
       if best.is_beaten_by(day, plan) { floor <= plan_cost(day.lots, plan) }
     }
 
-    if best.settle(floor, margin) is some(outcome) { return outcome }
+    if settle(best, floor, margin) is some(outcome) { return outcome }
     if scout.take_shortage() is some(shortage)
         and proves_shortage(day, shortage.premiums, edit meter) {
       return :impossible
@@ -265,29 +244,21 @@ fn work_on(
   []
 }
 
-// How the search ends, if it can, given that no plan which beats this one costs less than `floor`.
-fn Best.settle(self, floor: i128, margin: Margin) -> Outcome? {
-  claim if @plan is not none and @goal is :at_least(cents) and cents >= 0 {
+// How the search ends, if it can, given that no plan which beats the best costs less than `floor`.
+fn settle(best: Best, floor: i128, margin: Margin) -> Outcome? {
+  claim if best.plan is not none and best.goal is :at_least(cents) and cents >= 0 {
     (result is not none) == is_near(cents, floor, margin.thousandths)
   }
 
   claim if result is some(:near_enough(plan, quoted)) {
-    @plan == plan and quoted == floor and @goal is :at_least(cents) and floor < cents
+    best.plan == plan and quoted == floor and best.goal is :at_least(cents) and floor < cents
   }
 
-  plan = try @plan
-  if Floor.at_least(floor).is_below(margin.floor_needed(@goal)) { return none }
-  if Floor.at_least(floor).is_below(@goal) { :near_enough(plan, floor) } else { :cheapest(plan) }
-}
-
-// Keeps the plan if it's valid and cheaper.
-fn Best.offer(edit self, day: Day, take plan: Plan) {
-  proved require @is_true(day)
-  claim @is_true(day) and not (old self).goal.is_below(@goal)
-  claim not @is_beaten_by(day, old plan)
-
-  if not check_plan(day.lots, day.orders, plan) { return }
-
-  cost = Floor.at_least(cents_of_plan(day.lots, plan))
-  if cost.is_below(@goal) { self = Best { plan, goal: cost } }
+  plan = try best.plan
+  if Floor.at_least(floor).is_below(margin.floor_needed(best.goal)) { return none }
+  if Floor.at_least(floor).is_below(best.goal) {
+    :near_enough(plan, floor)
+  } else {
+    :cheapest(plan)
+  }
 }

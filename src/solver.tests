@@ -1,4 +1,5 @@
 import random
+import ./branches { Cut }
 import ./meter { Alarm }
 import ./samples
 
@@ -169,13 +170,13 @@ test "a recipe that's too deep for one hunt is still found" {
 test "1010.00 is within 1% of a floor of 1000.00, and 1010.01 isn't" {
   one_percent = Margin { thousandths: 1_000 }
   at_edge = Best { plan: [[1]], goal: :at_least(101_000) }
-  expect at_edge.settle(100_000, one_percent) == :near_enough([[1]], 100_000)
-  expect Best { ..at_edge, goal: :at_least(101_001) }.settle(100_000, one_percent) is none
+  expect settle(at_edge, 100_000, one_percent) == :near_enough([[1]], 100_000)
+  expect settle(Best { ..at_edge, goal: :at_least(101_001) }, 100_000, one_percent) is none
 }
 
 test "a plan with nothing left to save is the cheapest, whatever the margin" (margin: Margin) {
   best = Best { plan: [[1]], goal: :at_least(500) }
-  expect best.settle(each(500, 501), margin) == :cheapest([[1]])
+  expect settle(best, each(500, 501), margin) == :cheapest([[1]])
   expect solved(samples.Sample { ..samples.contested_day(), orders: [] }, margin) == :cheapest([])
 }
 
