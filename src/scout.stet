@@ -7,57 +7,54 @@ import ./bounds
 import ./days { Day }
 import ./drafts { Draft, box_for, completed, region_left, unfilled }
 import ./floors { Floor }
-import ./jostle { Jostle }
 import ./market { Mix, Premiums }
 import ./meter { Meter }
-import ./quotes { Tariff }
-import ./rationing { Shortage, find_shortage }
 import ./recipes { Hunt }
 import ./rules { cents_of_plan }
 import ./tea { Plan }
-
-// Even a hard day's first plan takes fewer steps than this. With 400 lots it's about a quarter of
-// the default time limit, which leaves time to find a shortage and explain it.
-const usual_first_steps = 400_000
+import ./vectors { none_negative }
 
 pub type Scout {
   rng: random.Rng = random.new(1),
-  draft: Draft,
+  pub readonly draft: Draft,
   failures: Int = 0,
-  pub readonly idle_steps: Int = 0,
-  has_rationed: Bool = false,
-  shortage: Shortage? = none,
-  jostle: Jostle? = none,  // Only for a day with picking rules, once a first plan has failed.
+  pub readonly idle_steps: Int = 0,  // Spent on refills since the last one that found a plan.
 }
 
 pub fn Scout.new(order_count: Size) -> Scout { Scout { draft: List.filled(order_count, none) } }
 
-// Fills all the orders one at a time, which is quick but may leave a later one without its tea.
-pub fn Scout.start_afresh(
-  edit self,
-  day: Day,
-  premiums: Premiums,
-  edit book: Book,
-  edit meter: Meter,
-) -> Plan? {
-  @draft = List.filled(day.orders.size, none)
-  steps_before = meter.steps
-  if @fill_in_turn(day, premiums, edit book, edit meter) is some(plan) { return plan }
-  if @jostle is not none or @shortage is not none or not day.has_picking_rules() { return none }
-
-  // The market is slow on a large day, so jostling gets a turn first, as long as that attempt took.
-  var jostle = Jostle(@draft)
-  patience = meter.steps - steps_before
-  while jostle.idle_steps <= patience and not meter.is_stopped {
-    if jostle.advance(day, edit meter) is some(plan) { return plan }
-  }
-
-  @jostle = jostle
-  none
+// Empties the draft, and returns the orders in a sequence to fill them in.
+pub fn Scout.start_over(edit self) -> List<Size> {
+  @draft = List.filled(@draft.size, none)
+  @shuffled(unfilled(@draft))
 }
 
-// Hands over the shortage that made it give up on a first plan, if there was one.
-pub fn Scout.take_shortage(edit self) -> Shortage? { @shortage.take() }
+// Fills an order from the stock that's left, if it can. Each budget of steps is only tried if the
+// one before ran out with no recipe.
+pub fn Scout.fill(
+  edit self,
+  day: Day,
+  order: Size,
+  costs: [Int],
+  budgets: [Int],
+  edit book: Book,
+  edit meter: Meter,
+) {
+  proved require none_negative(costs)
+
+  for steps in budgets {
+    var hunt = Hunt { steps_left: steps }
+    box = box_for(day, @draft, order)
+    _ = recipes.search(day.blends[order], costs, box, edit hunt, edit meter)
+    if hunt.found.last() is some(recipe) {
+      book.note(order, recipe)
+      @draft[order] = recipe
+      return
+    }
+
+    if not hunt.is_exhausted() { return }
+  }
+}
 
 // Tries once for a plan that's cheaper than `best`. With no plan yet, it goes on from its last try.
 pub fn Scout.refill(
@@ -68,11 +65,6 @@ pub fn Scout.refill(
   edit book: Book,
   edit meter: Meter,
 ) -> Plan? {
-  // Jostling gets as long without progress as the dives have had.
-  if best is none and edit @jostle is some(jostle) and jostle.idle_steps <= @idle_steps {
-    return jostle.advance(day, edit meter)
-  }
-
   var goal = Floor.unreachable
   if best is some(plan) {
     @draft = plan.map(recipe => some(recipe))
@@ -95,41 +87,6 @@ pub fn Scout.refill(
   @failures += 1
   @idle_steps += 1 + meter.steps - steps_before
   none
-}
-
-fn Scout.fill_in_turn(
-  edit self,
-  day: Day,
-  premiums: Premiums,
-  edit book: Book,
-  edit meter: Meter,
-) -> Plan? {
-  costs = Tariff(day.lots, premiums).costs(day.lots)
-  for order in @shuffled(unfilled(@draft)) {
-    if meter.is_stopped { break }
-    for steps in [200, 2_000, 20_000] {
-      var hunt = Hunt { steps_left: steps }
-      box = box_for(day, @draft, order)
-      _ = recipes.search(day.blends[order], costs, box, edit hunt, edit meter)
-      if hunt.found.last() is some(recipe) {
-        book.note(order, recipe)
-        @draft[order] = recipe
-        break
-      }
-
-      if not hunt.is_exhausted() { break }
-    }
-
-    // The market would take minutes to find a shortage on a large day. But rationing would hold up
-    // a first plan, so it waits until an order can't be filled, or that plan is long overdue.
-    if not @has_rationed and (@draft[order] is none or meter.steps > usual_first_steps) {
-      @has_rationed = true
-      @shortage = find_shortage(day.lots, day.orders, edit meter)
-      if @shortage is not none { break }
-    }
-  }
-
-  completed(@draft)
 }
 
 // Commits to a few of the mix's recipes, lets the other orders bargain for what's left, and

@@ -1,29 +1,20 @@
 // Finds the cheapest plan for all the orders together, by branch and price. Every plan that's
 // cheaper than the best one so far is in some open branch, and the search ends when none is left,
-// or when none could save more than the margin.
-import ./bargain { Effort, bargain, main_recipes, proves_shortage }
+// or when none could save more than the margin. schedule.stet has all that's tried besides
+// branching.
+import ./bargain { Effort, bargain, main_recipes }
 import ./best { Best }
 import ./book { Book }
 import ./branches { Branch, choose_cut, region_of }
-import ./crowding { find_crowding, needs_of }
 import ./days { Day, in_region }
 import ./floors { Floor, higher }
 import ./margins { Margin }
 import ./meter { Meter }
-import ./packing
 import ./rules { is_near, is_valid, plan_cost }
-import ./scout { Scout }
+import ./schedule { Schedule }
 import ./tea { Lot, Order, Plan, Recipe }
 
 const first_effort = Effort { rounds: 60, quick: 100, thorough: 1_000 }
-
-// Counting picks gets this many steps at first, besides those for finding each need.
-const first_count_steps = 50_000
-const steps_per_need = 500
-
-// On a larger day it would hold up the search for a plan.
-const max_lots_to_count = 200
-const max_orders_to_count = 20
 
 // No plan costs less than `floor` cents.
 pub type Outcome =
@@ -86,7 +77,7 @@ pub fn solve(lots: [Lot], orders: [Order], margin: Margin, edit meter: Meter) ->
     rules.costs_are_not_negative(day.lots, day.orders, plan)
   }
 
-  var scout = Scout(orders.size), proof_steps = 0, next_count = 0
+  var schedule = Schedule(orders.size), branching_steps = 0
   loop {
     invariant best.is_true(day) and is_heap(open.items(), is_lower)
     invariant every plan: Plan {
@@ -112,26 +103,19 @@ pub fn solve(lots: [Lot], orders: [Order], margin: Margin, edit meter: Meter) ->
     if settle(best, floor, margin) is some(outcome) { return outcome }
     if meter.is_stopped { return :cut_short(best.plan, floor) }
 
-    // The scout works until it has gone for half as long as the proof has without a find.
-    send_scout(day, branch, margin, proof_steps / 2, edit scout, edit best, edit book, edit meter)
+    finding =
+      schedule.take_turn(day, branch, margin, branching_steps, edit best, edit book, edit meter)
+    if finding is :impossible { return :impossible }
+
     prove every plan: Plan {
       if best.is_beaten_by(day, plan) { floor <= plan_cost(day.lots, plan) }
     }
 
-    if settle(best, floor, margin) is some(outcome) { return outcome }
-    if scout.take_shortage() is some(shortage)
-        and proves_shortage(day, shortage.premiums, edit meter) {
-      return :impossible
-    }
-
-    if best.plan is none and meter.steps >= next_count {
-      if count_picks(day, edit best, edit meter) { return :impossible }
-      next_count = 3 * meter.steps
-    }
+    if finding is :near_enough and settle(best, floor, margin) is some(outcome) { return outcome }
 
     steps_before = meter.steps
     push_all(edit open, work_on(day, branch, margin, edit best, edit book, edit meter))
-    proof_steps += meter.steps - steps_before
+    branching_steps += meter.steps - steps_before
   }
 
   if best.plan is some(plan) { :cheapest(plan) } else { :impossible }
@@ -143,58 +127,6 @@ fn push_all(edit open: Heap<Branch>, branches: [Branch]) {
   claim is_permutation(open.items(), old open.items() + branches)
 
   for branch in branches { open.push(branch, is_lower) }
-}
-
-fn send_scout(
-  day: Day,
-  branch: Branch,
-  margin: Margin,
-  patience: Int,
-  edit scout: Scout,
-  edit best: Best,
-  edit book: Book,
-  edit meter: Meter,
-) {
-  proved require best.is_true(day)
-  claim best.is_true(day) and not (old best).goal.is_below(best.goal)
-
-  if branch.cuts.is_empty()
-      and scout.start_afresh(day, branch.premiums, edit book, edit meter) is some(plan) {
-    best.offer(day, plan)
-  }
-
-  while scout.idle_steps < patience
-      and branch.floor.is_below(margin.floor_needed(best.goal))
-      and not meter.is_stopped {
-    if scout.refill(day, best.plan, branch.premiums, edit book, edit meter) is some(plan) {
-      best.offer(day, plan)
-    }
-  }
-}
-
-// Returns true if the lots can't go round under the picking rules. Branches would have to try every
-// way of handing them out to show that. The longer the search has run, the harder this tries.
-fn count_picks(day: Day, edit best: Best, edit meter: Meter) -> Bool {
-  proved require best.is_true(day)
-  claim best.is_true(day) and not (old best).goal.is_below(best.goal)
-  claim if result {
-    every plan: Plan { not day.accepts(plan) }
-  }
-
-  is_small = day.lots.size <= max_lots_to_count and day.orders.size <= max_orders_to_count
-  if not (is_small and day.has_picking_rules()) { return false }
-
-  steps = max(meter.steps / 4, first_count_steps)
-  needs = needs_of(day, steps_per_need, edit meter)
-  stock = day.lots.map(lot => Size(lot.chests))
-  if find_crowding(needs, stock, steps, edit meter) is not none { return true }
-
-  // They may only just go round. The scout's plans are cheaper, so it gets some time first.
-  if steps > first_count_steps and packing.find_plan(day, needs, steps, edit meter) is some(plan) {
-    best.offer(day, plan)
-  }
-
-  false
 }
 
 fn is_lower(a: Branch, b: Branch) -> Bool { a.floor.is_below(b.floor) }

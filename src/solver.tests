@@ -1,5 +1,4 @@
 import random
-import ./branches { Cut }
 import ./meter { Alarm }
 import ./samples
 
@@ -178,16 +177,4 @@ test "a plan with nothing left to save is the cheapest, whatever the margin" (ma
   best = Best { plan: [[1]], goal: :at_least(500) }
   expect settle(best, each(500, 501), margin) == :cheapest([[1]])
   expect solved(samples.Sample { ..samples.contested_day(), orders: [] }, margin) == :cheapest([])
-}
-
-test "the scout stops at a plan that's near enough, however much patience it has left" {
-  sample = samples.contested_day()
-  day = Day(sample.lots, sample.orders)
-  cuts: List<Cut> = [Cut { order: 0, lot: 2, at: 0 }]
-  branch = Branch { cuts, floor: :at_least(200), premiums: [0.0, 0.0, 0.0], effort: first_effort }
-  var best = Best { plan: [[1, 0, 0], [0, 0, 1]], goal: :at_least(1_000) }
-  var scout = Scout(2), book = Book(2), meter = Meter()
-  margin = Margin { thousandths: 25_000 }
-  send_scout(day, branch, margin, 10_000, edit scout, edit best, edit book, edit meter)
-  expect best.goal == :at_least(250) and scout.idle_steps == 0
 }
