@@ -14,8 +14,7 @@ from fractions import Fraction
 
 sys.dont_write_bytecode = True
 sys.path.insert(0, os.path.join(os.path.dirname(__file__), "..", "test"))
-import days
-import kinds
+from helpers import days, kinds
 
 
 def exact_share(rng):

@@ -7,7 +7,7 @@ import sys
 from fractions import Fraction
 
 sys.dont_write_bytecode = True
-import days
+from helpers import days
 
 HEADING = """\
 The orders are proven to be impossible with this stock.
@@ -87,8 +87,9 @@ def drawn_day(seed):
 
 
 def picky_day(seed):
-    """Like that, but it's barred or required lots that make the tea run short, by so little that each
-    of them is needed. Every order has picking rules that play no part."""
+    """A day on which barred or required lots make a rare tea run short, by so little that each of
+    them is needed. Every order has picking rules that play no part. Returns the ranges that take part
+    too."""
     rng = random.Random(seed)
     rare = [f"R{at}" for at in range(rng.choice([4, 12, 60]))]
     lots, orders = days.make_picky(seed, 400 - len(rare), 40)

@@ -7,7 +7,7 @@ import sys
 import time
 
 sys.dont_write_bytecode = True
-import days
+from helpers import days
 
 NO_PLAN = "The search was cut short before it found a plan. The orders may still be possible.\n"
 

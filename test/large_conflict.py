@@ -4,7 +4,7 @@ import os
 import sys
 
 sys.dont_write_bytecode = True
-import days
+from helpers import days
 
 lots, orders = days.make(seed=14, lot_count=3_000, order_count=40)
 orders["O39"]["strength"] = (9.5, 10)  # No lot scores above 9.

@@ -5,7 +5,7 @@ import sys
 from fractions import Fraction
 
 sys.dont_write_bytecode = True
-import days
+from helpers import days
 
 
 def run(day, within, time_limit="1m"):

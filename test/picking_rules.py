@@ -4,7 +4,7 @@ import os
 import sys
 
 sys.dont_write_bytecode = True
-import days
+from helpers import days
 
 
 def solve(lots, orders, time_limit):

@@ -5,7 +5,7 @@ import sys
 from fractions import Fraction
 
 sys.dont_write_bytecode = True
-import days
+from helpers import days
 
 
 def solve(lots, orders, time_limit="2m"):

@@ -1,11 +1,10 @@
 #!/usr/bin/env python3
-"""Draws small days of each kind in kinds.py. Every one has to get the right answer in good time."""
+"""Draws small days of each kind in helpers/kinds.py. Every one has to get the right answer in good time."""
 import os
 import sys
 
 sys.dont_write_bytecode = True
-import days
-import kinds
+from helpers import days, kinds
 
 
 def expect_answers(kind, seeds, within):

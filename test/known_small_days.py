@@ -1,10 +1,10 @@
 #!/usr/bin/env python3
-"""Small days on which a search can easily get lost. Each has to end within ten seconds."""
+"""Small days on which the search once got lost. Each has to give its exact answer in ten seconds."""
 import os
 import sys
 
 sys.dont_write_bytecode = True
-import days
+from helpers import days
 
 
 def answer(lots, orders):

@@ -8,7 +8,7 @@ import math
 import random
 from fractions import Fraction
 
-import days
+from . import days
 
 
 def add_lot(rng, lots, origin, kg, chests, **scores):
@@ -87,7 +87,7 @@ def last_chest(rng):
 
 
 def last_chest_of_two(rng):
-    """Like that, but there's no Ceylon to spare either."""
+    """Orders for shares of Assam and Ceylon. There's just enough of each, or one chest too few of Assam."""
     lots, is_possible = {}, rng.random() < 0.4
     sizes = {f"O{at}": rng.randint(10, 40) for at in range(rng.randint(3, 15))}
     orders = {name: {"kg": around(rng, chests)} for name, chests in sizes.items()}
@@ -103,7 +103,8 @@ def last_chest_of_two(rng):
 
 
 def last_strong_chest(rng):
-    """Like that, but the scarce tea scores 9 for strength, and the rest 5."""
+    """Orders for a strength that takes a tea which scores 9, where the rest score 5. There's just enough
+    of it, or one chest too few."""
     lots, orders, needed, is_possible = {}, {}, 0, rng.random() < 0.4
     for at in range(rng.randint(3, 15)):
         chests, low = rng.randint(10, 40), Fraction(rng.randint(55, 75), 10)
@@ -193,7 +194,8 @@ def shared_lots(rng):
 
 
 def split_picks(rng):
-    """Like that, but an order may need more than its min, and from more than one lot."""
+    """Each order has a min per lot, and may need more Assam than that, from more than one lot. There are
+    just enough lots of it, or one too few."""
     lots, smallest = {}, rng.randint(3, 5)
     needs = [(rng.randint(2, 2 * smallest + 1), smallest + rng.randint(0, 1)) for _ in range(rng.randint(4, 10))]
     is_possible = add_lots_for(rng, lots, needs, smallest + 1, 2 * smallest + rng.choice([-1, 2]))
