@@ -6,20 +6,16 @@ Each day takes the default minute, and four run at once. Run it as `slow/picking
 import os
 import statistics
 import sys
-import tempfile
 from concurrent.futures import ThreadPoolExecutor
 
 sys.dont_write_bytecode = True
 sys.path.insert(0, os.path.join(os.path.dirname(__file__), "..", "test"))
-from helpers import days
+from helpers import days, program
 
 
 def gap(day):
-    with tempfile.TemporaryDirectory() as folder:
-        days.write(*day, folder)
-        process = days.start(os.path.abspath(sys.argv[1]), "1m", folder)
-        output, _ = process.communicate()
-    assert process.returncode in (0, 3), (process.returncode, output)
+    code, output, _ = program.run(day, "1m")
+    assert code in (0, 3), (code, output)
     cost, floor = days.check(*day, output)
     return float(100 * (cost - floor) / floor)
 

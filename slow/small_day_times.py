@@ -7,14 +7,12 @@ quarter of an hour. Run it as `slow/small_day_times.py ./blend`.
 import os
 import statistics
 import sys
-import tempfile
-import time
 from concurrent.futures import ProcessPoolExecutor
 from fractions import Fraction
 
 sys.dont_write_bytecode = True
 sys.path.insert(0, os.path.join(os.path.dirname(__file__), "..", "test"))
-from helpers import days, kinds
+from helpers import days, kinds, program
 
 
 def exact_share(rng):
@@ -40,15 +38,11 @@ def whole_stock_picky(rng):
 def run(job):
     """With --within 100, a run ends at its first plan unless that's very dear."""
     lots, orders, is_possible = kinds.draw(*job)
-    with tempfile.TemporaryDirectory() as folder:
-        days.write(lots, orders, folder)
-        started = time.monotonic()
-        process = days.start(os.path.abspath(sys.argv[1]), "1m", folder, within="100")
-        output, _ = process.communicate()
-    assert process.returncode in {True: (0, 3, 4), False: (1, 4), None: (0, 1, 3, 4)}[is_possible], job
-    if process.returncode in (0, 3):
+    code, output, seconds = program.run((lots, orders), "1m", within="100")
+    assert code in {True: (0, 3, 4), False: (1, 4), None: (0, 1, 3, 4)}[is_possible], job
+    if code in (0, 3):
         days.check(lots, orders, output)
-    return time.monotonic() - started, process.returncode
+    return seconds, code
 
 
 def measure(kind, count):

@@ -6,22 +6,15 @@ The days run one at a time. Run it as `slow/within_times.py ./blend`.
 import os
 import statistics
 import sys
-import tempfile
-import time
 
 sys.dont_write_bytecode = True
 sys.path.insert(0, os.path.join(os.path.dirname(__file__), "..", "test"))
-from helpers import days
+from helpers import days, program
 
 
 def seconds(day):
-    with tempfile.TemporaryDirectory() as folder:
-        days.write(*day, folder)
-        started = time.monotonic()
-        process = days.start(os.path.abspath(sys.argv[1]), "1m", folder, within="1")
-        output, _ = process.communicate()
-        taken = time.monotonic() - started
-    assert process.returncode == 0, (process.returncode, output)
+    code, output, taken = program.run(day, "1m", within="1")
+    assert code == 0, (code, output)
     cost, floor = days.check(*day, output)
     assert 100 * cost <= 101 * floor
     return taken

@@ -1,13 +1,12 @@
 #!/usr/bin/env python3
 """When a few orders of a large day compete for a tea, only their ranges are listed."""
 import math
-import os
 import random
 import sys
 from fractions import Fraction
 
 sys.dont_write_bytecode = True
-from helpers import days
+from helpers import days, program
 
 HEADING = """\
 The orders are proven to be impossible with this stock.
@@ -16,10 +15,8 @@ Even by themselves, these ranges can't be met from it:
 
 
 def conflict(lots, orders):
-    days.write(lots, orders)
-    process = days.start(os.environ["PROGRAM"], "1m")
-    output, _ = process.communicate()
-    assert process.returncode == 1 and output.startswith(HEADING), (process.returncode, output)
+    code, output, _ = program.run((lots, orders), "1m")
+    assert code == 1 and output.startswith(HEADING), (code, output)
     return output[len(HEADING):]
 
 

@@ -1,19 +1,16 @@
 #!/usr/bin/env python3
 """Draws small days of each kind in helpers/kinds.py. Every one has to get the right answer in good time."""
-import os
 import sys
 
 sys.dont_write_bytecode = True
-from helpers import days, kinds
+from helpers import days, kinds, program
 
 
 def expect_answers(kind, seeds, within):
     for seed in seeds:
         lots, orders, is_possible = kinds.draw(kind, seed)
-        days.write(lots, orders)
-        process = days.start(os.environ["PROGRAM"], "30s", within=within)
-        output, _ = process.communicate()
-        assert process.returncode == (0 if is_possible else 1), (kind.__name__, seed, output)
+        code, output, _ = program.run((lots, orders), "30s", within)
+        assert code == (0 if is_possible else 1), (kind.__name__, seed, output)
         if is_possible:
             days.check(lots, orders, output)
 

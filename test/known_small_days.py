@@ -1,17 +1,9 @@
 #!/usr/bin/env python3
 """Small days on which the search once got lost. Each has to give its exact answer in ten seconds."""
-import os
 import sys
 
 sys.dont_write_bytecode = True
-from helpers import days
-
-
-def answer(lots, orders):
-    days.write(lots, orders)
-    process = days.start(os.environ["PROGRAM"], "10s")
-    output, _ = process.communicate()
-    return process.returncode, output
+from helpers import days, program
 
 
 def stock(prefix, origins, first_price, counts):
@@ -30,7 +22,7 @@ The orders are proven to be impossible with this stock.
 Even by themselves, these ranges can't be met from it:
   order  {heading}
 """ + "".join(f"  {name:5}  {row}\n" for name in orders for row in rows)
-    code, output = answer(lots, orders)
+    code, output, _ = program.run((lots, orders), "10s")
     assert (code, output) == (1, expected), (code, output)
 
 
@@ -40,7 +32,7 @@ for lot in lots.values():
     lot["chests"] += 10
 ranges = {"kg": (1960, 2040), "strength": (6.7, 7.3), "brightness": (6.2, 6.8)}
 ranges.update({"Ceylon %": (28, 32), "Assam %": (32, 36), "Java %": (34, 38)})
-code, output = answer(lots, {"A": ranges})
+code, output, _ = program.run((lots, {"A": ranges}), "10s")
 assert (code, output) == (0, """\
 A
   lot    origin   chests    kg     cost

@@ -4,15 +4,13 @@ import os
 import sys
 
 sys.dont_write_bytecode = True
-from helpers import days
+from helpers import days, program
 
 lots, orders = days.make(seed=14, lot_count=3_000, order_count=40)
 orders["O39"]["strength"] = (9.5, 10)  # No lot scores above 9.
-days.write(lots, orders)
 
-process = days.start(os.environ["PROGRAM"], "100s")
-output, _ = process.communicate()
-assert process.returncode == 1, process.returncode
+code, output, _ = program.run((lots, orders), "100s")
+assert code == 1, code
 ranges = [line.split() for line in output.splitlines()[3:]]
 assert [row[:2] for row in ranges] == [["O39", "kg"], ["O39", "strength"]], f"{len(ranges)} ranges"
 assert ranges[1][2:] == ["9.5", "to", "10"], ranges

@@ -1,23 +1,15 @@
 #!/usr/bin/env python3
 """Runs the built program with --within, and checks every plan and how near it is."""
-import os
 import sys
 from fractions import Fraction
 
 sys.dont_write_bytecode = True
-from helpers import days
-
-
-def run(day, within, time_limit="1m"):
-    days.write(*day)
-    process = days.start(os.environ["PROGRAM"], time_limit, within=within)
-    output, _ = process.communicate()
-    return process.returncode, output
+from helpers import days, program
 
 
 def near_enough(day, within):
     """Returns the plan's cost, and the floor that's quoted."""
-    code, output = run(day, within)
+    code, output, _ = program.run(day, "1m", within)
     assert code == 0, (code, output)
     cost, floor = days.check(*day, output)
     assert 100 * (cost - floor) <= Fraction(within) * floor, output
@@ -37,7 +29,8 @@ for day, within in [
 
 # On days that can be proven, the floor that's quoted is no higher than the cheapest plan.
 for day in [days.make(seed=4, lot_count=30, order_count=6), days.make_picky(seed=2, lot_count=20, order_count=3)]:
-    assert run(day, "0") == run(day, None)
+    exact, plain = program.run(day, "1m", within="0"), program.run(day, "1m")
+    assert (exact.code, exact.output) == (plain.code, plain.output)
     cheapest, _ = near_enough(day, "0")
     for within in ["0.05", "0.5", "5", "100"]:
         cost, floor = near_enough(day, within)
@@ -45,7 +38,7 @@ for day in [days.make(seed=4, lot_count=30, order_count=6), days.make_picky(seed
 
 # A search that's stopped before its plan is near enough is cut short.
 day = days.make(seed=14, lot_count=100, order_count=12)
-code, output = run(day, "0.001", "3s")
+code, output, _ = program.run(day, "3s", within="0.001")
 assert code == 3 and "The search was cut short." in output, (code, output)
 days.check(*day, output)
 

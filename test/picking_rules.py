@@ -1,18 +1,15 @@
 #!/usr/bin/env python3
 """Runs the built program on days with picking rules, and checks every plan."""
-import os
 import sys
 
 sys.dont_write_bytecode = True
-from helpers import days
+from helpers import days, program
 
 
 def solve(lots, orders, time_limit):
-    days.write(lots, orders)
-    process = days.start(os.environ["PROGRAM"], time_limit)
-    output, _ = process.communicate()
-    assert process.returncode in (0, 3), (process.returncode, output)
-    return process.returncode, *days.check(lots, orders, output)
+    code, output, _ = program.run((lots, orders), time_limit)
+    assert code in (0, 3), (code, output)
+    return code, *days.check(lots, orders, output)
 
 
 # 150 lots and 15 orders may take the default minute to get a plan. These take under a second.

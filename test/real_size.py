@@ -1,22 +1,14 @@
 #!/usr/bin/env python3
 """Runs the built program on days of a realistic size and beyond, and checks every plan."""
-import os
 import sys
 from fractions import Fraction
 
 sys.dont_write_bytecode = True
-from helpers import days
-
-
-def solve(lots, orders, time_limit="2m"):
-    days.write(lots, orders)
-    process = days.start(os.environ["PROGRAM"], time_limit)
-    output, _ = process.communicate()
-    return process.returncode, output
+from helpers import days, program
 
 
 def proven_cost(lots, orders):
-    code, output = solve(lots, orders)
+    code, output, _ = program.run((lots, orders), "2m")
     assert code == 0, (code, output)
     return days.check(lots, orders, output)[0]
 
@@ -39,12 +31,12 @@ for lots, orders in [
 lots, orders = days.make(seed=2, lot_count=30, order_count=6, spare=0.5)
 for lot in lots.values():
     lot["chests"] = lot["chests"] * 7 // 10
-code, output = solve(lots, orders)
+code, output, _ = program.run((lots, orders), "2m")
 assert code == 1, (code, output)
 
 # A very large day still gets a valid plan.
 lots, orders = days.make(seed=16, lot_count=300, order_count=40)
-code, output = solve(lots, orders, "10s")
+code, output, _ = program.run((lots, orders), "10s")
 assert code == 3, (code, output)
 days.check(lots, orders, output)
 

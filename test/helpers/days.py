@@ -1,6 +1,5 @@
 """Makes up realistic days, and checks the program's answers without using any of its code."""
 import random
-import subprocess
 from fractions import Fraction
 
 ORIGINS = ["Assam", "Ceylon", "Kenya", "Malawi", "Java", "Nilgiri"]
@@ -88,27 +87,6 @@ def make_picky(seed, lot_count=150, order_count=15, spare=2.0, kg_slack=0.03, fe
         orders[f"O{at}"] = {**ranges, "lots": (fewest_lots, 6), "chests per lot": (3, 10**6)}
 
     return lots, orders
-
-
-def write(lots, orders, folder="."):
-    with open(f"{folder}/stock.csv", "w") as file:
-        print("lot,origin,chest_kg,chest_price,chests", *QUALITIES, sep=",", file=file)
-        for name, lot in lots.items():
-            numbers = [lot[key] for key in ["kg", "price", "chests"] + QUALITIES]
-            print(name, lot["origin"], *map(float, numbers), sep=",", file=file)
-
-    with open(f"{folder}/orders.csv", "w") as file:
-        print("order,item,min,max", file=file)
-        for name, ranges in orders.items():
-            for item, (low, high) in ranges.items():
-                print(name, item, float(low), float(high), sep=",", file=file)
-
-
-def start(program, time_limit, folder=".", within=None):
-    command = [program, "stock.csv", "orders.csv", "--time-limit", time_limit]
-    if within is not None:
-        command += ["--within", within]
-    return subprocess.Popen(command, cwd=folder, stdout=subprocess.PIPE, text=True)
 
 
 def check(lots, orders, output):
