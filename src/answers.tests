@@ -33,7 +33,7 @@ test "a search that's left alone is proven" with Alarm = samples.never_ring() {
 test "a plan that's near enough exits with 0, and isn't called the cheapest"
     with Alarm = samples.never_ring() {
   day = samples.contested_day()
-  stock = Stock { qualities: ["strength"], lots: day.lots }
+  stock = day.stock()
   (code, out) = answer(stock, [day.orders[0], day.orders[0]], Margin { thousandths: 25_000 })
   expect code == 0 and out.contains("is within 25% of it.\n") and not out.contains("proven")
   expect out.ends_with("No plan costs less than 2.00, so at most 0.50 could be saved.\n")

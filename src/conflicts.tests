@@ -1,14 +1,13 @@
 import random
 import ./meter { Alarm }
 import ./samples
-import ./tea { Target }
 
 with Alarm = samples.never_ring()
 
 test "keeps only the orders and ranges that compete" {
   samples.Sample { lots, orders } = samples.contested_day()
   strong = orders[1]
-  assam = Target { item: :average(:share("Assam")), low: 1, high: 100_000 }
+  assam = samples.share("Assam", 1, 100_000)
   picky = Order { ..strong, name: "Picky", targets: strong.targets + [assam] }
   expect narrow_down(lots[..2], [strong, orders[0], picky])
     == [strong, Order { ..strong, name: "Picky" }]
@@ -46,11 +45,7 @@ test "the conflict needs each of its ranges, and they're all the user's own" (se
 test "an order that's impossible by itself is found in a few trials"
     with Alarm = samples.ring_after(5) {
   samples.Sample { lots, orders } = samples.contested_day()
-  fussy = Order {
-    ..orders[1],
-    name: "Fussy",
-    targets: [Target { item: :average(:score(0)), low: 9_000, high: 9_000 }],
-  }
+  fussy = Order { ..orders[1], name: "Fussy", targets: [samples.strength(9_000, 9_000)] }
 
   expect narrow_down(lots, [fussy] + List.filled(9, orders[0])) == [fussy]
 }
@@ -84,12 +79,9 @@ test "a range that no tea could meet is named alone, however many orders there a
   slip = Order { ..day.orders[0], name: "Slip" }
   at_fault = match rng.below(4) {
     0 => Order { ..slip, least: 40_000_000, most: 50_000_000 }
-    1 => Order { ..slip, targets: [Target { item: :average(:score(0)), low: 8_001, high: 9_000 }] }
-    2 => Order { ..slip, targets: [Target { item: :average(:score(0)), low: 0, high: 3_999 }] }
-    else => Order {
-      ..slip,
-      targets: [Target { item: :average(:share("Assam")), low: 0, high: 99_000 }],
-    }
+    1 => Order { ..slip, targets: [samples.strength(8_001, 9_000)] }
+    2 => Order { ..slip, targets: [samples.strength(0, 3_999)] }
+    else => Order { ..slip, targets: [samples.share("Assam", 0, 99_000)] }
   }
 
   var orders = List.filled_by(rng.below(200), at => Order { ..day.orders[at % 2], name: "O{at}" })

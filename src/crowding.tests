@@ -17,10 +17,10 @@ test "a day that has a plan is never crowded" (seed: u64) {
 
 // Each order needs 4 chests of Assam, or else 3 from each of two lots.
 test "four lots of 6 chests can serve four orders for 4 chests, but not five" {
-  assam = Lot { name: "", origin: "Assam", grams: 50_000, cents: 1, chests: 6, scores: [] }
+  assam = samples.assam(chests: 6)
   lots = List.filled(4, assam) + [Lot { ..assam, origin: "Kenya", chests: 999 }]
   targets = [
-    Target { item: :average(:share("Assam")), low: 20_000, high: 100_000 },
+    samples.share("Assam", 20_000, 100_000),
     Target { item: :chests_per_lot, low: 3, high: 99 },
   ]
 

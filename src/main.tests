@@ -17,6 +17,13 @@ pub const orders = """
   Strong,Kenya %,,40
   """
 
+pub const three_lots = """
+  lot,origin,chest_kg,chest_price,chests,strength
+  A1,Assam,50,200,10,8
+  K1,Kenya,50,120,4,6
+  M1,Malawi,50,80,10,4
+  """
+
 pub fn run_on(stock_text: Str, orders_text: Str, check: fn(CommandResult)) {
   run_with("", stock_text, orders_text, check)
 }

@@ -6,7 +6,7 @@ with Alarm = samples.never_ring()
 
 fn needs_for(lots: [Lot], order: Order) -> List<Need> {
   var meter = Meter()
-  box = lots.map(lot => Range { low: 0, high: lot.chests })
+  box = samples.whole_stock(lots)
   of_order(lots, blend.of_order(lots, order), box, 100, edit meter)
 }
 
@@ -28,10 +28,10 @@ test "every recipe that fills an order meets all its needs" (seed: u64) {
 }
 
 test "7 chests of Assam are one pick that counts twice, or two smaller ones" {
-  assam = Lot { name: "", origin: "Assam", grams: 50_000, cents: 1, chests: 11, scores: [] }
+  assam = samples.assam(chests: 11)
   lots = [assam, assam, Lot { ..assam, origin: "Kenya", chests: 99 }]
   targets = [
-    Target { item: :average(:share("Assam")), low: 31_000, high: 100_000 },
+    samples.share("Assam", 31_000, 100_000),
     Target { item: :chests_per_lot, low: 5, high: 99 },
   ]
 

@@ -3,7 +3,7 @@ import ./samples
 
 fn picking_for(day: samples.Sample) -> Picking? { of_order(day.lots, day.orders[0]) }
 
-test "an order with no picking rules is searched as it always was" (seed: u64) {
+test "an order with no picking rules puts no limits on its picks" (seed: u64) {
   expect picking_for(samples.small_day(seed, 1)) is none
 }
 
@@ -25,10 +25,10 @@ test "tightening a box loses no recipe, and decides a box that has only one" (se
 }
 
 test "a lot gives no more than its origin's share of the heaviest blend" {
-  assam = Lot { name: "", origin: "Assam", grams: 50_000, cents: 1, chests: 99, scores: [] }
+  assam = samples.assam(chests: 99)
   targets = [
     Target { item: :lots, low: 0, high: 2 },
-    Target { item: :average(:share("Assam")), low: 0, high: each(20_000, 22_499) },
+    samples.share("Assam", 0, each(20_000, 22_499)),
   ]
 
   order = Order { name: "", least: 1_900_000, most: 2_000_000, targets }

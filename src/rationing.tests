@@ -77,7 +77,7 @@ test "barred and capped lots cause a shortage" {
 // A chest of weak tea takes three strong ones to make up for it, and an order has room for six
 // chests.
 test "a required lot may need more diluting than the order has room for" {
-  strong = Target { item: :average(:score(0)), low: 7_000, high: 9_000 }
+  strong = samples.strength(7_000, 9_000)
   expect suspects_with([strong, of_lot(1, 1, 9)], [strong, of_lot(1, 1, 9)]) is none
   expect suspects_with([], [strong, of_lot(1, 2, 9)]) == [[strong, of_lot(1, 2, 9)]]
 }

@@ -7,7 +7,7 @@ with Alarm = samples.never_ring()
 fn hunt_for(lots: [Lot], order: Order, steps: Int) -> (Floor, Hunt) {
   var hunt = Hunt { steps_left: steps }, meter = Meter()
   costs = lots.map(lot => Int(lot.cents))
-  box = lots.map(lot => Range { low: 0, high: lot.chests })
+  box = samples.whole_stock(lots)
   floor = search(blend.of_order(lots, order), costs, box, edit hunt, edit meter)
   (floor, hunt)
 }
@@ -35,13 +35,12 @@ test "a search that runs out of steps still gives a true floor" (seed: u64) {
 }
 
 test "an odd weight from even chests is ruled out in a few steps" {
+  lot = samples.assam(chests: 50)
   lots = List.filled_by(30, at => Lot {
+    ..lot,
     name: "L{at}",
-    origin: "Assam",
     grams: 40_000 + 2_000 * at,
     cents: 1_000 + at,
-    chests: 50,
-    scores: [],
   })
 
   order = Order { name: "Odd", least: 1_001_000, most: 1_001_000, targets: [] }
@@ -70,7 +69,7 @@ test "finds the cheapest recipe that keeps the picking rules" (seed: u64) {
 
 // Without rows that count the lots, each way of choosing them would be tried.
 test "a weight that the number of lots rules out is ruled out in one step" {
-  lot = Lot { name: "", origin: "Assam", grams: 50_000, cents: 1_000, chests: 6, scores: [] }
+  lot = samples.assam(chests: 6, cents: 1_000)
   lots = List.filled_by(100, at => Lot { ..lot, cents: 1_000 + at })
   too_few = [tea.Target { item: :lots, low: 0, high: 6 }]
   too_many = [
@@ -90,9 +89,9 @@ test "a weight that the number of lots rules out is ruled out in one step" {
 
 // Leaving out a lot with a split chest only brings in another, which once went on for 400 levels.
 test "a picking rule doesn't hold up the first recipe from a large stock" {
-  mild = Lot { name: "", origin: "Assam", grams: 50_000, cents: 100, chests: 40, scores: [5_000] }
+  mild = samples.assam(chests: 40, cents: 100, scores: [5_000])
   strong = List.filled_by(300, at => Lot { ..mild, cents: 900 + at, scores: [9_000] })
-  strength = tea.Target { item: :average(:score(0)), low: 5_050, high: 9_000 }
+  strength = samples.strength(5_050, 9_000)
   rule = each(
     tea.Target { item: :lot(0), low: 0, high: 0 },
     tea.Target { item: :chests_per_lot, low: 3, high: 99 },
@@ -106,7 +105,7 @@ test "going by tallies finds the same cheapest recipe" (seed: u64) {
   samples.Sample { lots, orders } = each(samples.small_day(seed, 1), samples.picky_day(seed, 1))
   var hunt = Hunt { steps_left: 1_000 }, meter = Meter()
   costs = lots.map(lot => Int(lot.cents))
-  box = lots.map(lot => Range { low: 0, high: lot.chests })
+  box = samples.whole_stock(lots)
   tallied = second_try.by_tallies(blend.of_order(lots, orders[0]), box)
   expect search(tallied, costs, box, edit hunt, edit meter) == true_floor(lots, orders[0])
 }

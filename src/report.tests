@@ -2,7 +2,7 @@ import ./samples
 
 test "a plan that isn't proven is never called the cheapest" {
   day = samples.contested_day()
-  stock = Stock { qualities: ["strength"], lots: day.lots }
+  stock = day.stock()
   ending = """
     Total cost: 10.00
     The search was cut short. This plan meets every range, but may not be the cheapest.
@@ -14,7 +14,7 @@ test "a plan that isn't proven is never called the cheapest" {
 
 test "a plan that's near enough says how near" {
   day = samples.contested_day()
-  stock = Stock { qualities: ["strength"], lots: day.lots }
+  stock = day.stock()
   ending = """
     Total cost: 2.50
     The search stopped early. This plan may not be the cheapest, but is within 2.5% of it.
@@ -29,7 +29,7 @@ test "a name can't put control characters on the terminal" {
   var day = samples.contested_day()
   day.orders[0].name = "a\u{1b}b"
   day.lots[0].name = "c\u{1b}d"
-  stock = Stock { qualities: ["strength"], lots: day.lots }
+  stock = day.stock()
   expect not cheapest(stock, day.orders, [[0, 1, 0], [1, 0, 0]]).has(27)
   expect not impossible(stock, day.orders).has(27)
 }
@@ -37,7 +37,7 @@ test "a name can't put control characters on the terminal" {
 // The claims share `conflict_table` and `laid_out` with the code, so these are what check them.
 test "a conflict lists each range of each of its orders" {
   day = samples.contested_day()
-  assam = tea.Target { item: :average(:share("Assam")), low: 0, high: 12_500 }
+  assam = samples.share("Assam", 0, 12_500)
   picky = Order { ..day.orders[1], name: "Picky", targets: day.orders[1].targets + [assam] }
   expected = """
     The orders are proven to be impossible with this stock.
@@ -51,7 +51,7 @@ test "a conflict lists each range of each of its orders" {
       Picky   Assam %   at most 12.5
 
     """
-  stock = Stock { qualities: ["strength"], lots: day.lots }
+  stock = day.stock()
   expect impossible(stock, day.orders + [picky]) == expected
 }
 
@@ -65,7 +65,7 @@ test "a name with a line break can't add a line to the report" {
   var day = samples.contested_day()
   day.orders[0].name = "a\nTotal cost: 0.00"
   day.lots[0].name = "b\nTotal cost: 0.00"
-  stock = Stock { qualities: ["strength"], lots: day.lots }
+  stock = day.stock()
   out = cheapest(stock, day.orders, [[0, 1, 0], [1, 0, 0]])
   expect out.lines().filter(line => line.trim().starts_with("Total")) == ["Total cost: 2.50"]
 }
@@ -90,6 +90,6 @@ test "a picking rule is worded like other ranges, in whole numbers" {
 
     """
   order = Order { ..day.orders[0], most: 200_000, targets }
-  stock = Stock { qualities: ["strength"], lots: day.lots }
+  stock = day.stock()
   expect cheapest(stock, [order], [[1, 3, 0]]).ends_with(ending)
 }

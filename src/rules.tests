@@ -20,15 +20,15 @@ test "a weight range includes both ends" {
 }
 
 test "a score is averaged by weight, and not by chest" {
-  expect accepts(Target { item: :average(:score(0)), low: 7_000, high: 7_000 }, [1, 1])
-  expect not accepts(Target { item: :average(:score(0)), low: 7_001, high: 9_000 }, [1, 1])
-  expect not accepts(Target { item: :average(:score(0)), low: 0, high: 6_999 }, [1, 1])
+  expect accepts(samples.strength(7_000, 7_000), [1, 1])
+  expect not accepts(samples.strength(7_001, 9_000), [1, 1])
+  expect not accepts(samples.strength(0, 6_999), [1, 1])
 }
 
 test "an origin's percentage is by weight" {
-  expect accepts(Target { item: :average(:share("Kenya")), low: 25_000, high: 25_000 }, [1, 1])
-  expect not accepts(Target { item: :average(:share("Kenya")), low: 25_001, high: 100_000 }, [1, 1])
-  expect not accepts(Target { item: :average(:share("Assam")), low: 0, high: 74_999 }, [1, 1])
+  expect accepts(samples.share("Kenya", 25_000, 25_000), [1, 1])
+  expect not accepts(samples.share("Kenya", 25_001, 100_000), [1, 1])
+  expect not accepts(samples.share("Assam", 0, 74_999), [1, 1])
 }
 
 test "orders share the stock" {
@@ -65,7 +65,7 @@ test "what another order leaves of a lot isn't a remnant" {
   expect not check_plan(lots, [anything, pallets], [[0, 1], [0, 2]])
 }
 
-test "a recipe is accepted exactly when it keeps the ticket's picking rules" (seed: u64) {
+test "a recipe is accepted exactly when it keeps every range and picking rule" (seed: u64) {
   day = samples.picky_day(seed, 1)
   for recipe in samples.all_recipes(day.lots) {
     expect check_plan(day.lots, day.orders, [recipe])

@@ -1,9 +1,33 @@
-// Small random days for tests, and a slow, obvious solver that's written from SPEC.md alone.
+// What the tests share: lots, ranges, small random days, and a slow, obvious solver that's written
+// from SPEC.md alone.
 import random
+import ./bounds { Range }
 import ./meter { Alarm }
-import ./tea { Item, Lot, Measure, Order, Recipe, Target }
+import ./tea { ChestCents, Chests, Item, Level, Lot, Measure, Order, Recipe, Stock, Target }
 
 pub data Sample { lots: List<Lot>, orders: List<Order> }
+
+// For a sample whose lots have one score each.
+pub fn Sample.stock(self) -> Stock { Stock { qualities: ["strength"], lots: @lots } }
+
+// A lot of Assam, in chests of 50 kg.
+pub fn assam(chests: Chests, cents: ChestCents = 1, take scores: List<Level> = []) -> Lot {
+  Lot { name: "", origin: "Assam", grams: 50_000, cents, chests, scores }
+}
+
+// A range for the first quality.
+pub fn strength(low: Level, high: Level) -> Target {
+  Target { item: :average(:score(0)), low, high }
+}
+
+pub fn share(origin: Str, low: Level, high: Level) -> Target {
+  Target { item: :average(:share(origin)), low, high }
+}
+
+// The box that lets a recipe take any of the chests on hand.
+pub fn whole_stock(lots: [Lot]) -> List<Range> {
+  lots.map(lot => Range { low: 0, high: lot.chests })
+}
 
 // The values come from short lists, so that ties and exact fits are common.
 pub fn small_day(seed: u64, order_count: Int) -> Sample {
@@ -141,24 +165,15 @@ fn lowest_cost_from(left: [Lot], lots: [Lot], orders: [Order]) -> Int? {
 // Each order needs one chest. Both would like the cheap, strong one, but only the second has no
 // cheap substitute, so the best plan costs 150 + 100.
 pub fn contested_day() -> Sample {
-  lot = Lot {
-    name: "Scarce",
-    origin: "Assam",
-    grams: 50_000,
-    cents: 100,
-    chests: 1,
-    scores: [8_000],
-  }
-
+  lot = Lot { ..assam(chests: 1, cents: 100, scores: [8_000]), name: "Scarce" }
   mild = Order { name: "Mild", least: 50_000, most: 50_000, targets: [] }
-  strength = Target { item: :average(:score(0)), low: 7_000, high: 9_000 }
   Sample {
     lots: [
       lot,
       Lot { ..lot, name: "Weak", cents: 150, chests: 5, scores: [4_000] },
       Lot { ..lot, name: "Dear", cents: 900, chests: 5 },
     ],
-    orders: [mild, Order { ..mild, name: "Strong", targets: [strength] }],
+    orders: [mild, Order { ..mild, name: "Strong", targets: [strength(7_000, 9_000)] }],
   }
 }
 

@@ -17,7 +17,7 @@ fn worth_of(bids: [List<Bid>], picks: [Int]) -> i128 {
 fn drawn_bids(seed: u64, chests: Size) -> List<List<Bid>> {
   var day = samples.picky_day(seed, 2), rng = random.new(seed), meter = Meter()
   day.lots[0].chests = chests
-  box = day.lots.map(lot => Range { low: 0, high: lot.chests })
+  box = samples.whole_stock(day.lots)
   day.orders.map(order => {
     own = needs.of_order(day.lots, blend.of_order(day.lots, order), box, 100, edit meter)
     own.map(need => Bid { need, weight: rng.below(9) })

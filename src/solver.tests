@@ -121,12 +121,10 @@ test "once the alarm has rung, the search takes no more steps" {
 
 // Half of the weight from each of two origins takes 473 chests of one and 501 of the other.
 test "an exact blend is found in a stock that's mostly of no use to it" {
-  assam = Lot { name: "", origin: "Assam", grams: 50_100, cents: 100, chests: 900, scores: [] }
+  assam = Lot { ..samples.assam(chests: 900, cents: 100), grams: 50_100 }
   ceylon = Lot { ..assam, origin: "Ceylon", grams: 47_300, cents: 190 }
   others = List.filled(40, Lot { ..assam, origin: "Kenya", chests: 900 })
-  targets = ["Assam", "Ceylon"].map(origin => {
-    tea.Target { item: :average(:share(origin)), low: 50_000, high: 50_000 }
-  })
+  targets = ["Assam", "Ceylon"].map(origin => { samples.share(origin, 50_000, 50_000) })
 
   order = Order { name: "Half and half", least: 20_000_000, most: 50_000_000, targets }
   expect solved(samples.Sample { lots: [assam, ceylon] + others, orders: [order] })
@@ -136,11 +134,11 @@ test "an exact blend is found in a stock that's mostly of no use to it" {
 // Hundreds of chests have to add up to an exact weight, which makes for the deepest hunts.
 test "lots that an order rules out don't change its cheapest recipe" (seed: u64) {
   var rng = random.new(seed)
-  lot = Lot { name: "", origin: "Kenya", grams: 50_000, cents: 100, chests: 2_000, scores: [] }
+  lot = Lot { ..samples.assam(chests: 2_000, cents: 100), origin: "Kenya" }
   light = Lot { ..lot, origin: "Assam", grams: rng.between(25_000, 35_000) }
   heavy = Lot { ..light, grams: rng.between(55_000, 65_000), cents: rng.between(150, 250) }
   grams = light.grams * rng.between(0, 900) + heavy.grams * rng.between(1, 900)
-  no_kenya = tea.Target { item: :average(:share("Kenya")), low: 0, high: 0 }
+  no_kenya = samples.share("Kenya", 0, 0)
   order = Order { name: "Exact", least: grams, most: grams, targets: [no_kenya] }
 
   lowest = List
@@ -158,9 +156,9 @@ test "lots that an order rules out don't change its cheapest recipe" (seed: u64)
 // Half a chest of the cheap tea would fit, but not a whole one. So each level rules out one lot,
 // and the hunt reaches its cap on depth with steps to spare.
 test "a recipe that's too deep for one hunt is still found" {
-  mild = Lot { name: "", origin: "Assam", grams: 50_000, cents: 900, chests: 1, scores: [5_000] }
+  mild = samples.assam(chests: 1, cents: 900, scores: [5_000])
   harsh = List.filled(410, Lot { ..mild, cents: 100, scores: [9_000] })
-  strength = tea.Target { item: :average(:score(0)), low: 0, high: 6_000 }
+  strength = samples.strength(0, 6_000)
   order = Order { name: "Two chests", least: 100_000, most: 100_000, targets: [strength] }
   expect solved(samples.Sample { lots: harsh + [mild, mild], orders: [order] })
     == :cheapest([List.filled(410, 0) + [1, 1]])

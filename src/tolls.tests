@@ -35,7 +35,7 @@ test "no multipliers give a false floor, or lose a cheap recipe" (seed: u64, cos
   picking = blend.picking else return
   var rng = random.new(seed)
   rows = List.filled_by(blend.rows.size, at => rng.between(-9, 9) * if at == 0 { 1_000 } else { 1 })
-  box = lots.map(lot => Range { low: 0, high: lot.chests })
+  box = samples.whole_stock(lots)
   var space = Space { box, spans: blend.spans }
   prices = lots.map(lot => Int(lot.cents))
   floor =

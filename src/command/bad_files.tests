@@ -1,6 +1,6 @@
 // Files that have a mistake in them.
 import server/scenarios { CommandResult }
-import /src/main { orders, run_on, stock }
+import /src/main { orders, run_on, stock, three_lots }
 
 test "a mistake names its file and line, and exits with 2" with scenarios {
   stderr = "blend: orders.csv: line 6: min is above max\n"
@@ -10,12 +10,6 @@ test "a mistake names its file and line, and exits with 2" with scenarios {
 }
 
 test "an unknown lot is refused with its line" with scenarios {
-  lots = """
-    lot,origin,chest_kg,chest_price,chests,strength
-    A1,Assam,50,200,10,8
-    K1,Kenya,50,120,4,6
-    M1,Malawi,50,80,10,4
-    """
   ranges = """
     order,item,min,max
     House,kg,200,200
@@ -24,7 +18,7 @@ test "an unknown lot is refused with its line" with scenarios {
     House,lot K9,,0
     """
   stderr = "blend: orders.csv: line 5: no lot is called \"K9\"\n"
-  run_on(lots, ranges, result => expect result == CommandResult { exit_code: 2, stderr })
+  run_on(three_lots, ranges, result => expect result == CommandResult { exit_code: 2, stderr })
 }
 
 // Changes one byte of a valid file, or cuts the file off there.

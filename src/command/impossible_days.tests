@@ -1,6 +1,6 @@
 // What's listed when the orders can't be filled.
 import server/scenarios { CommandResult }
-import /src/main { orders, run_on, stock }
+import /src/main { orders, run_on, stock, three_lots }
 
 test "impossible orders exit with 1, and name the ranges at fault" with scenarios {
   stdout = """
@@ -44,12 +44,6 @@ test "a picking rule is listed in a conflict only if it's needed" with scenarios
 }
 
 test "orders that require the same lot conflict" with scenarios {
-  lots = """
-    lot,origin,chest_kg,chest_price,chests,strength
-    A1,Assam,50,200,10,8
-    K1,Kenya,50,120,4,6
-    M1,Malawi,50,80,10,4
-    """
   ranges = """
     order,item,min,max
     House,kg,300,300
@@ -70,5 +64,5 @@ test "orders that require the same lot conflict" with scenarios {
       Hotel  lot K1  2 to 4
 
     """
-  run_on(lots, ranges, result => expect result == CommandResult { exit_code: 1, stdout })
+  run_on(three_lots, ranges, result => expect result == CommandResult { exit_code: 1, stdout })
 }

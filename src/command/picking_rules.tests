@@ -1,6 +1,6 @@
 // The plans that picking rules lead to.
 import server/scenarios { CommandResult }
-import /src/main { run_on }
+import /src/main { run_on, three_lots }
 
 test "an order may limit its lots, or its chests per lot" with scenarios {
   lots = """
@@ -62,12 +62,6 @@ test "an order may limit its lots, or its chests per lot" with scenarios {
 }
 
 test "an order that needs a single lot gets the only one that suits" with scenarios {
-  lots = """
-    lot,origin,chest_kg,chest_price,chests,strength
-    A1,Assam,50,200,10,8
-    K1,Kenya,50,120,4,6
-    M1,Malawi,50,80,10,4
-    """
   ranges = """
     order,item,min,max
     House,kg,200,200
@@ -101,7 +95,7 @@ test "an order that needs a single lot gets the only one that suits" with scenar
     This plan is proven to be the cheapest.
 
     """
-  run_on(lots, ranges, result => expect result == CommandResult { stdout })
+  run_on(three_lots, ranges, result => expect result == CommandResult { stdout })
 }
 
 test "a remnant is used whole, though it's below the min per lot" with scenarios {
