@@ -124,7 +124,7 @@ test "an exact blend is found in a stock that's mostly of no use to it" {
   assam = Lot { ..samples.assam(chests: 900, cents: 100), grams: 50_100 }
   ceylon = Lot { ..assam, origin: "Ceylon", grams: 47_300, cents: 190 }
   others = List.filled(40, Lot { ..assam, origin: "Kenya", chests: 900 })
-  targets = ["Assam", "Ceylon"].map(origin => { samples.share(origin, 50_000, 50_000) })
+  targets = ["Assam", "Ceylon"].map(origin => samples.share(origin, 50_000, 50_000))
 
   order = Order { name: "Half and half", least: 20_000_000, most: 50_000_000, targets }
   expect solved(samples.Sample { lots: [assam, ceylon] + others, orders: [order] })

@@ -16,6 +16,28 @@ test "impossible orders exit with 1, and name the ranges at fault" with scenario
   })
 }
 
+test "a third of a blend is more than 33.333%" with scenarios {
+  lots = """
+    lot,origin,chest_kg,chest_price,chests
+    A,Assam,50,100,5
+    K,Kenya,50,60,5
+    """
+  ranges = """
+    order,item,min,max
+    X,kg,150,150
+    X,Assam %,30,33.333
+    """
+  stdout = """
+    The orders are proven to be impossible with this stock.
+    Even by themselves, these ranges can't be met from it:
+      order  item     wanted
+      X      kg       150 to 150
+      X      Assam %  30 to 33.333
+
+    """
+  run_on(lots, ranges, result => expect result == CommandResult { exit_code: 1, stdout })
+}
+
 test "a picking rule is listed in a conflict only if it's needed" with scenarios {
   lots = """
     lot,origin,chest_kg,chest_price,chests,strength

@@ -148,6 +148,49 @@ test "an origin with a dotless i is the same in capitals" with scenarios {
   })
 }
 
+test "two lots whose names differ only in a dotless i are refused" with scenarios {
+  lots = """
+    lot,origin,chest_kg,chest_price,chests
+    Kır,Rize,50,100,4
+    Kir,Rize,50,90,4
+    """
+  ranges = """
+    order,item,min,max
+    X,kg,100,100
+    """
+  stderr = "blend: stock.csv: line 3: lot \"Kir\" is listed twice\n"
+  run_on(lots, ranges, result => expect result == CommandResult { exit_code: 2, stderr })
+}
+
+test "any other accent makes another origin" with scenarios {
+  lots = """
+    lot,origin,chest_kg,chest_price,chests
+    A,Çay,50,90,4
+    B,Cay,50,100,4
+    C,Kenya,50,150,4
+    """
+  ranges = """
+    order,item,min,max
+    X,kg,100,100
+    X,ÇAY %,,0
+    """
+  stdout = """
+    X
+      lot    origin  chests   kg    cost
+      B      Cay          2  100  200.00
+      total               2  100  200.00
+
+      item   blend  wanted
+      kg       100  100 to 100
+      Çay %      0  at most 0
+
+    Total cost: 200.00
+    This plan is proven to be the cheapest.
+
+    """
+  run_on(lots, ranges, result => expect result == CommandResult { stdout })
+}
+
 test "a quality called \"lot age\" is still that quality" with scenarios {
   lots = """
     lot,origin,chest_kg,chest_price,chests,strength,lot age

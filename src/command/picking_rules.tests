@@ -1,18 +1,8 @@
 // The plans that picking rules lead to.
 import server/scenarios { CommandResult }
-import /src/main { run_on, three_lots }
+import /src/main { run_on, seven_lots, three_lots }
 
 test "an order may limit its lots, or its chests per lot" with scenarios {
-  lots = """
-    lot,origin,chest_kg,chest_price,chests,strength,brightness
-    AS-101,Assam,52,182.00,14,8.6,5.2
-    AS-102,Assam,48.5,203.70,30,8.2,6.4
-    CE-201,Ceylon,45,220.50,25,5.8,8.7
-    CE-202,Ceylon,50,195.00,8,6.1,7.9
-    KE-301,Kenya,60,168.00,12,7.4,7.6
-    KE-302,Kenya,58,197.20,40,7.1,7.0
-    MW-401,Malawi,55,104.50,20,5.5,4.6
-    """
   ranges = """
     order,item,min,max
     Breakfast,kg,1000,1040
@@ -58,7 +48,7 @@ test "an order may limit its lots, or its chests per lot" with scenarios {
     This plan is proven to be the cheapest.
 
     """
-  run_on(lots, ranges, result => expect result == CommandResult { stdout })
+  run_on(seven_lots, ranges, result => expect result == CommandResult { stdout })
 }
 
 test "an order that needs a single lot gets the only one that suits" with scenarios {
@@ -175,6 +165,122 @@ test "lots are barred and required, and a required one counts toward lots" with 
       lot KE 2      3  1 to 3
 
     Total cost: 1115.00
+    This plan is proven to be the cheapest.
+
+    """
+  run_on(lots, ranges, result => expect result == CommandResult { stdout })
+}
+
+test "one-lot orders are packed into the lots that can hold them" with scenarios {
+  lots = """
+    lot,origin,chest_kg,chest_price,chests
+    B1,Assam,50,100,17
+    B2,Kenya,50,110,24
+    B3,Ceylon,50,120,30
+    S1,Malawi,50,60,7
+    """
+  ranges = """
+    order,item,min,max
+    A,kg,400,400
+    A,lots,,1
+    B,kg,450,450
+    B,lots,,1
+    C,kg,550,550
+    C,lots,,1
+    D,kg,650,650
+    D,lots,,1
+    E,kg,1500,1500
+    E,lots,,1
+    """
+  stdout = """
+    A
+      lot    origin  chests   kg    cost
+      B1     Assam        8  400  800.00
+      total               8  400  800.00
+
+      item  blend  wanted
+      kg      400  400 to 400
+      lots      1  at most 1
+
+    B
+      lot    origin  chests   kg    cost
+      B1     Assam        9  450  900.00
+      total               9  450  900.00
+
+      item  blend  wanted
+      kg      450  450 to 450
+      lots      1  at most 1
+
+    C
+      lot    origin  chests   kg     cost
+      B2     Kenya       11  550  1210.00
+      total              11  550  1210.00
+
+      item  blend  wanted
+      kg      550  550 to 550
+      lots      1  at most 1
+
+    D
+      lot    origin  chests   kg     cost
+      B2     Kenya       13  650  1430.00
+      total              13  650  1430.00
+
+      item  blend  wanted
+      kg      650  650 to 650
+      lots      1  at most 1
+
+    E
+      lot    origin  chests    kg     cost
+      B3     Ceylon      30  1500  3600.00
+      total              30  1500  3600.00
+
+      item  blend  wanted
+      kg     1500  1500 to 1500
+      lots      1  at most 1
+
+    Total cost: 7940.00
+    This plan is proven to be the cheapest.
+
+    """
+  run_on(lots, ranges, result => expect result == CommandResult { stdout })
+}
+
+test "three origins come from three lots, one of them a remnant" with scenarios {
+  lots = """
+    lot,origin,chest_kg,chest_price,chests
+    A1,Assam,50,180,9
+    A2,Assam,50,175,3
+    K1,Kenya,50,120,9
+    K2,Kenya,50,125,9
+    C1,Ceylon,50,200,9
+    M1,Malawi,50,70,9
+    """
+  ranges = """
+    order,item,min,max
+    House,kg,600,640
+    House,lots,,3
+    House,chests per lot,4,5
+    House,Assam %,5,
+    House,Kenya %,5,
+    House,Ceylon %,5,
+    """
+  stdout = """
+    House
+      lot    origin  chests   kg     cost
+      A2     Assam        3  150   525.00
+      K1     Kenya        5  250   600.00
+      C1     Ceylon       4  200   800.00
+      total              12  600  1925.00
+
+      item             blend  wanted
+      kg                 600  600 to 640
+      lots                 3  at most 3
+      chests per lot  3 to 5  4 to 5, or all of a smaller lot
+      Assam %             25  at least 5
+      Kenya %         41.667  at least 5
+      Ceylon %        33.333  at least 5
+
+    Total cost: 1925.00
     This plan is proven to be the cheapest.
 
     """

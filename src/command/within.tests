@@ -1,7 +1,7 @@
 // Stopping at a plan that's near enough.
 import decimal
 import server/scenarios { CommandResult }
-import /src/main { run_with }
+import /src/main { run_with, seven_lots }
 
 const four_lots = """
   lot,origin,chest_kg,chest_price,chests,strength
@@ -19,6 +19,54 @@ const two_blends = """
   Afternoon,strength,6.5,
   Afternoon,Assam %,,0
   """
+
+test "--within 1 stops early, and says how much might still be saved" with scenarios {
+  ranges = """
+    order,item,min,max
+    Breakfast,kg,1000,1040
+    Breakfast,strength,7.5,8.5
+    Breakfast,brightness,6,
+    Breakfast,Assam %,40,70
+    Afternoon,kg,600,630
+    Afternoon,strength,6,7
+    Afternoon,brightness,7.5,
+    Afternoon,Malawi %,,10
+    """
+  stdout = """
+    Breakfast
+      lot     origin  chests    kg     cost
+      AS-101  Assam        8   416  1456.00
+      KE-301  Kenya        7   420  1176.00
+      MW-401  Malawi       3   165   313.50
+      total               18  1001  2945.50
+
+      item         blend  wanted
+      kg            1001  1000 to 1040
+      strength     7.586  7.5 to 8.5
+      brightness   6.108  at least 6
+      Assam %     41.558  40 to 70
+
+    Afternoon
+      lot     origin  chests   kg     cost
+      CE-201  Ceylon       1   45   220.50
+      CE-202  Ceylon       4  200   780.00
+      KE-301  Kenya        5  300   840.00
+      MW-401  Malawi       1   55   104.50
+      total               11  600  1945.00
+
+      item        blend  wanted
+      kg            600  600 to 630
+      strength    6.673  6 to 7
+      brightness  7.508  at least 7.5
+      Malawi %    9.167  at most 10
+
+    Total cost: 4890.50
+    The search stopped early. This plan may not be the cheapest, but is within 1% of it.
+    No plan costs less than 4862.00, so at most 28.50 could be saved.
+
+    """
+  run_with("--within 1", seven_lots, ranges, result => expect result == CommandResult { stdout })
+}
 
 test "--within 0 asks for the cheapest plan" with scenarios {
   stdout = """
