@@ -2,7 +2,7 @@
 // in the end, but may take very long to find a first plan, or to show that there's none. So the
 // solver gives the schedule a turn before it works on each branch, and a turn tries these:
 //
-// Until the first cut is made:
+// While the branch has no cuts, which is at least the first turn:
 // 1. The scout fills the orders one at a time.
 // 2. Rationing looks for a shortage of tea. It interrupts the scout, once in the whole search.
 // 3. If that leaves no plan and no shortage, and there are picking rules, jostling has a go.
@@ -35,10 +35,9 @@ import ./tea { Plan }
 // 1. The steps that the scout may take to fill one order, in up to three hunts.
 const fill_budgets: List<Int> = [200, 2_000, 20_000]
 
-// 2. Rationing would hold up a first plan, so it waits until an order can't be filled, or the
-//    search
-// has taken this many steps. Even a hard day's first plan takes fewer. With 400 lots it's about a
-// quarter of the default time limit, which leaves time to find a shortage and explain it.
+// 2. Rationing would hold up a first plan, so it waits until an order can't be filled, or until the
+// search has taken this many steps. Even a hard day's first plan takes fewer. With 400 lots it's
+// about a quarter of the default time limit, which leaves time to find a shortage and explain it.
 const usual_first_steps = 400_000
 
 // 3. Jostling stops once it has gone without progress for as long as 1 and 2 took.

@@ -83,3 +83,17 @@ test "the scout stops at a plan that's near enough, however much patience it has
     == :near_enough
   expect best.goal == :at_least(250) and schedule.scout.idle_steps == 0
 }
+
+// Each order takes 4 chests from one lot, so a lot of 6 can serve only one of them.
+test "picks are counted in the first turn that has no plan, and then only once the count is due" {
+  one_lot = tea.Target { item: :lots, low: 0, high: 1 }
+  order = tea.Order { name: "", least: 200_000, most: 200_000, targets: [one_lot] }
+  day = Day(List.filled(4, samples.assam(chests: 6)), List.filled(5, order))
+  effort = bargain.Effort { rounds: 1, quick: 1, thorough: 1 }
+  branch = Branch { cuts: [], floor: :at_least(0), premiums: List.filled(4, 0.0), effort }
+  var schedule = Schedule(5), best = Best {}, book = Book(5), meter = Meter()
+  is_due = each(true, false)
+  if not is_due { schedule.next_count = 1_000_000 }
+  expect schedule.take_turn(day, branch, Margin {}, 0, edit best, edit book, edit meter)
+    == if is_due { :impossible } else { :undecided }
+}

@@ -103,6 +103,7 @@ pub fn solve(lots: [Lot], orders: [Order], margin: Margin, edit meter: Meter) ->
     if settle(best, floor, margin) is some(outcome) { return outcome }
     if meter.is_stopped { return :cut_short(best.plan, floor) }
 
+    // The schedule can only make the best plan cheaper, so the floor still holds after its turn.
     finding =
       schedule.take_turn(day, branch, margin, branching_steps, edit best, edit book, edit meter)
     if finding is :impossible { return :impossible }
