@@ -234,17 +234,6 @@ Besides the parts that are named above:
 Overflow and indexes that the compiler can't rule out are checked at run time, so they would stop
 the program, and not give a wrong answer.
 
-## How it works
-The method is branch and price. Floating-point code proposes, and whole-number code decides, so a
-rounding error can slow the search but can't change what it proves.
-
-| In src/ | Job |
-|-|-|
-| sheet, stock_file, orders_file | Read the two files |
-| recipes, blend, bounds | Search for one order's cheapest recipe, with exact lower bounds |
-| picking, tolls, gaps, musts | Keep that search to the picking rules, and count them in its bounds |
-| needs, sharing, crowding | Count each order's picks, to show that the lots can't go round |
-| quotes, price_steps, bargain | Charge premiums on scarce lots, which gives a bound for whole plans |
-| solver, branches, margins | Divide the plans until every branch is ruled out, or the best plan is near enough |
-| simplex, relaxation, pick_advice, market, rationing, auction, scout, jostle, packing, drafts, book | Give advice: multipliers, premiums, shortages and good plans |
-| answers, conflicts, report, tables | Explain and print the outcome |
+## Working on it
+DESIGN.md explains the method, says which module does what, and defines the words that the code
+uses. NOTES.md has the rules that must always hold, and the smaller ones that aren't given here.
