@@ -50,6 +50,7 @@ pub fn of_order(lots: [Lot], order: Order) -> Picking? {
   }
 
   for target in order.targets {
+    // Adding a rule never shuts out a recipe that fills the order.
     invariant every recipe: Recipe {
       if fills(lots, order, recipe) { picking.admits(recipe) }
     }

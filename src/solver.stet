@@ -84,8 +84,11 @@ pub fn solve(lots: [Lot], orders: [Order], margin: Margin, edit meter: Meter) ->
       if best.is_beaten_by(day, plan) { any_covers(open.items(), day, plan) }
     }
 
+    // The branch that's taken has the lowest floor, so that floor holds for the others' plans too.
     spec before = open.items()
     branch = open.pop(is_lower) else break
+
+    // No plan is lost: it's in this branch, or in one that's still open.
     prove every plan: Plan {
       if any_covers(before, day, plan) {
         branch.floor.allows(plan_cost(day.lots, plan))
@@ -103,11 +106,11 @@ pub fn solve(lots: [Lot], orders: [Order], margin: Margin, edit meter: Meter) ->
     if settle(best, floor, margin) is some(outcome) { return outcome }
     if meter.is_stopped { return :cut_short(best.plan, floor) }
 
-    // The schedule can only make the best plan cheaper, so the floor still holds after its turn.
     finding =
       schedule.take_turn(day, branch, margin, branching_steps, edit best, edit book, edit meter)
     if finding is :impossible { return :impossible }
 
+    // The schedule can only make the best plan cheaper, so the floor still holds after its turn.
     prove every plan: Plan {
       if best.is_beaten_by(day, plan) { floor <= plan_cost(day.lots, plan) }
     }
